@@ -5,6 +5,7 @@
 // they can be. A window is a stretch of time from that moment. Times are i128s here, which no sum
 // of the kernel's 64-bit times can overflow.
 
+import ./blocking { time_blocked_by, worst_blocker }
 import ./proposal { Proposal }
 import ./task { Task }
 
@@ -38,10 +39,11 @@ pub fn period_start(task: Task, job: i128) -> i128 { (job - 1) * task.period - t
 // Finds when each job is done, by widening a window until it holds all the work that's ready in it.
 // Each try uses up one round.
 pub fn worst_response(proposal: Proposal, task: Task, edit rounds_left: u32) -> Outcome {
+  blocking = time_blocked_by(worst_blocker(proposal, task))
   var job: i128 = 1, window: i128 = 1, worst: i128 = 0
   while rounds_left > 0 {
     rounds_left -= 1
-    needed = job * task.run_time + interference_in(proposal, task, window)
+    needed = blocking + job * task.run_time + interference_in(proposal, task, window)
     response = needed - period_start(task, job)
     if response > task.deadline { return :late(job) }
 

@@ -1,8 +1,4 @@
-const longest = u64.max_value()
-
-fn periodic(id: u32, priority: i32, period: u64, run_time: u64) -> Task {
-  Task { id, priority, period, deadline: period, run_time }
-}
+import ./helpers { holding, longest, periodic }
 
 fn outcome_of(task: Task, others: [Task], rounds: u32 = 1000) -> Outcome {
   var rounds_left = rounds
@@ -32,6 +28,13 @@ test "tasks of one priority each wait for the other" {
   b = periodic(2, 1, 10, 3)
   expect outcome_of(a, [b]) == :responds_in(5)
   expect outcome_of(b, [a]) == :responds_in(5)
+}
+
+test "blocking can let in another job of a more urgent task" {
+  urgent = holding(periodic(1, 3, 10, 2), 0, 1)
+  task = periodic(2, 2, 50, 8)
+  expect outcome_of(task, [urgent]) == :responds_in(10)
+  expect outcome_of(task, [urgent, holding(periodic(3, 1, 90, 5), 0, 3)]) == :responds_in(15)
 }
 
 // This is Lehoczky's example, whose jobs respond in 114, 102, 116, 104, 118, 106 and 94.
