@@ -1,6 +1,39 @@
 // Tells a real-time kernel whether a new periodic task can join without making any task late.
 
-import ./core/task { Flaw, Task }
+import ./core/proposal { Proposal }
+import ./core/task { Task, max_tasks }
+import ./core/verdict { Verdict, judge }
 
-// Says why a task couldn't be admitted even to an empty set.
-export fn flaw_of(task: Task) -> Flaw? { task.flaw() }
+// A limit on rounds that ordinary sets stay far below.
+export const default_max_rounds = 20_000
+
+// The admitted tasks. It owns no memory, so the kernel can keep it anywhere and needn't free it.
+pub type TaskSet { slots: [Task; max_tasks], count: Int, max_rounds: u32 }
+  where 0 <= count <= max_tasks
+
+const vacant = Task { id: 0, priority: 0, period: 0, deadline: 0, run_time: 0 }
+
+// Makes an empty set. `max_rounds` limits the time that a verdict takes. A round is one pass over
+// the tasks, with at most one division for each.
+export fn TaskSet.new(max_rounds: u32) -> TaskSet {
+  TaskSet { slots: [vacant; max_tasks], count: 0, max_rounds }
+}
+
+// The admitted tasks, in order of admission.
+export fn TaskSet.tasks(self) -> [Task] { @slots[..@count] }
+
+// Says whether a task would fit, without admitting it.
+export fn TaskSet.check(self, task: Task) -> Verdict {
+  judge(Proposal { admitted: @tasks(), newcomer: task }, @max_rounds)
+}
+
+// Admits a task if it fits. Otherwise the set is untouched.
+export fn TaskSet.admit(edit self, task: Task) -> Verdict {
+  verdict = @check(task)
+  if verdict is :fits(_) {
+    @slots[@count] = task
+    @count += 1
+  }
+
+  verdict
+}

@@ -1,5 +1,8 @@
 // What the kernel says about a task.
 
+// How many tasks a set can hold.
+export const max_tasks = 64
+
 // How many locks the tasks can share. They're numbered from 0.
 export const max_locks = 32
 

@@ -1,0 +1,52 @@
+// Decides whether a proposal is safe.
+
+import ./proposal { Proposal }
+import ./response { worst_response }
+import ./task { Flaw, max_tasks }
+
+// The answer to a proposal. Every case but `fits` is a refusal.
+pub type Verdict =
+  | fits(Margins)
+  // The task with this id could miss a deadline.
+  | late(u32)
+  // The rounds ran out before the task with this id was found to be safe or late.
+  | undecided(u32)
+  | invalid(Flaw)
+  | duplicate_id
+  | full
+
+// A task's worst case.
+pub data Margin {
+  // Its id.
+  task: u32,
+  // The longest time from the start of a period until that period's job is done.
+  response_time: u64,
+  // How long before its deadline that is.
+  spare_time: u64,
+}
+
+// The first `count` items are the tasks in order of admission, so the newcomer is last.
+pub data Margins { count: Int, items: [Margin; max_tasks] }
+
+const no_margin = Margin { task: 0, response_time: 0, spare_time: 0 }
+
+pub fn judge(proposal: Proposal, max_rounds: u32) -> Verdict {
+  if proposal.newcomer.flaw() is some(flaw) { return :invalid(flaw) }
+  if proposal.admitted.any(task => task.id == proposal.newcomer.id) { return :duplicate_id }
+  if proposal.size() > max_tasks { return :full }
+
+  // Everyone is looked at, since a newcomer's locks can delay even the most urgent task.
+  var items = [no_margin; max_tasks], rounds_left = max_rounds
+  for at in 0..proposal.size() {
+    task = proposal.task_at(at)
+    match worst_response(proposal, task, edit rounds_left) {
+      :responds_in(time) => {
+        items[at] = Margin { task: task.id, response_time: time, spare_time: task.deadline - time }
+      }
+      :late(_) => return :late(task.id)
+      :out_of_rounds(_) => return :undecided(task.id)
+    }
+  }
+
+  :fits(Margins { count: proposal.size(), items })
+}

@@ -1,0 +1,82 @@
+import ./core/helpers { holding, longest, periodic }
+import ./core/task { max_locks }
+
+fn set_of(tasks: [Task], max_rounds: u32 = default_max_rounds) -> TaskSet {
+  var set = TaskSet.new(max_rounds)
+  for task in tasks { expect set.admit(task) is :fits(_) }
+  set
+}
+
+// Lists each task's id, response time and spare time.
+fn margins_in(verdict: Verdict) -> List<(u32, u64, u64)> {
+  :fits(margins) = verdict else return []
+  margins.items[..margins.count].map(item => (item.task, item.response_time, item.spare_time))
+}
+
+// Proposes a task, and expects the set to be left as it was.
+fn refusal_of(set: TaskSet, task: Task) -> Verdict {
+  var tried = copy set
+  verdict = tried.admit(task)
+  expect tried == set and verdict == set.check(task)
+  verdict
+}
+
+const fast = periodic(1, 30, 7, 3)
+const slow = periodic(2, 10, 20, 5)
+
+test "an admission gives everyone's spare time" {
+  var set = set_of([fast, slow])
+  middle = periodic(3, 20, 12, 3)
+  expect margins_in(set.admit(middle)) == [(1, 3, 4), (2, 20, 0), (3, 6, 6)]
+  expect set.tasks() == [fast, slow, middle]
+}
+
+test "a newcomer that would be late is refused" {
+  expect refusal_of(set_of([fast, slow]), periodic(3, 0, 12, 3)) == :late(3)
+}
+
+test "a newcomer that would make another task late is refused" {
+  expect refusal_of(set_of([fast, slow]), periodic(3, 20, 12, 4)) == :late(2)
+}
+
+test "the least urgent newcomer can make the most urgent task late, by holding its lock" {
+  set = set_of([holding(fast, 0, 1)])
+  expect margins_in(set.check(holding(slow, 0, 4))) == [(1, 7, 0), (2, 11, 9)]
+  expect refusal_of(set, holding(slow, 0, 5)) == :late(1)
+}
+
+test "a newcomer can make a task late by raising the ceiling of someone else's lock" {
+  set = set_of([fast, holding(slow, 0, 5)])
+  urgent = periodic(3, 40, 1000, 1)
+  expect set.check(urgent) is :fits(_)
+  expect refusal_of(set, holding(urgent, 0, 1)) == :late(1)
+}
+
+test "a flawed task and a repeated id are refused" {
+  set = set_of([fast])
+  expect refusal_of(set, Task { ..slow, period: 0 }) == :invalid(:zero_period)
+  expect refusal_of(set, Task { ..slow, id: fast.id }) == :duplicate_id
+}
+
+test "a set holds as many tasks as it says, and no more" {
+  var set = TaskSet.new(default_max_rounds)
+  for n in 0..max_tasks {
+    task = holding(periodic(u32(n), i32(n), 1000, 10), n % max_locks, 3)
+    expect margins_in(set.admit(task)).size == n + 1
+  }
+
+  expect refusal_of(set, periodic(1000, 0, 1000, 1)) == :full
+}
+
+test "run times whose sum would wrap around to almost nothing are refused" {
+  half = longest / 2 + 1
+  expect refusal_of(set_of([periodic(1, 2, longest, half)]), periodic(2, 1, longest, half))
+    == :late(2)
+}
+
+test "the rounds are shared by all the tasks, and running out of them is a refusal" {
+  // The fast task tries windows of 1 and 3 ticks, and the slow one 1, 8 and 11.
+  expect set_of([fast], max_rounds: 5).check(slow) is :fits(_)
+  expect refusal_of(set_of([fast], max_rounds: 4), slow) == :undecided(2)
+  expect refusal_of(set_of([], max_rounds: 0), fast) == :undecided(1)
+}
