@@ -32,24 +32,25 @@ test "an admission gives everyone's spare time" {
 }
 
 test "a newcomer that would be late is refused" {
-  expect refusal_of(set_of([fast, slow]), periodic(3, 0, 12, 3)) == :late(3)
+  expect refusal_of(set_of([fast, slow]), periodic(3, 0, 12, 3)) is :late(why) and why.task == 3
 }
 
 test "a newcomer that would make another task late is refused" {
-  expect refusal_of(set_of([fast, slow]), periodic(3, 20, 12, 4)) == :late(2)
+  expect refusal_of(set_of([fast, slow]), periodic(3, 20, 12, 4)) is :late(why)
+    and (why.task, why.time_available, why.time_needed) == (2, 20, 22)
 }
 
 test "the least urgent newcomer can make the most urgent task late, by holding its lock" {
   set = set_of([holding(fast, 0, 1)])
   expect margins_in(set.check(holding(slow, 0, 4))) == [(1, 7, 0), (2, 11, 9)]
-  expect refusal_of(set, holding(slow, 0, 5)) == :late(1)
+  expect refusal_of(set, holding(slow, 0, 5)) is :late(why) and why.task == 1
 }
 
 test "a newcomer can make a task late by raising the ceiling of someone else's lock" {
   set = set_of([fast, holding(slow, 0, 5)])
   urgent = periodic(3, 40, 1000, 1)
   expect set.check(urgent) is :fits(_)
-  expect refusal_of(set, holding(urgent, 0, 1)) == :late(1)
+  expect refusal_of(set, holding(urgent, 0, 1)) is :late(why) and why.task == 1
 }
 
 test "a flawed task and a repeated id are refused" {
@@ -71,12 +72,13 @@ test "a set holds as many tasks as it says, and no more" {
 test "run times whose sum would wrap around to almost nothing are refused" {
   half = longest / 2 + 1
   expect refusal_of(set_of([periodic(1, 2, longest, half)]), periodic(2, 1, longest, half))
-    == :late(2)
+      is :late(why)
+    and why.task == 2
 }
 
 test "the rounds are shared by all the tasks, and running out of them is a refusal" {
   // The fast task tries windows of 1 and 3 ticks, and the slow one 1, 8 and 11.
   expect set_of([fast], max_rounds: 5).check(slow) is :fits(_)
-  expect refusal_of(set_of([fast], max_rounds: 4), slow) == :undecided(2)
-  expect refusal_of(set_of([], max_rounds: 0), fast) == :undecided(1)
+  expect refusal_of(set_of([fast], max_rounds: 4), slow) is :undecided(why) and why.task == 2
+  expect refusal_of(set_of([], max_rounds: 0), fast) is :undecided(why) and why.task == 1
 }

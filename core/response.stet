@@ -23,7 +23,7 @@ pub fn releases_in(task: Task, window: i128) -> i128 {
 }
 
 // The most processor time that other tasks can take from `task` in a window.
-fn interference_in(proposal: Proposal, task: Task, window: i128) -> i128 {
+pub fn interference_in(proposal: Proposal, task: Task, window: i128) -> i128 {
   var total: i128 = 0
   for at in 0..proposal.size() {
     other = proposal.task_at(at)

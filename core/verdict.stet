@@ -1,5 +1,6 @@
 // Decides whether a proposal is safe.
 
+import ./explanation { Explanation, explain }
 import ./proposal { Proposal }
 import ./response { worst_response }
 import ./task { Flaw, max_tasks }
@@ -7,10 +8,10 @@ import ./task { Flaw, max_tasks }
 // The answer to a proposal. Every case but `fits` is a refusal.
 pub type Verdict =
   | fits(Margins)
-  // The task with this id could miss a deadline.
-  | late(u32)
-  // The rounds ran out before the task with this id was found to be safe or late.
-  | undecided(u32)
+  // A job could miss its deadline. If several tasks could, this is the first in order of admission.
+  | late(Explanation)
+  // The rounds ran out before this job was found to be safe or late.
+  | undecided(Explanation)
   | invalid(Flaw)
   | duplicate_id
   | full
@@ -43,8 +44,8 @@ pub fn judge(proposal: Proposal, max_rounds: u32) -> Verdict {
       :responds_in(time) => {
         items[at] = Margin { task: task.id, response_time: time, spare_time: task.deadline - time }
       }
-      :late(_) => return :late(task.id)
-      :out_of_rounds(_) => return :undecided(task.id)
+      :late(job) => return :late(explain(proposal, task, job))
+      :out_of_rounds(job) => return :undecided(explain(proposal, task, job))
     }
   }
 

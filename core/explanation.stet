@@ -1,0 +1,72 @@
+// Says what delays a task.
+
+import ./blocking { Blocker, time_blocked_by, worst_blocker }
+import ./proposal { Proposal }
+import ./response { interference_in, period_start, releases_in, runs_ahead_of }
+import ./task { Task, max_tasks }
+
+// Sets the work that stands between a job and its deadline against the time that there is for it.
+// Both count from the start of a busy period, when the task's first job becomes ready. A number
+// that's too large for its field is given as UINT64_MAX, though the verdict used the exact one.
+pub data Explanation {
+  // The task's id.
+  task: u32,
+  // Which of its jobs in the busy period this is about, from 1. It's always the first unless the
+  // deadline is longer than the period.
+  job: u64,
+  // The time until that job's deadline. The task's own jitter has been taken off.
+  time_available: u64,
+  // The sum of `own_time`, the blocker's time and the preemptions' times.
+  time_needed: u64,
+  // The run time of that job and of those before it.
+  own_time: u64,
+  blocker: Blocker?,
+  preemptions: Preemptions,
+}
+
+// What a task of the same or a higher priority can ask for in the time available.
+pub data Preemption {
+  // Its id.
+  task: u32,
+  jobs: u64,
+  time: u64,
+}
+
+// The first `count` items are in use, in order of admission.
+pub data Preemptions { count: Int, items: [Preemption; max_tasks] }
+
+const no_preemption = Preemption { task: 0, jobs: 0, time: 0 }
+
+pub fn explain(proposal: Proposal, task: Task, job: i128) -> Explanation {
+  window = period_start(task, job) + task.deadline
+  own_time = job * task.run_time
+  blocker = worst_blocker(proposal, task)
+  needed = own_time + time_blocked_by(blocker) + interference_in(proposal, task, window)
+  Explanation {
+    task: task.id,
+    job: u64(job),
+    time_available: capped(window),
+    time_needed: capped(needed),
+    own_time: capped(own_time),
+    blocker,
+    preemptions: preemptions_in(proposal, task, window),
+  }
+}
+
+fn preemptions_in(proposal: Proposal, task: Task, window: i128) -> Preemptions {
+  var items = [no_preemption; max_tasks], count = 0
+  for at in 0..proposal.size() {
+    other = proposal.task_at(at)
+    if not runs_ahead_of(other, task) { continue }
+
+    jobs = releases_in(other, window)
+    time = capped(jobs * other.run_time)
+    items[count] = Preemption { task: other.id, jobs: capped(jobs), time }
+    count += 1
+  }
+
+  Preemptions { count, items }
+}
+
+// This is only for figures that are reported. Nothing is decided by a capped number.
+fn capped(number: i128) -> u64 { u64(min(number, u64.max_value())) }
