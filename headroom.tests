@@ -82,3 +82,9 @@ test "the rounds are shared by all the tasks, and running out of them is a refus
   expect refusal_of(set_of([fast], max_rounds: 4), slow) is :undecided(why) and why.task == 2
   expect refusal_of(set_of([], max_rounds: 0), fast) is :undecided(why) and why.task == 1
 }
+
+test "an overload is called one, even if the first late job is ages away" {
+  set = set_of([periodic(1, 2, 1000, 500)])
+  patient = Task { ..periodic(2, 1, 1000, 501), deadline: longest }
+  expect refusal_of(set, patient) is :overloaded(why) and (why.task, why.load_ppm) == (2, 1_001_000)
+}

@@ -1,6 +1,7 @@
 // Says what delays a task.
 
 import ./blocking { Blocker, time_blocked_by, worst_blocker }
+import ./load { load_in_millionths }
 import ./proposal { Proposal }
 import ./response { interference_in, period_start, releases_in, runs_ahead_of }
 import ./task { Task, max_tasks }
@@ -22,6 +23,8 @@ pub data Explanation {
   own_time: u64,
   blocker: Blocker?,
   preemptions: Preemptions,
+  // The share of the processor that the task and those that preempt it need, in millionths.
+  load_ppm: u32,
 }
 
 // What a task of the same or a higher priority can ask for in the time available.
@@ -50,6 +53,7 @@ pub fn explain(proposal: Proposal, task: Task, job: i128) -> Explanation {
     own_time: capped(own_time),
     blocker,
     preemptions: preemptions_in(proposal, task, window),
+    load_ppm: load_in_millionths(proposal, task),
   }
 }
 

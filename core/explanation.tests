@@ -21,6 +21,7 @@ test "each delay is named, and tasks that cause none are left out" {
   expect (why.task, why.job, why.time_available, why.time_needed) == (1, 1, 28, 32)
   expect why.own_time == 10 and why.blocker == Blocker { task: 4, lock: 2, time: 6 }
   expect preemptions_of(why) == [(2, 4, 12), (5, 1, 4)]
+  expect why.load_ppm == 713_334
 }
 
 test "a later job also waits for its own task's earlier ones" {

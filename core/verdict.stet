@@ -1,6 +1,7 @@
 // Decides whether a proposal is safe.
 
 import ./explanation { Explanation, explain }
+import ./load { is_overloaded }
 import ./proposal { Proposal }
 import ./response { worst_response }
 import ./task { Flaw, max_tasks }
@@ -10,7 +11,9 @@ pub type Verdict =
   | fits(Margins)
   // A job could miss its deadline. If several tasks could, this is the first in order of admission.
   | late(Explanation)
-  // The rounds ran out before this job was found to be safe or late.
+  // The rounds ran out at this job, but `load_ppm` shows that it or a later one could be late.
+  | overloaded(Explanation)
+  // The rounds ran out before this job was found to be safe or late. More rounds may settle it.
   | undecided(Explanation)
   | invalid(Flaw)
   | duplicate_id
@@ -45,7 +48,10 @@ pub fn judge(proposal: Proposal, max_rounds: u32) -> Verdict {
         items[at] = Margin { task: task.id, response_time: time, spare_time: task.deadline - time }
       }
       :late(job) => return :late(explain(proposal, task, job))
-      :out_of_rounds(job) => return :undecided(explain(proposal, task, job))
+      :out_of_rounds(job) => {
+        why = explain(proposal, task, job)
+        return if is_overloaded(proposal, task) { :overloaded(why) } else { :undecided(why) }
+      }
     }
   }
 

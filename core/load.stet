@@ -1,0 +1,30 @@
+// Measures how much of the processor a task and those that run ahead of it need in the long run.
+// If that's more than all of it, some job will be late, though finding which may take for ever.
+
+import ./proposal { Proposal }
+import ./response { runs_ahead_of }
+import ./task { Task }
+
+// Shares are counted in parts of this. They're rounded down, so an overload is never imagined.
+const whole_processor: i128 = 1 << 62
+
+fn share_of(task: Task) -> i128 { whole_processor * task.run_time / task.period }
+
+fn load_at(proposal: Proposal, task: Task) -> i128 {
+  var load = share_of(task)
+  for at in 0..proposal.size() {
+    other = proposal.task_at(at)
+    if runs_ahead_of(other, task) { load += share_of(other) }
+  }
+
+  load
+}
+
+pub fn is_overloaded(proposal: Proposal, task: Task) -> Bool {
+  load_at(proposal, task) > whole_processor
+}
+
+// This rounds up, so that even a slight overload shows as more than a million.
+pub fn load_in_millionths(proposal: Proposal, task: Task) -> u32 {
+  u32((load_at(proposal, task) * 1_000_000 + whole_processor - 1) / whole_processor)
+}
