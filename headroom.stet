@@ -13,8 +13,8 @@ pub type TaskSet { slots: [Task; max_tasks], count: Int, max_rounds: u32 }
 
 const vacant = Task { id: 0, priority: 0, period: 0, deadline: 0, run_time: 0 }
 
-// Makes an empty set. `max_rounds` limits the time that a verdict takes. A round is one pass over
-// the tasks, with at most one division for each.
+// Makes an empty set. `max_rounds` limits the time that a verdict takes. A round is at most two
+// passes over the tasks, with one division for each task in a pass.
 export fn TaskSet.new(max_rounds: u32) -> TaskSet {
   TaskSet { slots: [vacant; max_tasks], count: 0, max_rounds }
 }

@@ -17,10 +17,11 @@ pub fn runs_ahead_of(other: Task, task: Task) -> Bool {
   other.id != task.id and other.priority >= task.priority
 }
 
+// The most periods of a task that can start in a stretch of time.
+fn periods_in(task: Task, stretch: i128) -> i128 { (stretch + task.period - 1) / task.period }
+
 // The most jobs of a task that can become ready in a window.
-pub fn releases_in(task: Task, window: i128) -> i128 {
-  (window + task.jitter + task.period - 1) / task.period
-}
+pub fn releases_in(task: Task, window: i128) -> i128 { periods_in(task, window + task.jitter) }
 
 // The most processor time that other tasks can take from `task` in a window.
 pub fn interference_in(proposal: Proposal, task: Task, window: i128) -> i128 {
@@ -35,6 +36,20 @@ pub fn interference_in(proposal: Proposal, task: Task, window: i128) -> i128 {
 
 // When a job's period starts. For the first job, that's before the busy period begins.
 pub fn period_start(task: Task, job: i128) -> i128 { (job - 1) * task.period - task.jitter }
+
+// Whether the work of this many periods, leaving out jitter and blocking, fits in those periods.
+// Then the task loses no ground from one such stretch to the next. On a processor that's exactly
+// full, the busy period may never end, and only this shows that the worst has been seen.
+fn keeps_pace(proposal: Proposal, task: Task, jobs: i128) -> Bool {
+  stretch = jobs * task.period
+  var work = jobs * task.run_time
+  for at in 0..proposal.size() {
+    other = proposal.task_at(at)
+    if runs_ahead_of(other, task) { work += periods_in(other, stretch) * other.run_time }
+  }
+
+  work <= stretch
+}
 
 // Finds when each job is done, by widening a window until it holds all the work that's ready in it.
 // Each try uses up one round.
@@ -54,7 +69,10 @@ pub fn worst_response(proposal: Proposal, task: Task, edit rounds_left: u32) -> 
 
     // Once the jobs so far fit in their own periods, no later one can do worse than they did.
     worst = max(worst, response)
-    if window <= job * task.period { return :responds_in(u64(worst)) }
+    if window <= job * task.period or keeps_pace(proposal, task, job) {
+      return :responds_in(u64(worst))
+    }
+
     job += 1
   }
 

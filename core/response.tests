@@ -50,6 +50,12 @@ test "a task with jitter may fill the processor" {
   expect outcome_of(task, []) == :responds_in(35)
 }
 
+test "a processor that's exactly full is decided, though its busy period never ends" {
+  task = Task { ..periodic(1, 0, 2, 1), deadline: 3 }
+  other = Task { ..periodic(2, 0, 2, 1), jitter: 1, deadline: 3 }
+  expect outcome_of(task, [other]) == :responds_in(3)
+}
+
 test "the largest times are exact" {
   urgent = periodic(1, 2, longest, longest - 1)
   expect outcome_of(periodic(2, 1, longest, 1), [urgent]) == :responds_in(longest)

@@ -1,0 +1,116 @@
+// Compares the library with a slow model, which follows the textbook and shares none of its code.
+
+import ../core/task { Task }
+import ../headroom { TaskSet }
+
+// Small numbers make ties, shared locks and nearly full processors common.
+type Priority = Int where 0 <= it <= 3
+type Period = Int where 1 <= it <= 12
+type Stretch = Int where 1 <= it <= 4
+type Short = Int where 0 <= it <= 3
+type Slack = Int where 0 <= it <= 40
+
+data Sketch {
+  priority: Priority,
+  run_time: Stretch,
+  idle_time: Period,
+  jitter: Short,
+  slack: Slack,
+  holds: [Short; 2],
+}
+
+fn Sketch.period(self) -> Int { @run_time + @idle_time }
+
+// Makes a task with no flaws, whose times are all multiples of `unit`.
+fn task_from(sketch: Sketch, id: Int, unit: u64) -> Task {
+  var task = Task {
+    id: u32(id),
+    priority: i32(sketch.priority),
+    period: u64(sketch.period()) * unit,
+    deadline: u64(sketch.jitter + sketch.run_time + sketch.slack) * unit,
+    run_time: u64(sketch.run_time) * unit,
+    jitter: u64(sketch.jitter) * unit,
+  }
+
+  for lock, hold in sketch.holds {
+    task.lock_times[lock] = u64(min(hold, sketch.run_time)) * unit
+  }
+
+  task
+}
+
+fn model_blocking(sketches: [Sketch], me: Sketch) -> Int {
+  var waits: List<Int> = []
+  for lock in 0..2 {
+    users = sketches.filter(sketch => sketch.holds[lock] > 0)
+    ceiling = users.map(user => user.priority).max() else continue
+    for user in users {
+      if user.priority < me.priority <= ceiling { waits.push(min(user.holds[lock], user.run_time)) }
+    }
+  }
+
+  waits.max() else 0
+}
+
+// Plays the worst case a tick at a time, and returns the worst response of the jobs in it, or none
+// if one is late.
+fn model_response(sketches: [Sketch], index: Int) -> Int? {
+  me = sketches[index]
+  level = sketches.filter(other => other.priority >= me.priority)
+  var cycle = 1
+  for other in level { cycle = cycle / cycle.gcd(other.period()) * other.period() }
+  if level.sum(other => cycle / other.period() * other.run_time) > cycle { return none }
+
+  // The busy period may never end, but the releases repeat in each cycle.
+  var ahead = model_blocking(sketches, me), ticks_run = 0, worst = 0
+  for now in 0..3 * cycle + 100 {
+    for at, other in sketches {
+      if at == index or other.priority < me.priority { continue }
+
+      // Every job whose period starts within its jitter before tick 0 is ready at tick 0.
+      first = if now == 0 { 0 } else { now + other.jitter }
+      for tick in first..=now + other.jitter {
+        if tick % other.period() == 0 { ahead += other.run_time }
+      }
+    }
+
+    started = ticks_run / me.run_time * me.period() - me.jitter
+    if started > now and ahead == 0 { break }
+    if now + 1 - started > me.jitter + me.run_time + me.slack { return none }
+    if started <= now { worst = max(worst, now + 1 - started) }
+    if ahead > 0 { ahead -= 1 } else { ticks_run += 1 }
+  }
+
+  worst
+}
+
+fn expect_model_verdicts(sketches: [Sketch], unit: u64) {
+  var set = TaskSet.new(u32.max_value()), admitted = List<Sketch>()
+  for sketch in sketches {
+    proposed = admitted + [sketch]
+    responses = List.filled_by(proposed.size, at => model_response(proposed, at))
+    verdict = set.admit(task_from(sketch, admitted.size, unit))
+    if responses.find_where(response => response is none) is some(first_late) {
+      expect verdict is :late(why) and why.task == first_late
+      continue
+    }
+
+    expect verdict is :fits(margins)
+      and margins.items[..margins.count].map(item => item.response_time)
+        == responses.filter_map(response => response).map(ticks => u64(ticks) * unit)
+    admitted.push(sketch)
+  }
+
+  expect set.tasks().size == admitted.size
+}
+
+test "verdicts and response times match the model's" (sketches: [Sketch; 5]) {
+  expect_model_verdicts(sketches, unit: 1)
+}
+
+// The longest deadline is 47 units, which only just fits in 64 bits, and later jobs' don't.
+test "they still match when every time is scaled up to the edge of 64 bits" (
+  sketches: [Sketch; 5],
+) {
+  expect_model_verdicts(sketches, unit: u64.max_value() / 47)
+}
