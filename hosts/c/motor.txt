@@ -1,0 +1,18 @@
+Add the vibration log every 1500 us, holding the ADC lock for 40 us?
+  Refused: the current loop could be late. It may need 65 us, and has 50.
+      25 us of its own work
+      40 us while the vibration log holds the ADC lock
+Add the vibration log every 1500 us, holding the ADC lock for 10 us?
+  Refused: the thermal model could be late. It may need 8720 us, and has 8000.
+     900 us of its own work
+    2000 us for 80 jobs of the current loop
+    1800 us for 9 jobs of the speed loop
+    1500 us for 5 jobs of the CAN bus
+    2520 us for 6 jobs of the vibration log
+Add the vibration log every 2000 us, holding the ADC lock for 10 us?
+  Admitted.
+    current loop   done within   35 us, with   15 us to spare
+    speed loop     done within  305 us, with  295 us to spare
+    CAN bus        done within  880 us, with 1120 us to spare
+    thermal model  done within 5685 us, with 2315 us to spare
+    vibration log  done within 1600 us, with  400 us to spare

@@ -1,0 +1,18 @@
+#!/bin/sh
+# Builds the library for C, and runs its callers. It runs in the package's folder.
+set -eu
+
+stet build --lib c --freestanding headroom.stet -o dist/c
+cc -O2 -ffreestanding -c dist/c/headroom_rt.c -o dist/c/headroom_rt.o
+
+# Builds dist/NAME from hosts/c/NAME.c and any other files.
+build() {
+  name=$1
+  shift
+  cc -O2 -Wall -Wextra -Werror -iquote dist/c "hosts/c/$name.c" "$@" \
+    dist/c/headroom_rt.o dist/c/libheadroom.a -o "dist/$name"
+}
+
+build motor
+dist/motor > dist/motor.txt
+diff hosts/c/motor.txt dist/motor.txt
