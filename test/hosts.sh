@@ -16,3 +16,6 @@ build() {
 build motor
 dist/motor > dist/motor.txt
 diff hosts/c/motor.txt dist/motor.txt
+
+build predictions hosts/c/kernel.c
+dist/predictions
