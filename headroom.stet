@@ -1,6 +1,7 @@
 // Tells a real-time kernel whether a new periodic task can join without making any task late.
 
 import ./core/proposal { Proposal }
+import ./core/suggestion { Search }
 import ./core/task { Task, max_tasks }
 import ./core/verdict { Verdict, judge }
 
@@ -36,4 +37,12 @@ export fn TaskSet.admit(edit self, task: Task) -> Verdict {
   }
 
   verdict
+}
+
+// Returns the task with the shortest period at which it would fit, which is its own if it fits
+// already, or none if slowing it doesn't help. With `moves_deadline`, its deadline grows by as many
+// ticks as its period. This admits nothing, and takes as long as up to 66 verdicts.
+export fn TaskSet.suggest_period(self, task: Task, moves_deadline: Bool) -> Task? {
+  proposal = Proposal { admitted: @tasks(), newcomer: task }
+  Search { proposal, moves_deadline, max_rounds: @max_rounds }.fastest_fit()
 }

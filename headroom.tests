@@ -88,3 +88,32 @@ test "an overload is called one, even if the first late job is ages away" {
   patient = Task { ..periodic(2, 1, 1000, 501), deadline: longest }
   expect refusal_of(set, patient) is :overloaded(why) and (why.task, why.load_ppm) == (2, 1_001_000)
 }
+
+test "a suggestion has the shortest period that fits" {
+  set = set_of([fast, slow])
+  task = periodic(3, 20, 8, 3)
+  expect set.suggest_period(task, moves_deadline: false) == Task { ..task, period: 10 }
+  expect set.suggest_period(task, moves_deadline: true) == periodic(3, 20, 10, 3)
+}
+
+test "a task that fits already is suggested as it is" {
+  expect set_of([fast]).suggest_period(slow, moves_deadline: each(false, true)) == slow
+}
+
+test "a deadline is only relaxed if the kernel allows it" {
+  set = set_of([fast, slow])
+  task = periodic(3, 0, 12, 3)
+  expect set.suggest_period(task, moves_deadline: false) is none
+  expect set.suggest_period(task, moves_deadline: true) == periodic(3, 0, 14, 3)
+}
+
+test "no period is suggested if a lock or an id is the trouble" {
+  set = set_of([holding(fast, 0, 1)])
+  expect set.suggest_period(each(holding(slow, 0, 5), fast), moves_deadline: true) is none
+}
+
+test "the search reaches the longest period that there is" {
+  set = set_of([periodic(1, 2, longest, longest - 1)])
+  expect set.suggest_period(periodic(2, 1, 1, 1), moves_deadline: true)
+    == periodic(2, 1, longest, 1)
+}

@@ -1,7 +1,7 @@
 // Compares the library with a slow model, which follows the textbook and shares none of its code.
 
 import ../core/task { Task }
-import ../headroom { TaskSet }
+import ../headroom { TaskSet, default_max_rounds }
 
 // Small numbers make ties, shared locks and nearly full processors common.
 type Priority = Int where 0 <= it <= 3
@@ -113,4 +113,26 @@ test "they still match when every time is scaled up to the edge of 64 bits" (
   sketches: [Sketch; 5],
 ) {
   expect_model_verdicts(sketches, unit: u64.max_value() / 47)
+}
+
+test "a suggestion is the first period that fits, counting up a tick at a time" (
+  sketches: [Sketch; 4],
+  moves_deadline: Bool,
+) {
+  var set = TaskSet.new(default_max_rounds)
+  for id in 1..4 { _ = set.admit(task_from(sketches[id], id, unit: 1)) }
+
+  var task = task_from(sketches[0], 0, unit: 1)
+  suggestion = set.suggest_period(task, moves_deadline)
+  for _ in 0..200 {
+    if set.check(task) is :fits(_) {
+      expect suggestion == task
+      return
+    }
+
+    task.period += 1
+    if moves_deadline { task.deadline += 1 }
+  }
+
+  expect not (suggestion is some(slower) and slower.period < task.period)
 }

@@ -84,6 +84,8 @@ int main(void) {
   logger.lock_times.data[ADC] = 10;
   if (propose(&set, &logger)) return 0;
 
-  logger.period = logger.deadline = 2000;
-  return propose(&set, &logger) ? 0 : 1;
+  headroom_TaskOrNone slower = headroom_TaskSet_suggest_period(&set, &logger, true);
+  if (!slower.is_some) return 1;
+  printf("The shortest period that fits is %" PRIu64 " us.\n", slower.value.period);
+  return propose(&set, &slower.value) ? 0 : 1;
 }

@@ -9,10 +9,11 @@ Add the vibration log every 1500 us, holding the ADC lock for 10 us?
     1800 us for 9 jobs of the speed loop
     1500 us for 5 jobs of the CAN bus
     2520 us for 6 jobs of the vibration log
-Add the vibration log every 2000 us, holding the ADC lock for 10 us?
+The shortest period that fits is 1600 us.
+Add the vibration log every 1600 us, holding the ADC lock for 10 us?
   Admitted.
     current loop   done within   35 us, with   15 us to spare
     speed loop     done within  305 us, with  295 us to spare
     CAN bus        done within  880 us, with 1120 us to spare
-    thermal model  done within 5685 us, with 2315 us to spare
-    vibration log  done within 1600 us, with  400 us to spare
+    thermal model  done within 7750 us, with  250 us to spare
+    vibration log  done within 1600 us, with    0 us to spare

@@ -1,0 +1,42 @@
+// Looks for a slower period at which a newcomer would fit.
+
+import ./proposal { Proposal }
+import ./task { Task }
+import ./verdict { judge }
+
+// The question that the search asks again and again, with only the period changing.
+pub data Search { proposal: Proposal, moves_deadline: Bool, max_rounds: u32 }
+
+// The most ticks that can be added before a time leaves its 64 bits.
+fn Search.max_extra(self) -> u64 {
+  task = @proposal.newcomer
+  u64.max_value() - if @moves_deadline { max(task.period, task.deadline) } else { task.period }
+}
+
+fn Search.slowed_by(self, extra: u64) -> Task {
+  task = @proposal.newcomer
+  deadline = if @moves_deadline { task.deadline + extra } else { task.deadline }
+  Task { ..task, period: task.period + extra, deadline }
+}
+
+fn Search.fits_with(self, extra: u64) -> Bool {
+  slower = @slowed_by(extra)
+  judge(Proposal { admitted: @proposal.admitted, newcomer: slower }, @max_rounds) is :fits(_)
+}
+
+// Slowing a task never makes anyone later, so the range can be halved until one period is left.
+pub fn Search.fastest_fit(self) -> Task? {
+  if @fits_with(0) { return @slowed_by(0) }
+
+  var refused: u64 = 0, accepted = @max_extra()
+  if not @fits_with(accepted) { return none }
+
+  for _ in 0..64 {
+    if accepted - refused <= 1 { break }
+
+    middle = refused + (accepted - refused) / 2
+    if @fits_with(middle) { accepted = middle } else { refused = middle }
+  }
+
+  @slowed_by(accepted)
+}
