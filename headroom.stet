@@ -39,6 +39,16 @@ export fn TaskSet.admit(edit self, task: Task) -> Verdict {
   verdict
 }
 
+// Takes a task out of the set, and returns whether it was there. Its last job still delays the
+// others, so wait until the processor has been idle since then before admitting a task in its
+// place.
+export fn TaskSet.remove(edit self, id: u32) -> Bool {
+  found = @tasks().find_where(task => task.id == id) else return false
+  for at in found + 1..@count { @slots[at - 1] = @slots[at] }
+  @count -= 1
+  true
+}
+
 // Returns the task with the shortest period at which it would fit, which is its own if it fits
 // already, or none if slowing it doesn't help. With `moves_deadline`, its deadline grows by as many
 // ticks as its period. This admits nothing, and takes as long as up to 66 verdicts.

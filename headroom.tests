@@ -89,6 +89,22 @@ test "an overload is called one, even if the first late job is ages away" {
   expect refusal_of(set, patient) is :overloaded(why) and (why.task, why.load_ppm) == (2, 1_001_000)
 }
 
+test "removing a task makes room, and keeps the others in order" {
+  middle = periodic(3, 20, 12, 3)
+  var set = set_of([fast, slow, middle])
+  expect not set.remove(9) and set.tasks() == [fast, slow, middle]
+  expect set.remove(fast.id) and set.tasks() == [slow, middle]
+  expect margins_in(set.admit(fast)) == [(2, 20, 0), (3, 6, 6), (1, 3, 4)]
+  expect set.remove(fast.id) and set.remove(slow.id) and set.remove(middle.id)
+  expect set.tasks().is_empty() and not set.remove(middle.id)
+}
+
+test "removing a task lowers the ceilings that it had raised" {
+  var set = set_of([holding(periodic(3, 40, 1000, 1), 0, 1), holding(slow, 0, 5)])
+  expect refusal_of(set, fast) is :late(_)
+  expect set.remove(3) and set.admit(fast) is :fits(_)
+}
+
 test "a suggestion has the shortest period that fits" {
   set = set_of([fast, slow])
   task = periodic(3, 20, 8, 3)
