@@ -19,3 +19,6 @@ diff hosts/c/motor.txt dist/motor.txt
 
 build predictions hosts/c/kernel.c
 dist/predictions
+
+build limits hosts/c/kernel.c
+dist/limits

@@ -1,18 +1,10 @@
 // Proposes random tasks, and checks each of the library's answers against the simulated kernel.
 #include <stdio.h>
-#include <stdlib.h>
 #include <string.h>
+#include "check.h"
 #include "kernel.h"
 
 enum { SETS = 1500, PROPOSALS_PER_SET = 10, TICKS = 1500 };
-
-#define CHECK(condition)                                                     \
-  do {                                                                       \
-    if (!(condition)) {                                                      \
-      fprintf(stderr, "%s:%d: false: %s\n", __FILE__, __LINE__, #condition); \
-      exit(1);                                                               \
-    }                                                                        \
-  } while (0)
 
 static headroom_Task random_task(uint32_t id) {
   // These all divide 120, so a run covers the whole pattern of releases many times.
