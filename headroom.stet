@@ -1,6 +1,10 @@
 // Tells a real-time kernel whether a new periodic task can join without making any task late.
 
+// A panic would stop the kernel.
+must not panic
+
 import ./core/proposal { Proposal }
+import ./core/rules { is_sound }
 import ./core/suggestion { Search }
 import ./core/task { Task, max_tasks }
 import ./core/verdict { Verdict, judge }
@@ -11,6 +15,7 @@ export const default_max_rounds = 20_000
 // The admitted tasks. It owns no memory, so the kernel can keep it anywhere and needn't free it.
 pub type TaskSet { slots: [Task; max_tasks], count: Int, max_rounds: u32 }
   where 0 <= count <= max_tasks
+  claim every task in @slots[..@count] { is_sound(task) }
 
 const vacant = Task { id: 0, priority: 0, period: 0, deadline: 0, run_time: 0 }
 
@@ -25,6 +30,8 @@ export fn TaskSet.tasks(self) -> [Task] { @slots[..@count] }
 
 // Says whether a task would fit, without admitting it.
 export fn TaskSet.check(self, task: Task) -> Verdict {
+  claim if result is :fits(_) { is_sound(task) and @count < max_tasks }
+
   judge(Proposal { admitted: @tasks(), newcomer: task }, @max_rounds)
 }
 

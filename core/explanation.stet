@@ -3,7 +3,8 @@
 import ./blocking { Blocker, time_blocked_by, worst_blocker }
 import ./load { load_in_millionths }
 import ./proposal { Proposal }
-import ./response { interference_in, period_start, releases_in, runs_ahead_of }
+import ./response { interference_in, max_job, max_window, period_start, releases_in, runs_ahead_of }
+import ./rules { is_sound }
 import ./task { Task, max_tasks }
 
 // Sets the work that stands between a job and its deadline against the time that there is for it.
@@ -41,6 +42,8 @@ pub data Preemptions { count: Int, items: [Preemption; max_tasks] }
 const no_preemption = Preemption { task: 0, jobs: 0, time: 0 }
 
 pub fn explain(proposal: Proposal, task: Task, job: i128) -> Explanation {
+  proved require proposal.is_valid(), is_sound(task), 1 <= job <= max_job
+
   window = period_start(task, job) + task.deadline
   own_time = job * task.run_time
   blocker = worst_blocker(proposal, task)
@@ -58,6 +61,8 @@ pub fn explain(proposal: Proposal, task: Task, job: i128) -> Explanation {
 }
 
 fn preemptions_in(proposal: Proposal, task: Task, window: i128) -> Preemptions {
+  proved require proposal.is_valid(), 0 <= window <= max_window
+
   var items = [no_preemption; max_tasks], count = 0
   for at in 0..proposal.size() {
     other = proposal.task_at(at)
@@ -73,4 +78,8 @@ fn preemptions_in(proposal: Proposal, task: Task, window: i128) -> Preemptions {
 }
 
 // This is only for figures that are reported. Nothing is decided by a capped number.
-fn capped(number: i128) -> u64 { u64(min(number, u64.max_value())) }
+fn capped(number: i128) -> u64 {
+  proved require number >= 0
+
+  u64(min(number, u64.max_value()))
+}

@@ -3,16 +3,27 @@
 
 import ./proposal { Proposal }
 import ./response { runs_ahead_of }
-import ./task { Task }
+import ./rules { is_sound }
+import ./task { Task, max_tasks }
 
 // Shares are counted in parts of this. They're rounded down, so an overload is never imagined.
 const whole_processor: i128 = 1 << 62
 
-fn share_of(task: Task) -> i128 { whole_processor * task.run_time / task.period }
+fn share_of(task: Task) -> i128 {
+  proved require is_sound(task)
+  claim 0 <= result <= whole_processor
+
+  whole_processor * task.run_time / task.period
+}
 
 fn load_at(proposal: Proposal, task: Task) -> i128 {
+  proved require proposal.is_valid(), is_sound(task)
+  claim 0 <= result <= whole_processor * (max_tasks + 1)
+
   var load = share_of(task)
   for at in 0..proposal.size() {
+    invariant 0 <= load <= whole_processor * (at + 1)
+
     other = proposal.task_at(at)
     if runs_ahead_of(other, task) { load += share_of(other) }
   }
@@ -21,10 +32,14 @@ fn load_at(proposal: Proposal, task: Task) -> i128 {
 }
 
 pub fn is_overloaded(proposal: Proposal, task: Task) -> Bool {
+  proved require proposal.is_valid(), is_sound(task)
+
   load_at(proposal, task) > whole_processor
 }
 
 // This rounds up, so that even a slight overload shows as more than a million.
 pub fn load_in_millionths(proposal: Proposal, task: Task) -> u32 {
+  proved require proposal.is_valid(), is_sound(task)
+
   u32((load_at(proposal, task) * 1_000_000 + whole_processor - 1) / whole_processor)
 }

@@ -1,6 +1,7 @@
 // Looks for a slower period at which a newcomer would fit.
 
 import ./proposal { Proposal }
+import ./rules { is_sound }
 import ./task { Task }
 import ./verdict { judge }
 
@@ -14,18 +15,25 @@ fn Search.max_extra(self) -> u64 {
 }
 
 fn Search.slowed_by(self, extra: u64) -> Task {
+  proved require extra <= @max_extra()
+
   task = @proposal.newcomer
   deadline = if @moves_deadline { task.deadline + extra } else { task.deadline }
   Task { ..task, period: task.period + extra, deadline }
 }
 
 fn Search.fits_with(self, extra: u64) -> Bool {
+  proved require every task in @proposal.admitted { is_sound(task) }
+  proved require extra <= @max_extra()
+
   slower = @slowed_by(extra)
   judge(Proposal { admitted: @proposal.admitted, newcomer: slower }, @max_rounds) is :fits(_)
 }
 
 // Slowing a task never makes anyone later, so the range can be halved until one period is left.
 pub fn Search.fastest_fit(self) -> Task? {
+  proved require every task in @proposal.admitted { is_sound(task) }
+
   if @fits_with(0) { return @slowed_by(0) }
 
   var refused: u64 = 0, accepted = @max_extra()

@@ -1,5 +1,7 @@
 // What the kernel says about a task.
 
+import ./rules { is_sound }
+
 // How many tasks a set can hold.
 export const max_tasks = 64
 
@@ -39,6 +41,8 @@ pub type Flaw =
 
 // These are tested here, and not by a `where`, since breaking that would abort the kernel.
 pub fn Task.flaw(self) -> Flaw? {
+  claim (result is none) == is_sound(self)
+
   if @period == 0 { return :zero_period }
   if @run_time == 0 { return :zero_run_time }
   if @run_time > @period { return :run_time_over_period }

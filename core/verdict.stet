@@ -4,6 +4,7 @@ import ./explanation { Explanation, explain }
 import ./load { is_overloaded }
 import ./proposal { Proposal }
 import ./response { worst_response }
+import ./rules { is_sound }
 import ./task { Flaw, max_tasks }
 
 // The answer to a proposal. Every case but `fits` is a refusal.
@@ -35,6 +36,9 @@ pub data Margins { count: Int, items: [Margin; max_tasks] }
 const no_margin = Margin { task: 0, response_time: 0, spare_time: 0 }
 
 pub fn judge(proposal: Proposal, max_rounds: u32) -> Verdict {
+  proved require every task in proposal.admitted { is_sound(task) }
+  claim if result is :fits(_) { proposal.is_valid() }
+
   if proposal.newcomer.flaw() is some(flaw) { return :invalid(flaw) }
   if proposal.admitted.any(task => task.id == proposal.newcomer.id) { return :duplicate_id }
   if proposal.size() > max_tasks { return :full }
