@@ -3,11 +3,12 @@
 // A panic would stop the kernel.
 must not panic
 
+import cost
 import ./core/proposal { Proposal }
 import ./core/rules { is_sound }
 import ./core/suggestion { Search }
 import ./core/task { Task, max_tasks }
-import ./core/verdict { Verdict, judge }
+import ./core/verdict { Verdict, judge, max_steps }
 
 // A limit on rounds that ordinary sets stay far below.
 export const default_max_rounds = 20_000
@@ -31,12 +32,17 @@ export fn TaskSet.tasks(self) -> [Task] { @slots[..@count] }
 // Says whether a task would fit, without admitting it.
 export fn TaskSet.check(self, task: Task) -> Verdict {
   claim if result is :fits(_) { is_sound(task) and @count < max_tasks }
+  claim cost.steps() <= max_steps(@max_rounds)
+  claim never allocates
 
   judge(Proposal { admitted: @tasks(), newcomer: task }, @max_rounds)
 }
 
 // Admits a task if it fits. Otherwise the set is untouched.
 export fn TaskSet.admit(edit self, task: Task) -> Verdict {
+  claim cost.steps() <= max_steps(@max_rounds) + 100
+  claim never allocates
+
   verdict = @check(task)
   if verdict is :fits(_) {
     @slots[@count] = task
@@ -50,6 +56,9 @@ export fn TaskSet.admit(edit self, task: Task) -> Verdict {
 // others, so wait until the processor has been idle since then before admitting a task in its
 // place.
 export fn TaskSet.remove(edit self, id: u32) -> Bool {
+  claim cost.steps() <= 2000
+  claim never allocates
+
   found = @tasks().find_where(task => task.id == id) else return false
   for at in found + 1..@count { @slots[at - 1] = @slots[at] }
   @count -= 1
@@ -60,6 +69,9 @@ export fn TaskSet.remove(edit self, id: u32) -> Bool {
 // already, or none if slowing it doesn't help. With `moves_deadline`, its deadline grows by as many
 // ticks as its period. This admits nothing, and takes as long as up to 66 verdicts.
 export fn TaskSet.suggest_period(self, task: Task, moves_deadline: Bool) -> Task? {
+  claim cost.steps() <= 66 * (max_steps(@max_rounds) + 100)
+  claim never allocates
+
   proposal = Proposal { admitted: @tasks(), newcomer: task }
   Search { proposal, moves_deadline, max_rounds: @max_rounds }.fastest_fit()
 }

@@ -5,7 +5,7 @@ import ./task { Task, max_tasks }
 
 // It only borrows the tasks, so asking a question neither changes the set nor copies it to the
 // kernel's stack.
-pub data Proposal { admitted: [Task], newcomer: read Task }
+pub data Proposal { admitted: [Task], newcomer: read Task } where admitted.size <= max_tasks
 
 pub spec fn Proposal.tasks(self) -> [Task] { @admitted + [@newcomer] }
 

@@ -5,6 +5,7 @@
 // they can be. A window is a stretch of time from that moment. Times are i128s here, which no sum
 // of the kernel's 64-bit times can overflow.
 
+import cost
 import ./blocking { time_blocked_by, worst_blocker }
 import ./proposal { Proposal }
 import ./rules { is_sound }
@@ -89,6 +90,9 @@ pub fn worst_response(proposal: Proposal, task: Task, edit rounds_left: u32) -> 
     :responds_in(time) => time <= task.deadline
     :late(job) | :out_of_rounds(job) => 1 <= job <= max_job
   }
+
+  claim rounds_left <= old rounds_left
+  claim cost.steps() <= 4400 + 130 * (old rounds_left - rounds_left)
 
   blocking = time_blocked_by(worst_blocker(proposal, task))
   var job: i128 = 1, window: i128 = 1, worst: i128 = 0

@@ -1,5 +1,6 @@
 // Decides whether a proposal is safe.
 
+import cost
 import ./explanation { Explanation, explain }
 import ./load { is_overloaded }
 import ./proposal { Proposal }
@@ -35,9 +36,13 @@ pub data Margins { count: Int, items: [Margin; max_tasks] }
 
 const no_margin = Margin { task: 0, response_time: 0, spare_time: 0 }
 
+// The most work that a verdict takes, whatever the tasks are. A step is about one pass of a loop.
+pub spec fn max_steps(max_rounds: Int) -> Int { 300_000 + 130 * max_rounds }
+
 pub fn judge(proposal: Proposal, max_rounds: u32) -> Verdict {
   proved require every task in proposal.admitted { is_sound(task) }
   claim if result is :fits(_) { proposal.is_valid() }
+  claim cost.steps() <= max_steps(max_rounds)
 
   if proposal.newcomer.flaw() is some(flaw) { return :invalid(flaw) }
   if proposal.admitted.any(task => task.id == proposal.newcomer.id) { return :duplicate_id }
@@ -46,6 +51,9 @@ pub fn judge(proposal: Proposal, max_rounds: u32) -> Verdict {
   // Everyone is looked at, since a newcomer's locks can delay even the most urgent task.
   var items = [no_margin; max_tasks], rounds_left = max_rounds
   for at in 0..proposal.size() {
+    invariant rounds_left <= max_rounds
+    invariant cost.steps() <= 200 + 4500 * at + 130 * (max_rounds - rounds_left)
+
     task = proposal.task_at(at)
     match worst_response(proposal, task, edit rounds_left) {
       :responds_in(time) => {
