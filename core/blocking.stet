@@ -1,6 +1,7 @@
 // Finds how long a task can be held up by a less urgent one, under priority ceiling locking.
 
 import ./proposal { Proposal }
+import ./rules { blocking, time_holding, wait_for }
 import ./task { Task, max_locks }
 
 // A less urgent task that keeps the processor while it holds a lock.
@@ -11,10 +12,19 @@ pub data Blocker {
   time: u64,
 }
 
+// The task that it names does hold up `task` with that lock, for that time.
+pub spec fn is_real(blocker: Blocker, tasks: [Task], task: Task) -> Bool {
+  blocker.lock < max_locks and any holder in tasks {
+    holder.id == blocker.task and wait_for(tasks, task, holder, blocker.lock) == blocker.time > 0
+  }
+}
+
 // A lock's ceiling is the priority of the most urgent task that takes it. So a lock can hold up a
 // task that never takes it.
 fn ceiling_reaches(proposal: Proposal, lock: Int, priority: i32) -> Bool {
   require 0 <= lock < max_locks
+  claim result
+    == any user in proposal.tasks() { time_holding(user, lock) > 0 and user.priority >= priority }
 
   for at in 0..proposal.size() {
     user = proposal.task_at(at)
@@ -26,11 +36,29 @@ fn ceiling_reaches(proposal: Proposal, lock: Int, priority: i32) -> Bool {
 
 // The ceilings let only one such hold into a busy period, so the longest is the worst case.
 pub fn worst_blocker(proposal: Proposal, task: Task) -> Blocker? {
+  spec tasks = proposal.tasks()
+  claim time_blocked_by(result) == blocking(tasks, task)
+  claim if result is some(blocker) { is_real(blocker, tasks, task) }
+
   var worst: Blocker? = none
   for lock in 0..max_locks {
+    invariant if worst is some(blocker) { is_real(blocker, tasks, task) }
+    invariant every holder in tasks {
+      every done in 0..lock {
+        wait_for(tasks, task, holder, done) <= time_blocked_by(worst)
+      }
+    }
+
     if not ceiling_reaches(proposal, lock, task.priority) { continue }
 
+    spec worst_before = time_blocked_by(worst)
     for at in 0..proposal.size() {
+      invariant time_blocked_by(worst) >= worst_before
+      invariant if worst is some(blocker) { is_real(blocker, tasks, task) }
+      invariant every done in 0..at {
+        wait_for(tasks, task, tasks[done], lock) <= time_blocked_by(worst)
+      }
+
       holder = proposal.task_at(at)
       time = holder.lock_times[lock]
       if holder.priority < task.priority and time > time_blocked_by(worst) {
