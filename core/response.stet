@@ -7,8 +7,12 @@
 
 import cost
 import ./blocking { time_blocked_by, worst_blocker }
+import ./lemmas
 import ./proposal { Proposal }
-import ./rules { is_sound }
+import ./rules {
+  can_preempt, demand, interference, is_done_by, is_on_time, is_sound, is_worst_response,
+  most_periods, responds_within,
+}
 import ./task { Task, max_tasks }
 
 // Each job takes at least one round, and the rounds are counted in 32 bits.
@@ -22,6 +26,8 @@ pub type Outcome = responds_in(u64) | late(i128) | out_of_rounds(i128)
 
 // A task of the same priority counts, since the kernel may break a tie either way.
 pub fn runs_ahead_of(other: Task, task: Task) -> Bool {
+  claim result == can_preempt(other, task)
+
   other.id != task.id and other.priority >= task.priority
 }
 
@@ -29,6 +35,7 @@ pub fn runs_ahead_of(other: Task, task: Task) -> Bool {
 fn periods_in(task: Task, stretch: i128) -> i128 {
   proved require is_sound(task), 0 <= stretch <= 2 * max_window
   claim 0 <= result <= stretch and 0 <= result * task.run_time <= stretch + task.period
+  claim result == most_periods(task, stretch)
 
   (stretch + task.period - 1) / task.period
 }
@@ -37,6 +44,7 @@ fn periods_in(task: Task, stretch: i128) -> i128 {
 pub fn releases_in(task: Task, window: i128) -> i128 {
   proved require is_sound(task), 0 <= window <= max_window
   claim 0 <= result and 0 <= result * task.run_time <= 2 * max_window
+  claim result == most_periods(task, window + task.jitter)
 
   periods_in(task, window + task.jitter)
 }
@@ -45,10 +53,12 @@ pub fn releases_in(task: Task, window: i128) -> i128 {
 pub fn interference_in(proposal: Proposal, task: Task, window: i128) -> i128 {
   proved require proposal.is_valid(), 0 <= window <= max_window
   claim 0 <= result <= 2 * max_window * max_tasks
+  claim result == interference(proposal.tasks(), task, window)
 
   var total: i128 = 0
   for at in 0..proposal.size() {
     invariant 0 <= total <= 2 * max_window * at
+    invariant total == interference(proposal.tasks()[..at], task, window)
 
     other = proposal.task_at(at)
     if runs_ahead_of(other, task) { total += releases_in(other, window) * other.run_time }
@@ -69,11 +79,16 @@ pub fn period_start(task: Task, job: i128) -> i128 {
 // full, the busy period may never end, and only this shows that the worst has been seen.
 fn keeps_pace(proposal: Proposal, task: Task, jobs: i128) -> Bool {
   proved require proposal.is_valid(), 1 <= jobs <= max_job
+  claim result
+    == (jobs * task.run_time + lemmas.steady_work(proposal.tasks(), task, jobs * task.period)
+      <= jobs * task.period)
 
   stretch = jobs * task.period
   var work = jobs * task.run_time
   for at in 0..proposal.size() {
     invariant 0 <= work <= 2 * max_window * (at + 1)
+    invariant work
+      == jobs * task.run_time + lemmas.steady_work(proposal.tasks()[..at], task, stretch)
 
     other = proposal.task_at(at)
     if runs_ahead_of(other, task) { work += periods_in(other, stretch) * other.run_time }
@@ -85,23 +100,32 @@ fn keeps_pace(proposal: Proposal, task: Task, jobs: i128) -> Bool {
 // Finds when each job is done, by widening a window until it holds all the work that's ready in it.
 // Each try uses up one round.
 pub fn worst_response(proposal: Proposal, task: Task, edit rounds_left: u32) -> Outcome {
+  spec tasks = proposal.tasks()
   proved require proposal.is_valid(), is_sound(task)
   claim match result {
-    :responds_in(time) => time <= task.deadline
-    :late(job) | :out_of_rounds(job) => 1 <= job <= max_job
+    :responds_in(time) => time <= task.deadline and is_worst_response(tasks, task, time)
+    :late(job) => 1 <= job <= max_job and not is_on_time(tasks, task, job, task.deadline)
+    :out_of_rounds(job) => 1 <= job <= max_job and rounds_left == 0
   }
 
   claim rounds_left <= old rounds_left
   claim cost.steps() <= 4400 + 130 * (old rounds_left - rounds_left)
 
   blocking = time_blocked_by(worst_blocker(proposal, task))
+  proof lemmas.interference_grows(tasks, task, 1, 1)
+  proof lemmas.one_job_refutes(tasks, task, 1, -1)
   var job: i128 = 1, window: i128 = 1, worst: i128 = 0
   while rounds_left > 0 {
     invariant 1 <= job <= max_job - rounds_left
     invariant 1 <= window <= max_window and 0 <= worst <= task.deadline
+    invariant not is_done_by(tasks, task, job, window - 1)
+    invariant window <= demand(tasks, task, job, window)
+    invariant every done in 1..job { is_on_time(tasks, task, done, worst) }
+    invariant not responds_within(tasks, task, worst - 1)
 
     rounds_left -= 1
     needed = blocking + job * task.run_time + interference_in(proposal, task, window)
+    proof lemmas.widening_skips_nothing(tasks, task, job, window)
     response = needed - period_start(task, job)
     if response > task.deadline { return :late(job) }
 
@@ -112,7 +136,12 @@ pub fn worst_response(proposal: Proposal, task: Task, edit rounds_left: u32) -> 
 
     // Once the jobs so far fit in their own periods, no later one can do worse than they did.
     worst = max(worst, response)
+    proof lemmas.one_job_refutes(tasks, task, job, response - 1)
+    prove is_on_time(tasks, task, job, worst)
+    prove every done in 1..=job { is_on_time(tasks, task, done, worst) }
     if window <= job * task.period or keeps_pace(proposal, task, job) {
+      proof lemmas.interference_grows(tasks, task, window, window)
+      proof lemmas.first_jobs_are_worst(tasks, task, job, min(window, job * task.period), worst)
       return :responds_in(u64(worst))
     }
 

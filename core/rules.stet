@@ -42,6 +42,53 @@ spec fn longest_wait_for(tasks: [Task], task: Task, holder: Task) -> Int {
   largest(range_list(0, max_locks).map(lock => wait_for(tasks, task, holder, lock)))
 }
 
+pub spec fn can_preempt(other: Task, task: Task) -> Bool {
+  other.id != task.id and other.priority >= task.priority
+}
+
+// The most periods of a task that can start in a stretch of time.
+pub spec fn most_periods(task: Task, stretch: Int) -> Int {
+  if task.period > 0 { stretch.ceil_div(task.period) } else { 0 }
+}
+
+// The run time of the jobs whose periods start in a stretch of time, if they can preempt `task`.
+pub spec fn work_ahead(other: Task, task: Task, stretch: Int) -> Int {
+  if can_preempt(other, task) { most_periods(other, stretch) * other.run_time } else { 0 }
+}
+
+pub spec fn interference(tasks: [Task], task: Task, window: Int) -> Int {
+  tasks.sum(other => work_ahead(other, task, window + other.jitter))
+}
+
+// All the work that a job can have to wait for in a window, including its own.
+pub spec fn demand(tasks: [Task], task: Task, job: Int, window: Int) -> Int {
+  blocking(tasks, task) + job * task.run_time + interference(tasks, task, window)
+}
+
+// A job is done once some window has been long enough for all the work in it.
+pub spec fn is_done_by(tasks: [Task], task: Task, job: Int, time: Int) -> Bool {
+  any window in 1..=time { demand(tasks, task, job, window) <= window }
+}
+
+// Whether a job is done within `limit` of the start of its period.
+pub spec fn is_on_time(tasks: [Task], task: Task, job: Int, limit: Int) -> Bool {
+  is_done_by(tasks, task, job, (job - 1) * task.period - task.jitter + limit)
+}
+
+// Unlike `every n: Int`, `every job: Job` doesn't stop at 64 bits.
+pub spec data Job { number: Int }
+
+// This speaks of every job that there will ever be, and not just those that the code looks at.
+pub spec fn responds_within(tasks: [Task], task: Task, limit: Int) -> Bool {
+  every job: Job {
+    if job.number >= 1 { is_on_time(tasks, task, job.number, limit) }
+  }
+}
+
+pub spec fn is_worst_response(tasks: [Task], task: Task, time: Int) -> Bool {
+  responds_within(tasks, task, time) and not responds_within(tasks, task, time - 1)
+}
+
 // The largest of some numbers and 0.
 spec fn largest(numbers: [Int]) -> Int {
   claim result >= 0 and every number in numbers { number <= result }
