@@ -4,8 +4,9 @@
 must not panic
 
 import cost
+import ./core/lemmas
 import ./core/proposal { Proposal }
-import ./core/rules { is_sound }
+import ./core/rules { has_unique_ids, is_sound, meets_all_deadlines }
 import ./core/suggestion { Search }
 import ./core/task { Task, max_tasks }
 import ./core/verdict { Verdict, judge, max_steps }
@@ -17,12 +18,18 @@ export const default_max_rounds = 20_000
 pub type TaskSet { slots: [Task; max_tasks], count: Int, max_rounds: u32 }
   where 0 <= count <= max_tasks
   claim every task in @slots[..@count] { is_sound(task) }
+  claim has_unique_ids(@slots[..@count])
+  // Nobody in the set can miss a deadline.
+  claim meets_all_deadlines(@slots[..@count])
+  claim every method { @max_rounds == old @max_rounds }
 
 const vacant = Task { id: 0, priority: 0, period: 0, deadline: 0, run_time: 0 }
 
 // Makes an empty set. `max_rounds` limits the time that a verdict takes. A round is at most two
 // passes over the tasks, with one division for each task in a pass.
 export fn TaskSet.new(max_rounds: u32) -> TaskSet {
+  claim result.tasks().is_empty() and result.max_rounds == max_rounds
+
   TaskSet { slots: [vacant; max_tasks], count: 0, max_rounds }
 }
 
@@ -31,7 +38,7 @@ export fn TaskSet.tasks(self) -> [Task] { @slots[..@count] }
 
 // Says whether a task would fit, without admitting it.
 export fn TaskSet.check(self, task: Task) -> Verdict {
-  claim if result is :fits(_) { is_sound(task) and @count < max_tasks }
+  claim result.is_right_for(@tasks(), task)
   claim cost.steps() <= max_steps(@max_rounds)
   claim never allocates
 
@@ -40,6 +47,14 @@ export fn TaskSet.check(self, task: Task) -> Verdict {
 
 // Admits a task if it fits. Otherwise the set is untouched.
 export fn TaskSet.admit(edit self, task: Task) -> Verdict {
+  claim result == (old self).check(task)
+  claim result.is_right_for((old self).tasks(), task)
+  claim if result is :fits(_) {
+    @tasks() == (old self).tasks() + [task]
+  } else {
+    identical(self, old self)
+  }
+
   claim cost.steps() <= max_steps(@max_rounds) + 100
   claim never allocates
 
@@ -47,6 +62,7 @@ export fn TaskSet.admit(edit self, task: Task) -> Verdict {
   if verdict is :fits(_) {
     @slots[@count] = task
     @count += 1
+    prove @slots[..@count] == (old self).tasks() + [task]
   }
 
   verdict
@@ -56,12 +72,27 @@ export fn TaskSet.admit(edit self, task: Task) -> Verdict {
 // others, so wait until the processor has been idle since then before admitting a task in its
 // place.
 export fn TaskSet.remove(edit self, id: u32) -> Bool {
+  spec before = (old self).tasks()
+  claim if before.find_where(task => task.id == id) is some(at) {
+    result and @tasks() == before.without(at)
+  } else {
+    not result and identical(self, old self)
+  }
+
   claim cost.steps() <= 2000
   claim never allocates
 
   found = @tasks().find_where(task => task.id == id) else return false
-  for at in found + 1..@count { @slots[at - 1] = @slots[at] }
+  for at in found + 1..@count {
+    invariant @slots[..at - 1] == before[..at].without(found)
+    invariant @slots[at..@count] == before[at..]
+
+    @slots[at - 1] = @slots[at]
+  }
+
   @count -= 1
+  prove @slots[..@count] == before.without(found)
+  proof lemmas.removal_is_safe(before, found)
   true
 }
 

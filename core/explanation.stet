@@ -43,6 +43,7 @@ const no_preemption = Preemption { task: 0, jobs: 0, time: 0 }
 
 pub fn explain(proposal: Proposal, task: Task, job: i128) -> Explanation {
   proved require proposal.is_valid(), is_sound(task), 1 <= job <= max_job
+  claim result.task == task.id and result.job == job
 
   window = period_start(task, job) + task.deadline
   own_time = job * task.run_time

@@ -1,7 +1,10 @@
 // Facts about the terms in rules.stet, which the proofs of the code rely on.
 
-import ./rules { Job, demand, interference, is_done_by, is_on_time, responds_within, work_ahead }
-import ./task { Task }
+import ./rules {
+  Job, blocking, meets_all_deadlines, wait_for, demand, interference, is_done_by, is_on_time,
+  responds_within, work_ahead,
+}
+import ./task { Task, max_locks }
 
 // The interference in a stretch of time if no task had any jitter.
 pub spec fn steady_work(tasks: [Task], task: Task, stretch: Int) -> Int {
@@ -101,5 +104,66 @@ proof fn later_job_is_on_time(
     interference_splits(tasks, task, window, stretch)
     prove demand(tasks, task, job, window + stretch) <= window + stretch
     prove window + stretch <= (job - 1) * task.period - task.jitter + limit
+  }
+}
+
+pub proof fn later_limit_is_met(tasks: [Task], task: Task, limit: Int, later: Int) {
+  require responds_within(tasks, task, limit), limit <= later
+  claim responds_within(tasks, task, later)
+
+  prove every job: Job {
+    if job.number >= 1 { is_on_time(tasks, task, job.number, later) }
+  } by {
+    prove is_on_time(tasks, task, job.number, limit)
+  }
+}
+
+proof fn removal_lowers_demand(tasks: [Task], at: Int, task: Task, job: Int, window: Int) {
+  spec rest = tasks.without(at)
+
+  require 0 <= at < tasks.size, window >= 0
+
+  claim demand(rest, task, job, window) <= demand(tasks, task, job, window)
+
+  work_grows(tasks[at], task, 0, window + tasks[at].jitter)
+  prove interference(rest, task, window) <= interference(tasks, task, window)
+  prove every holder in rest { tasks.has(holder) }
+  prove every holder in rest {
+    every lock in 0..max_locks {
+      wait_for(rest, task, holder, lock) <= wait_for(tasks, task, holder, lock)
+    }
+  }
+
+  prove blocking(rest, task) <= blocking(tasks, task)
+}
+
+proof fn removal_delays_nobody(tasks: [Task], at: Int, task: Task, limit: Int) {
+  spec rest = tasks.without(at)
+
+  require 0 <= at < tasks.size, responds_within(tasks, task, limit)
+
+  claim responds_within(rest, task, limit)
+
+  prove every job: Job {
+    if job.number >= 1 { is_on_time(rest, task, job.number, limit) }
+  } by {
+    prove is_on_time(tasks, task, job.number, limit)
+    prove every window in 1..=(job.number - 1) * task.period - task.jitter + limit {
+      demand(rest, task, job.number, window) <= demand(tasks, task, job.number, window)
+    } by {
+      removal_lowers_demand(tasks, at, task, job.number, window)
+    }
+  }
+}
+
+pub proof fn removal_is_safe(tasks: [Task], at: Int) {
+  spec rest = tasks.without(at)
+
+  require 0 <= at < tasks.size, meets_all_deadlines(tasks)
+
+  claim meets_all_deadlines(rest)
+
+  prove every task in rest { responds_within(rest, task, task.deadline) } by {
+    removal_delays_nobody(tasks, at, task, task.deadline)
   }
 }

@@ -89,6 +89,17 @@ pub spec fn is_worst_response(tasks: [Task], task: Task, time: Int) -> Bool {
   responds_within(tasks, task, time) and not responds_within(tasks, task, time - 1)
 }
 
+pub spec fn meets_all_deadlines(tasks: [Task]) -> Bool {
+  every task in tasks { responds_within(tasks, task, task.deadline) }
+}
+
+// `can_preempt` tells tasks apart by their ids, so it would overlook one whose id was repeated.
+pub spec fn has_unique_ids(tasks: [Task]) -> Bool {
+  every at in 0..tasks.size {
+    every earlier in 0..at { tasks[earlier].id != tasks[at].id }
+  }
+}
+
 // The largest of some numbers and 0.
 spec fn largest(numbers: [Int]) -> Int {
   claim result >= 0 and every number in numbers { number <= result }

@@ -2,11 +2,12 @@
 
 import cost
 import ./explanation { Explanation, explain }
+import ./lemmas
 import ./load { is_overloaded }
 import ./proposal { Proposal }
 import ./response { worst_response }
-import ./rules { is_sound }
-import ./task { Flaw, max_tasks }
+import ./rules { is_on_time, is_sound, is_worst_response, meets_all_deadlines, responds_within }
+import ./task { Flaw, Task, max_tasks }
 
 // The answer to a proposal. Every case but `fits` is a refusal.
 pub type Verdict =
@@ -36,12 +37,38 @@ pub data Margins { count: Int, items: [Margin; max_tasks] }
 
 const no_margin = Margin { task: 0, response_time: 0, spare_time: 0 }
 
+// What each answer says about a proposal.
+pub spec fn Verdict.is_right_for(self, admitted: [Task], newcomer: Task) -> Bool {
+  tasks = admitted + [newcomer]
+  is_id_taken = any task in admitted { task.id == newcomer.id }
+  can_join = is_sound(newcomer) and not is_id_taken and admitted.size < max_tasks
+  match self {
+    :fits(margins) => can_join
+      and meets_all_deadlines(tasks)
+      and margins.count == tasks.size
+      and every at, task in tasks { margins.items[at].is_right_for(tasks, task) }
+    :late(why) => can_join and any task in tasks {
+      task.id == why.task and why.job >= 1 and not is_on_time(tasks, task, why.job, task.deadline)
+    }
+    :overloaded(_) | :undecided(_) => can_join
+    :invalid(_) => not is_sound(newcomer)
+    :duplicate_id => is_id_taken
+    :full => admitted.size == max_tasks
+  }
+}
+
+pub spec fn Margin.is_right_for(self, tasks: [Task], task: Task) -> Bool {
+  @task == task.id
+    and is_worst_response(tasks, task, @response_time)
+    and @response_time + @spare_time == task.deadline
+}
+
 // The most work that a verdict takes, whatever the tasks are. A step is about one pass of a loop.
 pub spec fn max_steps(max_rounds: Int) -> Int { 300_000 + 130 * max_rounds }
 
 pub fn judge(proposal: Proposal, max_rounds: u32) -> Verdict {
   proved require every task in proposal.admitted { is_sound(task) }
-  claim if result is :fits(_) { proposal.is_valid() }
+  claim result.is_right_for(proposal.admitted, proposal.newcomer)
   claim cost.steps() <= max_steps(max_rounds)
 
   if proposal.newcomer.flaw() is some(flaw) { return :invalid(flaw) }
@@ -49,14 +76,18 @@ pub fn judge(proposal: Proposal, max_rounds: u32) -> Verdict {
   if proposal.size() > max_tasks { return :full }
 
   // Everyone is looked at, since a newcomer's locks can delay even the most urgent task.
+  spec tasks = proposal.tasks()
   var items = [no_margin; max_tasks], rounds_left = max_rounds
   for at in 0..proposal.size() {
+    invariant every done in 0..at { items[done].is_right_for(tasks, tasks[done]) }
+    invariant every done in 0..at { responds_within(tasks, tasks[done], tasks[done].deadline) }
     invariant rounds_left <= max_rounds
     invariant cost.steps() <= 200 + 4500 * at + 130 * (max_rounds - rounds_left)
 
     task = proposal.task_at(at)
     match worst_response(proposal, task, edit rounds_left) {
       :responds_in(time) => {
+        proof lemmas.later_limit_is_met(tasks, task, time, task.deadline)
         items[at] = Margin { task: task.id, response_time: time, spare_time: task.deadline - time }
       }
       :late(job) => return :late(explain(proposal, task, job))
