@@ -1,7 +1,7 @@
 // Finds how long a task can be held up by a less urgent one, under priority ceiling locking.
 
 import ./proposal { Proposal }
-import ./rules { blocking, time_holding, wait_for }
+import ./rules { worst_wait, time_holding, wait_for }
 import ./task { Task, max_locks }
 
 // A less urgent task that keeps the processor while it holds a lock.
@@ -37,7 +37,7 @@ fn ceiling_reaches(proposal: Proposal, lock: Int, priority: i32) -> Bool {
 // The ceilings let only one such hold into a busy period, so the longest is the worst case.
 pub fn worst_blocker(proposal: Proposal, task: Task) -> Blocker? {
   spec tasks = proposal.tasks()
-  claim time_blocked_by(result) == blocking(tasks, task)
+  claim time_blocked_by(result) == worst_wait(tasks, task)
   claim if result is some(blocker) { is_real(blocker, tasks, task) }
 
   var worst: Blocker? = none

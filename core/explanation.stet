@@ -1,10 +1,10 @@
 // Says what delays a task.
 
-import ./blocking { Blocker, time_blocked_by, worst_blocker }
+import ./blocking { Blocker, is_real, time_blocked_by, worst_blocker }
 import ./load { load_in_millionths }
 import ./proposal { Proposal }
 import ./response { interference_in, max_job, max_window, period_start, releases_in, runs_ahead_of }
-import ./rules { is_sound }
+import ./rules { worst_wait, can_preempt, demand, is_sound, most_periods }
 import ./task { Task, max_tasks }
 
 // Sets the work that stands between a job and its deadline against the time that there is for it.
@@ -39,11 +39,36 @@ pub data Preemption {
 // The first `count` items are in use, in order of admission.
 pub data Preemptions { count: Int, items: [Preemption; max_tasks] }
 
+spec fn as_reported(number: Int) -> Int { min(number, u64.max_value()) }
+
+pub spec fn Explanation.is_right_for(self, tasks: [Task], task: Task) -> Bool {
+  window = (@job - 1) * task.period - task.jitter + task.deadline
+  @task == task.id
+    and @job >= 1
+    and @time_available == as_reported(window)
+    and @time_needed == as_reported(demand(tasks, task, @job, window))
+    and @own_time == as_reported(@job * task.run_time)
+    and (@blocker?.time else 0) == worst_wait(tasks, task)
+    and (if @blocker is some(blocker) { is_real(blocker, tasks, task) })
+    and @preemptions.is_right_for(tasks, task, window)
+}
+
+spec fn Preemptions.is_right_for(self, tasks: [Task], task: Task, window: Int) -> Bool {
+  ahead = tasks.filter(other => can_preempt(other, task))
+  @count == ahead.size <= max_tasks
+    and every at, other in ahead { @items[at].is_right_for(other, window) }
+}
+
+spec fn Preemption.is_right_for(self, other: Task, window: Int) -> Bool {
+  jobs = most_periods(other, window + other.jitter)
+  @task == other.id and @jobs == as_reported(jobs) and @time == as_reported(jobs * other.run_time)
+}
+
 const no_preemption = Preemption { task: 0, jobs: 0, time: 0 }
 
 pub fn explain(proposal: Proposal, task: Task, job: i128) -> Explanation {
   proved require proposal.is_valid(), is_sound(task), 1 <= job <= max_job
-  claim result.task == task.id and result.job == job
+  claim result.job == job and result.is_right_for(proposal.tasks(), task)
 
   window = period_start(task, job) + task.deadline
   own_time = job * task.run_time
@@ -63,9 +88,12 @@ pub fn explain(proposal: Proposal, task: Task, job: i128) -> Explanation {
 
 fn preemptions_in(proposal: Proposal, task: Task, window: i128) -> Preemptions {
   proved require proposal.is_valid(), 0 <= window <= max_window
+  claim result.is_right_for(proposal.tasks(), task, window)
 
   var items = [no_preemption; max_tasks], count = 0
   for at in 0..proposal.size() {
+    invariant Preemptions { count, items }.is_right_for(proposal.tasks()[..at], task, window)
+
     other = proposal.task_at(at)
     if not runs_ahead_of(other, task) { continue }
 

@@ -1,7 +1,7 @@
 // Facts about the terms in rules.stet, which the proofs of the code rely on.
 
 import ./rules {
-  Job, blocking, meets_all_deadlines, wait_for, demand, interference, is_done_by, is_on_time,
+  Job, worst_wait, meets_all_deadlines, wait_for, demand, interference, is_done_by, is_on_time,
   responds_within, work_ahead,
 }
 import ./task { Task, max_locks }
@@ -134,7 +134,7 @@ proof fn removal_lowers_demand(tasks: [Task], at: Int, task: Task, job: Int, win
     }
   }
 
-  prove blocking(rest, task) <= blocking(tasks, task)
+  prove worst_wait(rest, task) <= worst_wait(tasks, task)
 }
 
 proof fn removal_delays_nobody(tasks: [Task], at: Int, task: Task, limit: Int) {

@@ -21,7 +21,7 @@ pub spec fn wait_for(tasks: [Task], task: Task, holder: Task, lock: Int) -> Int 
 }
 
 // The longest of those waits.
-pub spec fn blocking(tasks: [Task], task: Task) -> Int {
+pub spec fn worst_wait(tasks: [Task], task: Task) -> Int {
   claim result >= 0
   claim every holder in tasks {
     every lock in 0..max_locks { wait_for(tasks, task, holder, lock) <= result }
@@ -62,7 +62,7 @@ pub spec fn interference(tasks: [Task], task: Task, window: Int) -> Int {
 
 // All the work that a job can have to wait for in a window, including its own.
 pub spec fn demand(tasks: [Task], task: Task, job: Int, window: Int) -> Int {
-  blocking(tasks, task) + job * task.run_time + interference(tasks, task, window)
+  worst_wait(tasks, task) + job * task.run_time + interference(tasks, task, window)
 }
 
 // A job is done once some window has been long enough for all the work in it.

@@ -47,10 +47,13 @@ pub spec fn Verdict.is_right_for(self, admitted: [Task], newcomer: Task) -> Bool
       and meets_all_deadlines(tasks)
       and margins.count == tasks.size
       and every at, task in tasks { margins.items[at].is_right_for(tasks, task) }
-    :late(why) => can_join and any task in tasks {
-      task.id == why.task and why.job >= 1 and not is_on_time(tasks, task, why.job, task.deadline)
-    }
-    :overloaded(_) | :undecided(_) => can_join
+    :late(why) => can_join
+      and any task in tasks {
+        why.is_right_for(tasks, task) and not is_on_time(tasks, task, why.job, task.deadline)
+      }
+      and (why.time_needed > why.time_available or why.time_needed == u64.max_value())
+    :overloaded(why) | :undecided(why) => can_join
+      and any task in tasks { why.is_right_for(tasks, task) }
     :invalid(_) => not is_sound(newcomer)
     :duplicate_id => is_id_taken
     :full => admitted.size == max_tasks
