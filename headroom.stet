@@ -4,6 +4,7 @@
 must not panic
 
 import cost
+import ./core/capacity { safe_tasks_fit_on_the_processor, share }
 import ./core/lemmas
 import ./core/proposal { Proposal }
 import ./core/rules { has_unique_ids, is_sound, meets_all_deadlines }
@@ -105,4 +106,12 @@ export fn TaskSet.suggest_period(self, task: Task, moves_deadline: Bool) -> Task
 
   proposal = Proposal { admitted: @tasks(), newcomer: task }
   Search { proposal, moves_deadline, max_rounds: @max_rounds }.fastest_fit()
+}
+
+// The admitted tasks never need more than the whole processor.
+pub proof fn no_set_is_overloaded(set: TaskSet, span: Int) {
+  require span >= 1
+  claim set.tasks().sum(task => share(task, span)) <= span
+
+  safe_tasks_fit_on_the_processor(set.tasks(), span)
 }

@@ -1,9 +1,10 @@
 // Measures how much of the processor a task and those that run ahead of it need in the long run.
 // If that's more than all of it, some job will be late, though finding which may take for ever.
 
+import ./capacity { overload_is_late, share, shares_ahead }
 import ./proposal { Proposal }
 import ./response { runs_ahead_of }
-import ./rules { is_sound }
+import ./rules { is_sound, responds_within }
 import ./task { Task, max_tasks }
 
 // Shares are counted in parts of this. They're rounded down, so an overload is never imagined.
@@ -11,7 +12,7 @@ const whole_processor: i128 = 1 << 62
 
 fn share_of(task: Task) -> i128 {
   proved require is_sound(task)
-  claim 0 <= result <= whole_processor
+  claim 0 <= result <= whole_processor and result == share(task, whole_processor)
 
   whole_processor * task.run_time / task.period
 }
@@ -19,10 +20,14 @@ fn share_of(task: Task) -> i128 {
 fn load_at(proposal: Proposal, task: Task) -> i128 {
   proved require proposal.is_valid(), is_sound(task)
   claim 0 <= result <= whole_processor * (max_tasks + 1)
+  claim result
+    == share(task, whole_processor) + shares_ahead(proposal.tasks(), task, whole_processor)
 
   var load = share_of(task)
   for at in 0..proposal.size() {
     invariant 0 <= load <= whole_processor * (at + 1)
+    invariant load
+      == share(task, whole_processor) + shares_ahead(proposal.tasks()[..at], task, whole_processor)
 
     other = proposal.task_at(at)
     if runs_ahead_of(other, task) { load += share_of(other) }
@@ -33,8 +38,11 @@ fn load_at(proposal: Proposal, task: Task) -> i128 {
 
 pub fn is_overloaded(proposal: Proposal, task: Task) -> Bool {
   proved require proposal.is_valid(), is_sound(task)
+  claim if result { not responds_within(proposal.tasks(), task, task.deadline) }
 
-  load_at(proposal, task) > whole_processor
+  if load_at(proposal, task) <= whole_processor { return false }
+  proof overload_is_late(proposal.tasks(), task, whole_processor)
+  true
 }
 
 // This rounds up, so that even a slight overload shows as more than a million.

@@ -52,8 +52,10 @@ pub spec fn Verdict.is_right_for(self, admitted: [Task], newcomer: Task) -> Bool
         why.is_right_for(tasks, task) and not is_on_time(tasks, task, why.job, task.deadline)
       }
       and (why.time_needed > why.time_available or why.time_needed == u64.max_value())
-    :overloaded(why) | :undecided(why) => can_join
-      and any task in tasks { why.is_right_for(tasks, task) }
+    :overloaded(why) => can_join and any task in tasks {
+      why.is_right_for(tasks, task) and not responds_within(tasks, task, task.deadline)
+    }
+    :undecided(why) => can_join and any task in tasks { why.is_right_for(tasks, task) }
     :invalid(_) => not is_sound(newcomer)
     :duplicate_id => is_id_taken
     :full => admitted.size == max_tasks

@@ -1,0 +1,102 @@
+// Shows that tasks which need more than the whole processor can't all meet their deadlines.
+
+import ./lemmas { one_job_refutes }
+import ./rules {
+  can_preempt, demand, has_unique_ids, interference, is_on_time, is_sound, meets_all_deadlines,
+  most_periods, responds_within, work_ahead,
+}
+import ./task { Task }
+
+// The processor time that a task needs in each stretch of `span` ticks, on average, rounded down.
+pub spec fn share(task: Task, span: Int) -> Int {
+  if task.period > 0 { span * task.run_time / task.period } else { 0 }
+}
+
+pub spec fn shares_ahead(tasks: [Task], task: Task, span: Int) -> Int {
+  tasks.sum(other => if can_preempt(other, task) { share(other, span) } else { 0 })
+}
+
+proof fn share_is_demanded(other: Task, span: Int, window: Int) {
+  spec jobs = most_periods(other, window + other.jitter)
+
+  require span >= 0, window >= 0
+
+  claim share(other, span) * window <= span * (jobs * other.run_time)
+
+  if other.period == 0 { return }
+  prove 0 <= share(other, span) and share(other, span) * other.period <= span * other.run_time
+  prove jobs >= 0 and window <= jobs * other.period
+  prove share(other, span) * window <= share(other, span) * other.period * jobs
+}
+
+proof fn shares_are_demanded(tasks: [Task], task: Task, span: Int, window: Int) {
+  require span >= 0, window >= 0
+  claim shares_ahead(tasks, task, span) * window <= span * interference(tasks, task, window)
+
+  other = tasks.last() else return
+  shares_are_demanded(tasks[..tasks.size - 1], task, span, window)
+  share_is_demanded(other, span, window)
+}
+
+// The task falls further behind with each job, until its deadline can't make up for that.
+pub proof fn overload_is_late(tasks: [Task], task: Task, span: Int) {
+  require span >= 1, is_sound(task), share(task, span) + shares_ahead(tasks, task, span) > span
+  claim not responds_within(tasks, task, task.deadline)
+
+  own = share(task, span)
+  ahead = shares_ahead(tasks, task, span)
+  job = own * task.deadline + 1
+  prove own >= 0 and own * task.period <= span * task.run_time and job >= 1
+  prove every window in 1..=(job - 1) * task.period - task.jitter + task.deadline {
+    demand(tasks, task, job, window) > window
+  } by {
+    shares_are_demanded(tasks, task, span, window)
+    falls_behind(own, task.period, task.deadline, window)
+    prove job * own * task.period <= job * span * task.run_time
+    prove (span - ahead) * window <= (own - 1) * window
+    prove span * (job * task.run_time + interference(tasks, task, window)) > span * window
+  }
+
+  one_job_refutes(tasks, task, job, task.deadline)
+}
+
+proof fn falls_behind(own: Int, period: Int, deadline: Int, window: Int) {
+  require own >= 0, period >= 1, deadline >= 0, 1 <= window <= own * deadline * period + deadline
+  claim (own - 1) * window < (own * deadline + 1) * own * period
+
+  if own == 0 { return }
+  prove (own - 1) * window <= (own - 1) * (own * deadline * period + deadline)
+  prove own * deadline <= own * deadline * period
+}
+
+// This is the harm that admission must prevent, stated without the response-time rule.
+pub proof fn safe_tasks_fit_on_the_processor(tasks: [Task], span: Int) {
+  require meets_all_deadlines(tasks), has_unique_ids(tasks), span >= 1
+  require every task in tasks { is_sound(task) }
+  claim tasks.sum(task => share(task, span)) <= span
+
+  if tasks.size == 0 { return }
+  at = least_urgent(tasks)
+  lowest = tasks[at]
+  prove every index, other in tasks { index == at or can_preempt(other, lowest) }
+  sum_differs_at(
+    tasks,
+    at,
+    other => share(other, span),
+    other => if can_preempt(other, lowest) { share(other, span) } else { 0 },
+  )
+  if share(lowest, span) + shares_ahead(tasks, lowest, span) > span {
+    overload_is_late(tasks, lowest, span)
+  }
+}
+
+spec fn least_urgent(tasks: [Task]) -> Int {
+  claim if tasks.size > 0 {
+    0 <= result < tasks.size and every task in tasks { tasks[result].priority <= task.priority }
+  }
+
+  if tasks.size <= 1 { return 0 }
+  last = tasks.size - 1
+  best = least_urgent(tasks[..last])
+  if tasks[last].priority < tasks[best].priority { last } else { best }
+}
