@@ -101,6 +101,21 @@ export fn TaskSet.remove(edit self, id: u32) -> Bool {
 // already, or none if slowing it doesn't help. With `moves_deadline`, its deadline grows by as many
 // ticks as its period. This admits nothing, and takes as long as up to 66 verdicts.
 export fn TaskSet.suggest_period(self, task: Task, moves_deadline: Bool) -> Task? {
+  claim if @check(task) is :fits(_) { result == task }
+  claim if result is some(slower) {
+    extra = slower.period - task.period
+    @check(slower) is :fits(_)
+      and extra >= 0
+      and slower.deadline == task.deadline + (if moves_deadline { extra } else { 0 })
+      and slower == Task { ..task, period: slower.period, deadline: slower.deadline }
+  }
+
+  // It wouldn't fit a tick faster.
+  claim if result is some(slower) and slower.period > task.period {
+    deadline = if moves_deadline { slower.deadline - 1 } else { slower.deadline }
+    @check(Task { ..task, period: slower.period - 1, deadline }) is not :fits(_)
+  }
+
   claim cost.steps() <= 66 * (max_steps(@max_rounds) + 100)
   claim never allocates
 

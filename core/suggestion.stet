@@ -9,12 +9,12 @@ import ./verdict { judge }
 pub data Search { proposal: Proposal, moves_deadline: Bool, max_rounds: u32 }
 
 // The most ticks that can be added before a time leaves its 64 bits.
-fn Search.max_extra(self) -> u64 {
+pub fn Search.max_extra(self) -> u64 {
   task = @proposal.newcomer
   u64.max_value() - if @moves_deadline { max(task.period, task.deadline) } else { task.period }
 }
 
-fn Search.slowed_by(self, extra: u64) -> Task {
+pub fn Search.slowed_by(self, extra: u64) -> Task {
   proved require extra <= @max_extra()
 
   task = @proposal.newcomer
@@ -22,7 +22,7 @@ fn Search.slowed_by(self, extra: u64) -> Task {
   Task { ..task, period: task.period + extra, deadline }
 }
 
-fn Search.fits_with(self, extra: u64) -> Bool {
+pub fn Search.fits_with(self, extra: u64) -> Bool {
   proved require every task in @proposal.admitted { is_sound(task) }
   proved require extra <= @max_extra()
 
@@ -33,13 +33,25 @@ fn Search.fits_with(self, extra: u64) -> Bool {
 // Slowing a task never makes anyone later, so the range can be halved until one period is left.
 pub fn Search.fastest_fit(self) -> Task? {
   proved require every task in @proposal.admitted { is_sound(task) }
+  claim if result is some(slower) {
+    extra = slower.period - @proposal.newcomer.period
+    0 <= extra <= @max_extra()
+      and slower == @slowed_by(extra)
+      and @fits_with(extra)
+      and (extra == 0 or not @fits_with(0) and not @fits_with(extra - 1))
+  } else {
+    not @fits_with(0) and not @fits_with(@max_extra())
+  }
 
   if @fits_with(0) { return @slowed_by(0) }
 
   var refused: u64 = 0, accepted = @max_extra()
   if not @fits_with(accepted) { return none }
 
-  for _ in 0..64 {
+  for halvings in 0..64 {
+    invariant refused < accepted <= @max_extra() and accepted - refused <= 1 << (64 - halvings)
+    invariant @fits_with(accepted) and not @fits_with(refused)
+
     if accepted - refused <= 1 { break }
 
     middle = refused + (accepted - refused) / 2
