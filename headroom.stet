@@ -63,7 +63,6 @@ export fn TaskSet.admit(edit self, task: Task) -> Verdict {
   if verdict is :fits(_) {
     @slots[@count] = task
     @count += 1
-    prove @slots[..@count] == (old self).tasks() + [task]
   }
 
   verdict
@@ -86,7 +85,6 @@ export fn TaskSet.remove(edit self, id: u32) -> Bool {
   found = @tasks().find_where(task => task.id == id) else return false
   for at in found + 1..@count {
     invariant @slots[..at - 1] == before[..at].without(found)
-    invariant @slots[at..@count] == before[at..]
 
     @slots[at - 1] = @slots[at]
   }

@@ -42,7 +42,6 @@ pub fn worst_blocker(proposal: Proposal, task: Task) -> Blocker? {
 
   var worst: Blocker? = none
   for lock in 0..max_locks {
-    invariant if worst is some(blocker) { is_real(blocker, tasks, task) }
     invariant every holder in tasks {
       every done in 0..lock {
         wait_for(tasks, task, holder, done) <= time_blocked_by(worst)

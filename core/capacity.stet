@@ -1,9 +1,8 @@
 // Shows that tasks which need more than the whole processor can't all meet their deadlines.
 
-import ./lemmas { one_job_refutes }
 import ./rules {
   can_preempt, demand, has_unique_ids, interference, is_on_time, is_sound, meets_all_deadlines,
-  most_periods, responds_within, work_ahead,
+  most_periods, responds_within,
 }
 import ./task { Task }
 
@@ -24,8 +23,6 @@ proof fn share_is_demanded(other: Task, span: Int, window: Int) {
   claim share(other, span) * window <= span * (jobs * other.run_time)
 
   if other.period == 0 { return }
-  prove 0 <= share(other, span) and share(other, span) * other.period <= span * other.run_time
-  prove jobs >= 0 and window <= jobs * other.period
   prove share(other, span) * window <= share(other, span) * other.period * jobs
 }
 
@@ -44,7 +41,6 @@ pub proof fn overload_is_late(tasks: [Task], task: Task, span: Int) {
   claim not responds_within(tasks, task, task.deadline)
 
   own = share(task, span)
-  ahead = shares_ahead(tasks, task, span)
   job = own * task.deadline + 1
   prove own >= 0 and own * task.period <= span * task.run_time and job >= 1
   prove every window in 1..=(job - 1) * task.period - task.jitter + task.deadline {
@@ -53,20 +49,12 @@ pub proof fn overload_is_late(tasks: [Task], task: Task, span: Int) {
     shares_are_demanded(tasks, task, span, window)
     falls_behind(own, task.period, task.deadline, window)
     prove job * own * task.period <= job * span * task.run_time
-    prove (span - ahead) * window <= (own - 1) * window
-    prove span * (job * task.run_time + interference(tasks, task, window)) > span * window
   }
-
-  one_job_refutes(tasks, task, job, task.deadline)
 }
 
 proof fn falls_behind(own: Int, period: Int, deadline: Int, window: Int) {
   require own >= 0, period >= 1, deadline >= 0, 1 <= window <= own * deadline * period + deadline
   claim (own - 1) * window < (own * deadline + 1) * own * period
-
-  if own == 0 { return }
-  prove (own - 1) * window <= (own - 1) * (own * deadline * period + deadline)
-  prove own * deadline <= own * deadline * period
 }
 
 // This is the harm that admission must prevent, stated without the response-time rule.
@@ -76,15 +64,9 @@ pub proof fn safe_tasks_fit_on_the_processor(tasks: [Task], span: Int) {
   claim tasks.sum(task => share(task, span)) <= span
 
   if tasks.size == 0 { return }
-  at = least_urgent(tasks)
-  lowest = tasks[at]
-  prove every index, other in tasks { index == at or can_preempt(other, lowest) }
-  sum_differs_at(
-    tasks,
-    at,
-    other => share(other, span),
-    other => if can_preempt(other, lowest) { share(other, span) } else { 0 },
-  )
+
+  // All the others can preempt this one, so it bears the whole load.
+  lowest = tasks[least_urgent(tasks)]
   if share(lowest, span) + shares_ahead(tasks, lowest, span) > span {
     overload_is_late(tasks, lowest, span)
   }

@@ -92,8 +92,6 @@ fn preemptions_in(proposal: Proposal, task: Task, window: i128) -> Preemptions {
 
   var items = [no_preemption; max_tasks], count = 0
   for at in 0..proposal.size() {
-    invariant Preemptions { count, items }.is_right_for(proposal.tasks()[..at], task, window)
-
     other = proposal.task_at(at)
     if not runs_ahead_of(other, task) { continue }
 

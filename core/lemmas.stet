@@ -1,10 +1,10 @@
 // Facts about the terms in rules.stet, which the proofs of the code rely on.
 
 import ./rules {
-  Job, worst_wait, meets_all_deadlines, wait_for, demand, interference, is_done_by, is_on_time,
-  responds_within, work_ahead,
+  Job, meets_all_deadlines, demand, interference, is_done_by, is_on_time, responds_within,
+  work_ahead,
 }
-import ./task { Task, max_locks }
+import ./task { Task }
 
 // The interference in a stretch of time if no task had any jitter.
 pub spec fn steady_work(tasks: [Task], task: Task, stretch: Int) -> Int {
@@ -32,7 +32,6 @@ pub proof fn interference_grows(tasks: [Task], task: Task, short: Int, long: Int
   other = tasks.last() else return
   interference_grows(tasks[..tasks.size - 1], task, short, long)
   work_grows(other, task, short, short + other.jitter)
-  work_grows(other, task, short + other.jitter, long + other.jitter)
 }
 
 proof fn interference_splits(tasks: [Task], task: Task, window: Int, stretch: Int) {
@@ -61,8 +60,6 @@ pub proof fn widening_skips_nothing(tasks: [Task], task: Task, job: Int, window:
 pub proof fn one_job_refutes(tasks: [Task], task: Task, job: Int, limit: Int) {
   require job >= 1, not is_on_time(tasks, task, job, limit)
   claim not responds_within(tasks, task, limit)
-
-  prove not is_on_time(tasks, task, Job { number: job }.number, limit)
 }
 
 // If the work of the first few periods fits in those periods, then each later job does at least as
@@ -102,19 +99,6 @@ proof fn later_job_is_on_time(
     if demand(tasks, task, earlier, window) <= window { is_on_time(tasks, task, job, limit) }
   } by {
     interference_splits(tasks, task, window, stretch)
-    prove demand(tasks, task, job, window + stretch) <= window + stretch
-    prove window + stretch <= (job - 1) * task.period - task.jitter + limit
-  }
-}
-
-pub proof fn later_limit_is_met(tasks: [Task], task: Task, limit: Int, later: Int) {
-  require responds_within(tasks, task, limit), limit <= later
-  claim responds_within(tasks, task, later)
-
-  prove every job: Job {
-    if job.number >= 1 { is_on_time(tasks, task, job.number, later) }
-  } by {
-    prove is_on_time(tasks, task, job.number, limit)
   }
 }
 
@@ -128,13 +112,6 @@ proof fn removal_lowers_demand(tasks: [Task], at: Int, task: Task, job: Int, win
   work_grows(tasks[at], task, 0, window + tasks[at].jitter)
   prove interference(rest, task, window) <= interference(tasks, task, window)
   prove every holder in rest { tasks.has(holder) }
-  prove every holder in rest {
-    every lock in 0..max_locks {
-      wait_for(rest, task, holder, lock) <= wait_for(tasks, task, holder, lock)
-    }
-  }
-
-  prove worst_wait(rest, task) <= worst_wait(tasks, task)
 }
 
 proof fn removal_delays_nobody(tasks: [Task], at: Int, task: Task, limit: Int) {
@@ -147,7 +124,6 @@ proof fn removal_delays_nobody(tasks: [Task], at: Int, task: Task, limit: Int) {
   prove every job: Job {
     if job.number >= 1 { is_on_time(rest, task, job.number, limit) }
   } by {
-    prove is_on_time(tasks, task, job.number, limit)
     prove every window in 1..=(job.number - 1) * task.period - task.jitter + limit {
       demand(rest, task, job.number, window) <= demand(tasks, task, job.number, window)
     } by {

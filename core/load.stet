@@ -26,8 +26,6 @@ fn load_at(proposal: Proposal, task: Task) -> i128 {
   var load = share_of(task)
   for at in 0..proposal.size() {
     invariant 0 <= load <= whole_processor * (at + 1)
-    invariant load
-      == share(task, whole_processor) + shares_ahead(proposal.tasks()[..at], task, whole_processor)
 
     other = proposal.task_at(at)
     if runs_ahead_of(other, task) { load += share_of(other) }

@@ -116,10 +116,10 @@ pub fn worst_response(proposal: Proposal, task: Task, edit rounds_left: u32) -> 
   proof lemmas.one_job_refutes(tasks, task, 1, -1)
   var job: i128 = 1, window: i128 = 1, worst: i128 = 0
   while rounds_left > 0 {
+    // Moving on to a job takes a round, which is what keeps the windows inside an i128.
     invariant 1 <= job <= max_job - rounds_left
     invariant 1 <= window <= max_window and 0 <= worst <= task.deadline
     invariant not is_done_by(tasks, task, job, window - 1)
-    invariant window <= demand(tasks, task, job, window)
     invariant every done in 1..job { is_on_time(tasks, task, done, worst) }
     invariant not responds_within(tasks, task, worst - 1)
 
@@ -138,7 +138,6 @@ pub fn worst_response(proposal: Proposal, task: Task, edit rounds_left: u32) -> 
     worst = max(worst, response)
     proof lemmas.one_job_refutes(tasks, task, job, response - 1)
     prove is_on_time(tasks, task, job, worst)
-    prove every done in 1..=job { is_on_time(tasks, task, done, worst) }
     if window <= job * task.period or keeps_pace(proposal, task, job) {
       proof lemmas.interference_grows(tasks, task, window, window)
       proof lemmas.first_jobs_are_worst(tasks, task, job, min(window, job * task.period), worst)

@@ -1,5 +1,6 @@
 // The terms that the claims are written in. Their arithmetic is exact, and they call none of the
-// code that they judge.
+// code that they judge. They're the standard response-time test for fixed priorities, with windows
+// and jobs counted from the start of a busy period, as response.stet describes.
 
 import ./task { Task, max_locks }
 

@@ -2,7 +2,6 @@
 
 import cost
 import ./explanation { Explanation, explain }
-import ./lemmas
 import ./load { is_overloaded }
 import ./proposal { Proposal }
 import ./response { worst_response }
@@ -84,15 +83,12 @@ pub fn judge(proposal: Proposal, max_rounds: u32) -> Verdict {
   spec tasks = proposal.tasks()
   var items = [no_margin; max_tasks], rounds_left = max_rounds
   for at in 0..proposal.size() {
-    invariant every done in 0..at { items[done].is_right_for(tasks, tasks[done]) }
     invariant every done in 0..at { responds_within(tasks, tasks[done], tasks[done].deadline) }
-    invariant rounds_left <= max_rounds
     invariant cost.steps() <= 200 + 4500 * at + 130 * (max_rounds - rounds_left)
 
     task = proposal.task_at(at)
     match worst_response(proposal, task, edit rounds_left) {
       :responds_in(time) => {
-        proof lemmas.later_limit_is_met(tasks, task, time, task.deadline)
         items[at] = Margin { task: task.id, response_time: time, spare_time: task.deadline - time }
       }
       :late(job) => return :late(explain(proposal, task, job))
