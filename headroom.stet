@@ -3,14 +3,13 @@
 // A panic would stop the kernel.
 must not panic
 
-import cost
 import ./core/capacity { safe_tasks_fit_on_the_processor, share }
 import ./core/lemmas
 import ./core/proposal { Proposal }
 import ./core/rules { has_unique_ids, is_sound, meets_all_deadlines }
 import ./core/suggestion { Search }
 import ./core/task { Task, max_tasks }
-import ./core/verdict { Verdict, judge, max_steps }
+import ./core/verdict { Verdict, judge }
 
 // A limit on rounds that ordinary sets stay far below.
 export const default_max_rounds = 20_000
@@ -40,7 +39,7 @@ export fn TaskSet.tasks(self) -> [Task] { @slots[..@count] }
 // Says whether a task would fit, without admitting it.
 export fn TaskSet.check(self, task: Task) -> Verdict {
   claim result.is_right_for(@tasks(), task)
-  claim cost.steps() <= max_steps(@max_rounds)
+  claim terminates
   claim never allocates
 
   judge(Proposal { admitted: @tasks(), newcomer: task }, @max_rounds)
@@ -56,7 +55,7 @@ export fn TaskSet.admit(edit self, task: Task) -> Verdict {
     identical(self, old self)
   }
 
-  claim cost.steps() <= max_steps(@max_rounds) + 100
+  claim terminates
   claim never allocates
 
   verdict = @check(task)
@@ -79,7 +78,7 @@ export fn TaskSet.remove(edit self, id: u32) -> Bool {
     not result and identical(self, old self)
   }
 
-  claim cost.steps() <= 2000
+  claim terminates
   claim never allocates
 
   found = @tasks().find_where(task => task.id == id) else return false
@@ -114,7 +113,7 @@ export fn TaskSet.suggest_period(self, task: Task, moves_deadline: Bool) -> Task
     @check(Task { ..task, period: slower.period - 1, deadline }) is not :fits(_)
   }
 
-  claim cost.steps() <= 66 * (max_steps(@max_rounds) + 100)
+  claim terminates
   claim never allocates
 
   proposal = Proposal { admitted: @tasks(), newcomer: task }

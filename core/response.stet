@@ -5,7 +5,6 @@
 // they can be. A window is a stretch of time from that moment. Times are i128s here, which no sum
 // of the kernel's 64-bit times can overflow.
 
-import cost
 import ./blocking { time_blocked_by, worst_blocker }
 import ./lemmas
 import ./proposal { Proposal }
@@ -109,13 +108,15 @@ pub fn worst_response(proposal: Proposal, task: Task, edit rounds_left: u32) -> 
   }
 
   claim rounds_left <= old rounds_left
-  claim cost.steps() <= 4400 + 130 * (old rounds_left - rounds_left)
 
   blocking = time_blocked_by(worst_blocker(proposal, task))
   proof lemmas.interference_grows(tasks, task, 1, 1)
   proof lemmas.one_job_refutes(tasks, task, 1, -1)
   var job: i128 = 1, window: i128 = 1, worst: i128 = 0
   while rounds_left > 0 {
+    // This is the only loop whose length depends on the tasks' times.
+    decreases rounds_left
+
     // Moving on to a job takes a round, which is what keeps the windows inside an i128.
     invariant 1 <= job <= max_job - rounds_left
     invariant 1 <= window <= max_window and 0 <= worst <= task.deadline

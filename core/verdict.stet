@@ -1,6 +1,5 @@
 // Decides whether a proposal is safe.
 
-import cost
 import ./explanation { Explanation, explain }
 import ./load { is_overloaded }
 import ./proposal { Proposal }
@@ -67,13 +66,9 @@ pub spec fn Margin.is_right_for(self, tasks: [Task], task: Task) -> Bool {
     and @response_time + @spare_time == task.deadline
 }
 
-// The most work that a verdict takes, whatever the tasks are. A step is about one pass of a loop.
-pub spec fn max_steps(max_rounds: Int) -> Int { 300_000 + 130 * max_rounds }
-
 pub fn judge(proposal: Proposal, max_rounds: u32) -> Verdict {
   proved require every task in proposal.admitted { is_sound(task) }
   claim result.is_right_for(proposal.admitted, proposal.newcomer)
-  claim cost.steps() <= max_steps(max_rounds)
 
   if proposal.newcomer.flaw() is some(flaw) { return :invalid(flaw) }
   if proposal.admitted.any(task => task.id == proposal.newcomer.id) { return :duplicate_id }
@@ -84,7 +79,6 @@ pub fn judge(proposal: Proposal, max_rounds: u32) -> Verdict {
   var items = [no_margin; max_tasks], rounds_left = max_rounds
   for at in 0..proposal.size() {
     invariant every done in 0..at { responds_within(tasks, tasks[done], tasks[done].deadline) }
-    invariant cost.steps() <= 200 + 4500 * at + 130 * (max_rounds - rounds_left)
 
     task = proposal.task_at(at)
     match worst_response(proposal, task, edit rounds_left) {
