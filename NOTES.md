@@ -18,3 +18,16 @@
 5. No task ever has less spare time than it was told.
 6. A task that a refusal calls late really could be, and the delays that it names add up to that.
 7. A suggested period fits.
+
+## Other rules
+- A larger priority is more urgent. Tasks of one priority are each assumed to wait for the others.
+- A deadline may be longer than the period, and so may a jitter.
+- A lock time of 0 means that the task never takes that lock.
+- A task is invalid if its period or run time is 0, its run time is over its period, its jitter and
+  run time together are over its deadline, or it holds a lock for longer than it runs.
+- A flaw is reported ahead of a repeated id, and that ahead of a full set.
+- Tasks are examined and listed in order of admission, with the newcomer last. A refusal names the
+  first that isn't found to be safe.
+- The rounds are shared by all the tasks in one verdict. With 0 rounds, nothing is admitted.
+- An overload of less than about one part in 10^17 may be refused as undecided.
+- A suggestion is never faster than the proposed period, and treats an undecided period as refused.

@@ -1,3 +1,98 @@
 # headroom
 A library that tells a real-time kernel, written in C, whether a new periodic task can join without
-making any task late.
+making any task late. It works out worst-case response times on one processor, with fixed
+priorities, release jitter and priority ceiling locking. It answers with everyone's spare time, or
+names the task that could be late and what delays it. It needs no heap, no clock, and nothing of the
+C library but `memmove`.
+
+## Try it
+    stet release --lib c --freestanding headroom.stet -o dist/c
+    cc -O2 -iquote dist/c hosts/c/motor.c dist/c/headroom_rt.c dist/c/libheadroom.a -o dist/motor
+    dist/motor
+
+That adds vibration logging to a busy motor controller, and begins:
+
+    Add the vibration log every 1500 us, holding the ADC lock for 40 us?
+      Refused: the current loop could be late. It may need 65 us, and has 50.
+          25 us of its own work
+          40 us while the vibration log holds the ADC lock
+
+`test/hosts.sh` builds and runs that and the other callers in hosts/c/, one of which is a simulated
+kernel.
+
+## Call it
+```c
+#include <stdio.h>
+#include "headroom.h"
+
+int main(void) {
+  static headroom_TaskSet set;
+  headroom_TaskSet_new(headroom_default_max_rounds, &set);
+
+  // Times are in ticks of any length. This task holds lock 3 for up to 40 of them.
+  headroom_Task task = {.id = 1, .priority = 20, .period = 1000, .deadline = 800,
+                        .run_time = 300, .jitter = 50, .lock_times.data[3] = 40};
+  headroom_Verdict verdict = headroom_TaskSet_admit(&set, &task);
+  if (verdict.kind != headroom_Verdict_fits) return 1;  // Every other kind is a refusal.
+
+  printf("%llu ticks to spare\n", (unsigned long long)verdict.fits.items.data[0].spare_time);  // 450
+}
+```
+
+| `headroom_TaskSet_…` | What it does |
+|-|-|
+| `new` | Makes an empty set, for up to 64 tasks and 32 locks. It takes 19 KB. |
+| `admit` | Gives a verdict, and adds the task if it fits. |
+| `check` | Gives the same verdict, and adds nothing. |
+| `suggest_period` | Finds the shortest period at which a task would fit, and may move its deadline too. |
+| `remove`, `tasks` | Take a task out, and list those that are in. |
+
+| Verdict | What it means |
+|-|-|
+| `fits` | Nobody can be late. It has each task's worst response time and spare time. |
+| `late` | It names a job that could be late, with its own work, its blocker and each task that preempts it. |
+| `overloaded` | The rounds ran out, but the named task and those ahead of it need more than the whole processor. |
+| `undecided` | The rounds ran out. The task might have fitted. |
+| `invalid`, `duplicate_id`, `full` | The task has the flaw that's named, its id is taken, or the set is full. |
+
+dist/c/headroom.h describes every field.
+
+### How long it takes
+A verdict takes at most the number of rounds that `new` was given, each of which is at most two
+passes over the tasks, plus a fixed amount of other work. On one x86-64 machine, admitting the 64th
+task took 0.4 ms, and using up the default 20,000 rounds on a full set took 19 ms. A suggestion takes
+up to 66 verdicts, so ask for one from a task that can wait.
+
+### What the kernel has to do
+- Run the most urgent ready task, and each task's jobs in order. Ties may go either way.
+- Give each lock the ceiling of the most urgent task that takes it, and no higher. When an admission
+  raises a ceiling, apply that while no lock is held, and before the newcomer first runs.
+- Keep holds nested, and let no job sleep or wait for anything but a lock.
+- Round run times, lock times and jitters up, and periods and deadlines down. Count context switches
+  in run times, and admit interrupt handlers as tasks.
+- After `remove`, let the processor go idle once before admitting another task.
+- Let nothing else use a set during `admit` or `remove`, and pass those no pointer into it.
+
+## What's proved
+These hold for all 64-bit times. "Late" is defined by the standard response-time test, which
+core/rules.stet states in exact arithmetic, for every job of a task.
+- No task in the admitted set can be late, after any admissions and removals. It follows, and is
+  proved too, that the set never needs more than the whole processor.
+- A refusal leaves the set untouched, and an admission only adds the newcomer.
+- Nothing overflows, panics or allocates.
+- Every call ends. Only one loop's length depends on the tasks' times, and each pass of it uses up a
+  round.
+- Each response time is the exact worst case, and the spare time is the rest of the deadline.
+- A task that's called late or overloaded really can be late. An explanation names the worst blocker
+  and every task that can preempt, with the right times, each shown as UINT64_MAX if it's larger.
+- A suggested period fits, and one that's a tick shorter is refused, or is below the one proposed.
+
+## What's only tested
+- That the response-time test describes a real scheduler. The simulated kernel runs 15,000 random
+  proposals. No run is worse than its prediction, the worst run meets it to the tick, and each task
+  that's called late does miss its deadline. A separate tick-by-tick model agrees too.
+- That ordinary sets are decided. The proofs would allow `undecided` for any valid proposal.
+- That no shorter period fits than the one suggested, and that none fits when none is suggested.
+  Either can be false if some of the search's verdicts are undecided.
+- `load_ppm`, which flaw is named, and which task is named when several could be late.
+- The C interface, and the times above, which hosts/c/limits.c measures.
