@@ -80,8 +80,8 @@ core/rules.stet states in exact arithmetic, for every job of a task.
   proved too, that the set never needs more than the whole processor.
 - A refusal leaves the set untouched, and an admission only adds the newcomer.
 - Nothing overflows, panics or allocates.
-- Every call ends. Only one loop's length depends on the tasks' times, and each pass of it uses up a
-  round.
+- Every call ends. A whole verdict takes no more rounds than `new` was given, and a suggestion takes
+  at most 66 verdicts.
 - Each response time is the exact worst case, and the spare time is the rest of the deadline.
 - A task that's called late or overloaded really can be late. An explanation names the worst blocker
   and every task that can preempt, with the right times, each shown as UINT64_MAX if it's larger.

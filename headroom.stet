@@ -6,6 +6,7 @@ must not panic
 import ./core/capacity { safe_tasks_fit_on_the_processor, share }
 import ./core/lemmas
 import ./core/proposal { Proposal }
+import ./core/response { try_window }
 import ./core/rules { has_unique_ids, is_sound, meets_all_deadlines }
 import ./core/suggestion { Search }
 import ./core/task { Task, max_tasks }
@@ -39,6 +40,7 @@ export fn TaskSet.tasks(self) -> [Task] { @slots[..@count] }
 // Says whether a task would fit, without admitting it.
 export fn TaskSet.check(self, task: Task) -> Verdict {
   claim result.is_right_for(@tasks(), task)
+  claim try_window.calls.size <= @max_rounds
   claim terminates
   claim never allocates
 
@@ -55,6 +57,7 @@ export fn TaskSet.admit(edit self, task: Task) -> Verdict {
     identical(self, old self)
   }
 
+  claim try_window.calls.size <= old @max_rounds
   claim terminates
   claim never allocates
 
@@ -113,6 +116,7 @@ export fn TaskSet.suggest_period(self, task: Task, moves_deadline: Bool) -> Task
     @check(Task { ..task, period: slower.period - 1, deadline }) is not :fits(_)
   }
 
+  claim judge.calls.size <= 66 and try_window.calls.size <= 66 * @max_rounds
   claim terminates
   claim never allocates
 

@@ -66,6 +66,14 @@ pub fn interference_in(proposal: Proposal, task: Task, window: i128) -> i128 {
   total
 }
 
+// All the work that a job can have to wait for in a window. Each call is one round, so the claims
+// on time count these calls, and don't have to trust the code's own count.
+pub fn try_window(proposal: Proposal, task: Task, blocking: u64, job: i128, window: i128) -> i128 {
+  proved require proposal.is_valid(), 1 <= job <= max_job, 0 <= window <= max_window
+
+  blocking + job * task.run_time + interference_in(proposal, task, window)
+}
+
 // When a job's period starts. For the first job, that's before the busy period begins.
 pub fn period_start(task: Task, job: i128) -> i128 {
   proved require 1 <= job <= max_job
@@ -107,7 +115,7 @@ pub fn worst_response(proposal: Proposal, task: Task, edit rounds_left: u32) -> 
     :out_of_rounds(job) => 1 <= job <= max_job and rounds_left == 0
   }
 
-  claim rounds_left <= old rounds_left
+  claim try_window.calls.size == old rounds_left - rounds_left
 
   blocking = time_blocked_by(worst_blocker(proposal, task))
   proof lemmas.interference_grows(tasks, task, 1, 1)
@@ -116,6 +124,7 @@ pub fn worst_response(proposal: Proposal, task: Task, edit rounds_left: u32) -> 
   while rounds_left > 0 {
     // This is the only loop whose length depends on the tasks' times.
     decreases rounds_left
+    invariant try_window.calls.size == old rounds_left - rounds_left
 
     // Moving on to a job takes a round, which is what keeps the windows inside an i128.
     invariant 1 <= job <= max_job - rounds_left
@@ -125,7 +134,7 @@ pub fn worst_response(proposal: Proposal, task: Task, edit rounds_left: u32) -> 
     invariant not responds_within(tasks, task, worst - 1)
 
     rounds_left -= 1
-    needed = blocking + job * task.run_time + interference_in(proposal, task, window)
+    needed = try_window(proposal, task, blocking, job, window)
     proof lemmas.widening_skips_nothing(tasks, task, job, window)
     response = needed - period_start(task, job)
     if response > task.deadline { return :late(job) }

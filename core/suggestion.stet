@@ -1,6 +1,7 @@
 // Looks for a slower period at which a newcomer would fit.
 
 import ./proposal { Proposal }
+import ./response { try_window }
 import ./rules { is_sound }
 import ./task { Task }
 import ./verdict { judge }
@@ -43,6 +44,8 @@ pub fn Search.fastest_fit(self) -> Task? {
     not @fits_with(0) and not @fits_with(@max_extra())
   }
 
+  claim judge.calls.size <= 66 and try_window.calls.size <= 66 * @max_rounds
+
   if @fits_with(0) { return @slowed_by(0) }
 
   var refused: u64 = 0, accepted = @max_extra()
@@ -51,6 +54,8 @@ pub fn Search.fastest_fit(self) -> Task? {
   for halvings in 0..64 {
     invariant refused < accepted <= @max_extra() and accepted - refused <= 1 << (64 - halvings)
     invariant @fits_with(accepted) and not @fits_with(refused)
+    invariant judge.calls.size == 2 + halvings
+    invariant try_window.calls.size <= (2 + halvings) * @max_rounds
 
     if accepted - refused <= 1 { break }
 

@@ -3,7 +3,7 @@
 import ./explanation { Explanation, explain }
 import ./load { is_overloaded }
 import ./proposal { Proposal }
-import ./response { worst_response }
+import ./response { try_window, worst_response }
 import ./rules { is_on_time, is_sound, is_worst_response, meets_all_deadlines, responds_within }
 import ./task { Flaw, Task, max_tasks }
 
@@ -70,6 +70,9 @@ pub fn judge(proposal: Proposal, max_rounds: u32) -> Verdict {
   proved require every task in proposal.admitted { is_sound(task) }
   claim result.is_right_for(proposal.admitted, proposal.newcomer)
 
+  // All the tasks share one budget.
+  claim try_window.calls.size <= max_rounds
+
   if proposal.newcomer.flaw() is some(flaw) { return :invalid(flaw) }
   if proposal.admitted.any(task => task.id == proposal.newcomer.id) { return :duplicate_id }
   if proposal.size() > max_tasks { return :full }
@@ -79,6 +82,7 @@ pub fn judge(proposal: Proposal, max_rounds: u32) -> Verdict {
   var items = [no_margin; max_tasks], rounds_left = max_rounds
   for at in 0..proposal.size() {
     invariant every done in 0..at { responds_within(tasks, tasks[done], tasks[done].deadline) }
+    invariant try_window.calls.size == max_rounds - rounds_left
 
     task = proposal.task_at(at)
     match worst_response(proposal, task, edit rounds_left) {
