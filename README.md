@@ -81,7 +81,8 @@ core/rules.stet states in exact arithmetic, for every job of a task.
 - A refusal leaves the set untouched, and an admission only adds the newcomer.
 - Nothing overflows, panics or allocates.
 - Every call ends. A whole verdict takes no more rounds than `new` was given, and a suggestion takes
-  at most 66 verdicts.
+  at most 66 verdicts. The analysis reads a task at most 128 times for each round in the budget, and
+  275,000 times more. That counts reads through `Proposal.task_at`, and not machine instructions.
 - Each response time is the exact worst case, and the spare time is the rest of the deadline.
 - A task that's called late or overloaded really can be late. An explanation names the worst blocker
   and every task that can preempt, with the right times, each shown as UINT64_MAX if it's larger.

@@ -10,7 +10,7 @@ import ./core/response { try_window }
 import ./core/rules { has_unique_ids, is_sound, meets_all_deadlines }
 import ./core/suggestion { Search }
 import ./core/task { Task, max_tasks }
-import ./core/verdict { Verdict, judge }
+import ./core/verdict { Verdict, judge, max_reads }
 
 // A limit on rounds that ordinary sets stay far below.
 export const default_max_rounds = 20_000
@@ -41,6 +41,7 @@ export fn TaskSet.tasks(self) -> [Task] { @slots[..@count] }
 export fn TaskSet.check(self, task: Task) -> Verdict {
   claim result.is_right_for(@tasks(), task)
   claim try_window.calls.size <= @max_rounds
+  claim Proposal.task_at.calls.size <= max_reads(@max_rounds)
   claim terminates
   claim never allocates
 
@@ -58,6 +59,7 @@ export fn TaskSet.admit(edit self, task: Task) -> Verdict {
   }
 
   claim try_window.calls.size <= old @max_rounds
+  claim Proposal.task_at.calls.size <= max_reads(old @max_rounds)
   claim terminates
   claim never allocates
 

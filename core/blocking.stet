@@ -2,7 +2,7 @@
 
 import ./proposal { Proposal }
 import ./rules { worst_wait, time_holding, wait_for }
-import ./task { Task, max_locks }
+import ./task { Task, max_locks, max_tasks }
 
 // A less urgent task that keeps the processor while it holds a lock.
 pub data Blocker {
@@ -25,6 +25,7 @@ fn ceiling_reaches(proposal: Proposal, lock: Int, priority: i32) -> Bool {
   require 0 <= lock < max_locks
   claim result
     == any user in proposal.tasks() { time_holding(user, lock) > 0 and user.priority >= priority }
+  claim Proposal.task_at.calls.size <= proposal.size()
 
   for at in 0..proposal.size() {
     user = proposal.task_at(at)
@@ -34,14 +35,19 @@ fn ceiling_reaches(proposal: Proposal, lock: Int, priority: i32) -> Bool {
   false
 }
 
+// The search for a blocker makes two passes over the tasks for each lock.
+pub const max_blocker_reads = 2 * (max_tasks + 1) * max_locks
+
 // The ceilings let only one such hold into a busy period, so the longest is the worst case.
 pub fn worst_blocker(proposal: Proposal, task: Task) -> Blocker? {
   spec tasks = proposal.tasks()
   claim time_blocked_by(result) == worst_wait(tasks, task)
   claim if result is some(blocker) { is_real(blocker, tasks, task) }
+  claim Proposal.task_at.calls.size <= max_blocker_reads
 
   var worst: Blocker? = none
   for lock in 0..max_locks {
+    invariant Proposal.task_at.calls.size <= 2 * (max_tasks + 1) * lock
     invariant every holder in tasks {
       every done in 0..lock {
         wait_for(tasks, task, holder, done) <= time_blocked_by(worst)
@@ -52,6 +58,7 @@ pub fn worst_blocker(proposal: Proposal, task: Task) -> Blocker? {
 
     spec worst_before = time_blocked_by(worst)
     for at in 0..proposal.size() {
+      invariant Proposal.task_at.calls.size <= (max_tasks + 1) * (2 * lock + 1) + at
       invariant time_blocked_by(worst) >= worst_before
       invariant if worst is some(blocker) { is_real(blocker, tasks, task) }
       invariant every done in 0..at {

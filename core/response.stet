@@ -5,7 +5,7 @@
 // they can be. A window is a stretch of time from that moment. Times are i128s here, which no sum
 // of the kernel's 64-bit times can overflow.
 
-import ./blocking { time_blocked_by, worst_blocker }
+import ./blocking { max_blocker_reads, time_blocked_by, worst_blocker }
 import ./lemmas
 import ./proposal { Proposal }
 import ./rules {
@@ -116,6 +116,8 @@ pub fn worst_response(proposal: Proposal, task: Task, edit rounds_left: u32) -> 
   }
 
   claim try_window.calls.size == old rounds_left - rounds_left
+  claim Proposal.task_at.calls.size
+    <= max_blocker_reads + 2 * max_tasks * (old rounds_left - rounds_left)
 
   blocking = time_blocked_by(worst_blocker(proposal, task))
   proof lemmas.interference_grows(tasks, task, 1, 1)
@@ -125,6 +127,8 @@ pub fn worst_response(proposal: Proposal, task: Task, edit rounds_left: u32) -> 
     // This is the only loop whose length depends on the tasks' times.
     decreases rounds_left
     invariant try_window.calls.size == old rounds_left - rounds_left
+    invariant Proposal.task_at.calls.size
+      <= max_blocker_reads + 2 * max_tasks * (old rounds_left - rounds_left)
 
     // Moving on to a job takes a round, which is what keeps the windows inside an i128.
     invariant 1 <= job <= max_job - rounds_left

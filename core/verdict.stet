@@ -1,5 +1,6 @@
 // Decides whether a proposal is safe.
 
+import ./blocking { max_blocker_reads }
 import ./explanation { Explanation, explain }
 import ./load { is_overloaded }
 import ./proposal { Proposal }
@@ -66,12 +67,17 @@ pub spec fn Margin.is_right_for(self, tasks: [Task], task: Task) -> Bool {
     and @response_time + @spare_time == task.deadline
 }
 
+// The most times that a verdict reads a task. That's two passes over a full set for each round, and
+// a fixed number for finding everyone's blocker and explaining a refusal.
+pub spec fn max_reads(max_rounds: Int) -> Int { 128 * max_rounds + 275_000 }
+
 pub fn judge(proposal: Proposal, max_rounds: u32) -> Verdict {
   proved require every task in proposal.admitted { is_sound(task) }
   claim result.is_right_for(proposal.admitted, proposal.newcomer)
 
   // All the tasks share one budget.
   claim try_window.calls.size <= max_rounds
+  claim Proposal.task_at.calls.size <= max_reads(max_rounds)
 
   if proposal.newcomer.flaw() is some(flaw) { return :invalid(flaw) }
   if proposal.admitted.any(task => task.id == proposal.newcomer.id) { return :duplicate_id }
@@ -83,6 +89,8 @@ pub fn judge(proposal: Proposal, max_rounds: u32) -> Verdict {
   for at in 0..proposal.size() {
     invariant every done in 0..at { responds_within(tasks, tasks[done], tasks[done].deadline) }
     invariant try_window.calls.size == max_rounds - rounds_left
+    invariant Proposal.task_at.calls.size
+      <= 128 * (max_rounds - rounds_left) + (max_blocker_reads + 1) * at
 
     task = proposal.task_at(at)
     match worst_response(proposal, task, edit rounds_left) {
