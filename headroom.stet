@@ -41,6 +41,7 @@ export fn TaskSet.tasks(self) -> [Task] { @slots[..@count] }
 export fn TaskSet.check(self, task: Task) -> Verdict {
   claim result.is_right_for(@tasks(), task)
   claim try_window.calls.size <= @max_rounds
+  claim if result.is_out_of_rounds() { try_window.calls.size == @max_rounds }
   claim Proposal.task_at.calls.size <= max_reads(@max_rounds)
   claim terminates
   claim never allocates
@@ -59,6 +60,7 @@ export fn TaskSet.admit(edit self, task: Task) -> Verdict {
   }
 
   claim try_window.calls.size <= old @max_rounds
+  claim if result.is_out_of_rounds() { try_window.calls.size == old @max_rounds }
   claim Proposal.task_at.calls.size <= max_reads(old @max_rounds)
   claim terminates
   claim never allocates

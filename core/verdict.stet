@@ -36,6 +36,8 @@ pub data Margins { count: Int, items: [Margin; max_tasks] }
 
 const no_margin = Margin { task: 0, response_time: 0, spare_time: 0 }
 
+pub spec fn Verdict.is_out_of_rounds(self) -> Bool { self is :overloaded(_) | :undecided(_) }
+
 // What each answer says about a proposal.
 pub spec fn Verdict.is_right_for(self, admitted: [Task], newcomer: Task) -> Bool {
   tasks = admitted + [newcomer]
@@ -77,6 +79,13 @@ pub fn judge(proposal: Proposal, max_rounds: u32) -> Verdict {
 
   // All the tasks share one budget.
   claim try_window.calls.size <= max_rounds
+
+  // It only gives up when the whole budget has been spent, and never on a job that it found late.
+  claim if result.is_out_of_rounds() { try_window.calls.size == max_rounds }
+  claim every worst_response(_, _, _) returned outcome {
+    if outcome is :late(_) { result is :late(_) }
+  }
+
   claim Proposal.task_at.calls.size <= max_reads(max_rounds)
 
   if proposal.newcomer.flaw() is some(flaw) { return :invalid(flaw) }
