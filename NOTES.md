@@ -29,5 +29,5 @@
 - Tasks are examined and listed in order of admission, with the newcomer last. A refusal names the
   first that isn't found to be safe.
 - The rounds are shared by all the tasks in one verdict. With 0 rounds, nothing is admitted.
-- An overload of less than about one part in 10^17 may be refused as undecided.
+- An overload of up to 2 parts in 10^17 may be refused as undecided.
 - A suggestion is never faster than the proposed period, and treats an undecided period as refused.

@@ -1,4 +1,5 @@
-// Shows that tasks which need more than the whole processor can't all meet their deadlines.
+// Says how much of the processor some tasks need, and shows that if it's more than the whole, they
+// can't all meet their deadlines.
 
 import ./rules {
   can_preempt, demand, has_unique_ids, interference, is_on_time, is_sound, meets_all_deadlines,
@@ -13,6 +14,81 @@ pub spec fn share(task: Task, span: Int) -> Int {
 
 pub spec fn shares_ahead(tasks: [Task], task: Task, span: Int) -> Int {
   tasks.sum(other => if can_preempt(other, task) { share(other, span) } else { 0 })
+}
+
+// What a task and those that can preempt it need in such a stretch.
+pub spec fn load(tasks: [Task], task: Task, span: Int) -> Int {
+  share(task, span) + shares_ahead(tasks, task, span)
+}
+
+// Unlike `every n: Int`, `every span: Span` doesn't stop at 64 bits.
+pub spec data Span { ticks: Int }
+
+// Whether they need no more than `parts / whole` of the processor. This is exact, since no share is
+// rounded in a span that all the periods divide.
+pub spec fn needs_at_most(tasks: [Task], task: Task, parts: Int, whole: Int) -> Bool {
+  opaque
+
+  every span: Span {
+    if span.ticks >= 1 { load(tasks, task, span.ticks) * whole <= parts * span.ticks }
+  }
+}
+
+proof fn share_scales(task: Task, span: Int, known: Int) {
+  require span >= 1, known >= 1
+  claim share(task, span) * known <= (share(task, known) + 1) * span
+
+  if task.period == 0 { return }
+  prove share(task, span) * task.period * known <= span * task.run_time * known
+  prove span * known * task.run_time <= span * (share(task, known) + 1) * task.period
+}
+
+proof fn shares_scale(tasks: [Task], task: Task, span: Int, known: Int) {
+  require span >= 1, known >= 1
+  claim shares_ahead(tasks, task, span) * known
+    <= (shares_ahead(tasks, task, known) + tasks.size) * span
+
+  other = tasks.last() else return
+  shares_scale(tasks[..tasks.size - 1], task, span, known)
+  share_scales(other, span, known)
+}
+
+// Rounding takes less than a tick from each share, so one span gives the load to within that.
+pub proof fn one_span_bounds_load(tasks: [Task], task: Task, known: Int, parts: Int, whole: Int) {
+  spec measured = load(tasks, task, known)
+
+  require known >= 1, whole >= 1
+
+  claim if measured * whole > parts * known { not needs_at_most(tasks, task, parts, whole) }
+  claim if (measured + tasks.size + 1) * whole <= parts * known {
+    needs_at_most(tasks, task, parts, whole)
+  }
+
+  prove load(tasks, task, Span { ticks: known }.ticks) == measured
+  if (measured + tasks.size + 1) * whole > parts * known { return }
+  prove every span: Span {
+    if span.ticks >= 1 { load(tasks, task, span.ticks) * whole <= parts * span.ticks }
+  } by {
+    shares_scale(tasks, task, span.ticks, known)
+    share_scales(task, span.ticks, known)
+    ratios_chain(
+      load(tasks, task, span.ticks),
+      span.ticks,
+      measured + tasks.size + 1,
+      known,
+      parts,
+      whole,
+    )
+  }
+}
+
+// If a/b <= c/d <= e/f, then a/b <= e/f.
+proof fn ratios_chain(a: Int, b: Int, c: Int, d: Int, e: Int, f: Int) {
+  require b >= 1, d >= 1, f >= 1, a * d <= c * b, c * f <= e * d
+  claim a * f <= e * b
+
+  prove a * d * f <= c * b * f
+  prove c * f * b <= e * d * b
 }
 
 proof fn share_is_demanded(other: Task, span: Int, window: Int) {
@@ -37,7 +113,7 @@ proof fn shares_are_demanded(tasks: [Task], task: Task, span: Int, window: Int) 
 
 // The task falls further behind with each job, until its deadline can't make up for that.
 pub proof fn overload_is_late(tasks: [Task], task: Task, span: Int) {
-  require span >= 1, is_sound(task), share(task, span) + shares_ahead(tasks, task, span) > span
+  require span >= 1, is_sound(task), load(tasks, task, span) > span
   claim not responds_within(tasks, task, task.deadline)
 
   own = share(task, span)
@@ -67,9 +143,7 @@ pub proof fn safe_tasks_fit_on_the_processor(tasks: [Task], span: Int) {
 
   // All the others can preempt this one, so it bears the whole load.
   lowest = tasks[least_urgent(tasks)]
-  if share(lowest, span) + shares_ahead(tasks, lowest, span) > span {
-    overload_is_late(tasks, lowest, span)
-  }
+  if load(tasks, lowest, span) > span { overload_is_late(tasks, lowest, span) }
 }
 
 spec fn least_urgent(tasks: [Task]) -> Int {

@@ -1,7 +1,7 @@
 // Says what delays a task.
 
 import ./blocking { Blocker, is_real, time_blocked_by, worst_blocker }
-import ./load { load_in_millionths }
+import ./load { is_load_in_millionths, load_in_millionths }
 import ./proposal { Proposal }
 import ./response { interference_in, max_job, max_window, period_start, releases_in, runs_ahead_of }
 import ./rules { worst_wait, can_preempt, demand, is_sound, most_periods }
@@ -51,6 +51,7 @@ pub spec fn Explanation.is_right_for(self, tasks: [Task], task: Task) -> Bool {
     and (@blocker?.time else 0) == worst_wait(tasks, task)
     and (if @blocker is some(blocker) { is_real(blocker, tasks, task) })
     and @preemptions.is_right_for(tasks, task, window)
+    and is_load_in_millionths(@load_ppm, tasks, task)
 }
 
 spec fn Preemptions.is_right_for(self, tasks: [Task], task: Task, window: Int) -> Bool {
@@ -69,6 +70,7 @@ const no_preemption = Preemption { task: 0, jobs: 0, time: 0 }
 pub fn explain(proposal: Proposal, task: Task, job: i128) -> Explanation {
   proved require proposal.is_valid(), is_sound(task), 1 <= job <= max_job
   claim result.job == job and result.is_right_for(proposal.tasks(), task)
+  claim result.load_ppm == load_in_millionths(proposal, task)
 
   window = period_start(task, job) + task.deadline
   own_time = job * task.run_time

@@ -1,7 +1,7 @@
 // Measures how much of the processor a task and those that run ahead of it need in the long run.
 // If that's more than all of it, some job will be late, though finding which may take for ever.
 
-import ./capacity { overload_is_late, share, shares_ahead }
+import ./capacity { load, needs_at_most, one_span_bounds_load, overload_is_late, share }
 import ./proposal { Proposal }
 import ./response { runs_ahead_of }
 import ./rules { is_sound, responds_within }
@@ -20,32 +20,60 @@ fn share_of(task: Task) -> i128 {
 fn load_at(proposal: Proposal, task: Task) -> i128 {
   proved require proposal.is_valid(), is_sound(task)
   claim 0 <= result <= whole_processor * (max_tasks + 1)
-  claim result
-    == share(task, whole_processor) + shares_ahead(proposal.tasks(), task, whole_processor)
+  claim result == load(proposal.tasks(), task, whole_processor)
 
-  var load = share_of(task)
+  var total = share_of(task)
   for at in 0..proposal.size() {
-    invariant 0 <= load <= whole_processor * (at + 1)
+    invariant 0 <= total <= whole_processor * (at + 1)
 
     other = proposal.task_at(at)
-    if runs_ahead_of(other, task) { load += share_of(other) }
+    if runs_ahead_of(other, task) { total += share_of(other) }
   }
 
-  load
+  total
 }
 
-pub fn is_overloaded(proposal: Proposal, task: Task) -> Bool {
-  proved require proposal.is_valid(), is_sound(task)
-  claim if result { not responds_within(proposal.tasks(), task, task.deadline) }
+// An overload of up to 2 parts in this many may be lost in the rounding.
+pub const overload_precision = 100_000_000_000_000_000
 
+pub fn is_overloaded(proposal: Proposal, task: Task) -> Bool {
+  spec tasks = proposal.tasks()
+  proved require proposal.is_valid(), is_sound(task)
+  claim if result {
+    not needs_at_most(tasks, task, 1, 1) and not responds_within(tasks, task, task.deadline)
+  } else {
+    needs_at_most(tasks, task, overload_precision + 2, overload_precision)
+  }
+
+  claim result == (load_in_millionths(proposal, task) > 1_000_000)
+
+  proof one_span_bounds_load(
+    tasks,
+    task,
+    whole_processor,
+    overload_precision + 2,
+    overload_precision,
+  )
   if load_at(proposal, task) <= whole_processor { return false }
-  proof overload_is_late(proposal.tasks(), task, whole_processor)
+  proof one_span_bounds_load(tasks, task, whole_processor, 1, 1)
+  proof overload_is_late(tasks, task, whole_processor)
   true
+}
+
+// Whether a load is right to within a millionth of the processor.
+pub spec fn is_load_in_millionths(ppm: Int, tasks: [Task], task: Task) -> Bool {
+  needs_at_most(tasks, task, ppm + 1, 1_000_000)
+    and not needs_at_most(tasks, task, ppm - 1, 1_000_000)
 }
 
 // This rounds up, so that even a slight overload shows as more than a million.
 pub fn load_in_millionths(proposal: Proposal, task: Task) -> u32 {
+  spec tasks = proposal.tasks()
   proved require proposal.is_valid(), is_sound(task)
+  claim is_load_in_millionths(result, tasks, task)
 
-  u32((load_at(proposal, task) * 1_000_000 + whole_processor - 1) / whole_processor)
+  ppm = (load_at(proposal, task) * 1_000_000 + whole_processor - 1) / whole_processor
+  proof one_span_bounds_load(tasks, task, whole_processor, ppm + 1, 1_000_000)
+  proof one_span_bounds_load(tasks, task, whole_processor, ppm - 1, 1_000_000)
+  u32(ppm)
 }

@@ -1,8 +1,9 @@
 // Decides whether a proposal is safe.
 
 import ./blocking { max_blocker_reads }
+import ./capacity { needs_at_most }
 import ./explanation { Explanation, explain }
-import ./load { is_overloaded }
+import ./load { is_overloaded, overload_precision }
 import ./proposal { Proposal }
 import ./response { try_window, worst_response }
 import ./rules { is_on_time, is_sound, is_worst_response, meets_all_deadlines, responds_within }
@@ -53,10 +54,15 @@ pub spec fn Verdict.is_right_for(self, admitted: [Task], newcomer: Task) -> Bool
         why.is_right_for(tasks, task) and not is_on_time(tasks, task, why.job, task.deadline)
       }
       and (why.time_needed > why.time_available or why.time_needed == u64.max_value())
-    :overloaded(why) => can_join and any task in tasks {
-      why.is_right_for(tasks, task) and not responds_within(tasks, task, task.deadline)
+    :overloaded(why) => can_join and why.load_ppm > 1_000_000 and any task in tasks {
+      why.is_right_for(tasks, task)
+        and not needs_at_most(tasks, task, 1, 1)
+        and not responds_within(tasks, task, task.deadline)
     }
-    :undecided(why) => can_join and any task in tasks { why.is_right_for(tasks, task) }
+    :undecided(why) => can_join and why.load_ppm <= 1_000_000 and any task in tasks {
+      why.is_right_for(tasks, task)
+        and needs_at_most(tasks, task, overload_precision + 2, overload_precision)
+    }
     :invalid(_) => not is_sound(newcomer)
     :duplicate_id => is_id_taken
     :full => admitted.size == max_tasks
