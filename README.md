@@ -88,6 +88,8 @@ core/rules.stet states in exact arithmetic, for every job of a task.
 - Each response time is the exact worst case, and the spare time is the rest of the deadline.
 - A task that's called late or overloaded really can be late. An explanation names the worst blocker
   and every task that can preempt, with the right times, each shown as UINT64_MAX if it's larger.
+- A refusal names the first task, in order of admission, that isn't found to be safe. A flaw that's
+  named is real. It's reported ahead of a repeated id, and that ahead of a full set.
 - `overloaded` means that the named task and those that can preempt it need more than the whole
   processor, and `undecided` that they don't, or by no more than 2 parts in 10^17. `load_ppm` is
   within 1 of their exact load, and is over a million in the first case and not in the second.
@@ -101,5 +103,4 @@ core/rules.stet states in exact arithmetic, for every job of a task.
   verdicts within the default rounds.
 - That no shorter period fits than the one suggested, and that none fits when none is suggested.
   Either can be false if some of the search's verdicts are undecided.
-- Which flaw is named, and which task is named when several could be late.
 - The C interface, and the times above, which hosts/c/limits.c measures.

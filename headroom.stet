@@ -40,6 +40,7 @@ export fn TaskSet.tasks(self) -> [Task] { @slots[..@count] }
 // Says whether a task would fit, without admitting it.
 export fn TaskSet.check(self, task: Task) -> Verdict {
   claim result.is_right_for(@tasks(), task)
+  claim result.skips_no_late_task(@tasks() + [task])
   claim try_window.calls.size <= @max_rounds
   claim if result.is_out_of_rounds() { try_window.calls.size == @max_rounds }
   claim Proposal.task_at.calls.size <= max_reads(@max_rounds)

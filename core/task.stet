@@ -39,9 +39,20 @@ pub type Flaw =
   // It's said to hold a lock for longer than it runs, so one of those times is wrong.
   | lock_time_over_run_time
 
+pub spec fn Flaw.is_in(self, task: Task) -> Bool {
+  match self {
+    :zero_period => task.period == 0
+    :zero_run_time => task.run_time == 0
+    :run_time_over_period => task.run_time > task.period
+    :jitter_and_run_time_over_deadline => task.jitter + task.run_time > task.deadline
+    :lock_time_over_run_time => any time in task.lock_times { time > task.run_time }
+  }
+}
+
 // These are tested here, and not by a `where`, since breaking that would abort the kernel.
 pub fn Task.flaw(self) -> Flaw? {
   claim (result is none) == is_sound(self)
+  claim if result is some(flaw) { flaw.is_in(self) }
 
   if @period == 0 { return :zero_period }
   if @run_time == 0 { return :zero_run_time }

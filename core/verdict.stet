@@ -63,9 +63,20 @@ pub spec fn Verdict.is_right_for(self, admitted: [Task], newcomer: Task) -> Bool
       why.is_right_for(tasks, task)
         and needs_at_most(tasks, task, overload_precision + 2, overload_precision)
     }
-    :invalid(_) => not is_sound(newcomer)
-    :duplicate_id => is_id_taken
-    :full => admitted.size == max_tasks
+    :invalid(flaw) => not is_sound(newcomer) and flaw.is_in(newcomer)
+    :duplicate_id => is_sound(newcomer) and is_id_taken
+    :full => is_sound(newcomer) and not is_id_taken and admitted.size == max_tasks
+  }
+}
+
+// A refusal names the first task, in order of admission, that isn't found to be safe.
+pub spec fn Verdict.skips_no_late_task(self, tasks: [Task]) -> Bool {
+  match self {
+    :late(why) | :overloaded(why) | :undecided(why) => any at, named in tasks {
+      named.id == why.task
+        and every task in tasks[..at] { responds_within(tasks, task, task.deadline) }
+    }
+    :fits(_) | :invalid(_) | :duplicate_id | :full => true
   }
 }
 
@@ -82,6 +93,7 @@ pub spec fn max_reads(max_rounds: Int) -> Int { 128 * max_rounds + 275_000 }
 pub fn judge(proposal: Proposal, max_rounds: u32) -> Verdict {
   proved require every task in proposal.admitted { is_sound(task) }
   claim result.is_right_for(proposal.admitted, proposal.newcomer)
+  claim result.skips_no_late_task(proposal.tasks())
 
   // All the tasks share one budget.
   claim try_window.calls.size <= max_rounds
