@@ -85,6 +85,9 @@ core/rules.stet states in exact arithmetic, for every job of a task.
   275,000 times more. That counts reads through `Proposal.task_at`, and not machine instructions.
 - A verdict is only `undecided` or `overloaded` once every round has been spent, and a job that's
   found late is always reported as `late`.
+- If no deadline is past its period, a proposal is always decided by a budget that has, for each
+  task, 2 rounds and 1 for each job that can preempt it before its deadline. So with that budget, a
+  valid task that can't make anyone late is admitted.
 - Each response time is the exact worst case, and the spare time is the rest of the deadline.
 - A task that's called late or overloaded really can be late. An explanation names the worst blocker
   and every task that can preempt, with the right times, each shown as UINT64_MAX if it's larger.
@@ -99,8 +102,9 @@ core/rules.stet states in exact arithmetic, for every job of a task.
 - That the response-time test describes a real scheduler. The simulated kernel runs 15,000 random
   proposals. No run is worse than its prediction, the worst run meets it to the tick, and each task
   that's called late does miss its deadline. A separate tick-by-tick model agrees too.
-- That ordinary sets are decided. 2,400 proposals to sets of up to 64 tasks get the textbook's
-  verdicts within the default rounds.
+- That ordinary sets are decided when a deadline is past its period, or the budget is smaller than
+  the one above. 2,400 proposals to sets of up to 64 tasks get the textbook's verdicts within the
+  default rounds.
 - That no shorter period fits than the one suggested, and that none fits when none is suggested.
   Either can be false if some of the search's verdicts are undecided.
 - The C interface, and the times above, which hosts/c/limits.c measures.

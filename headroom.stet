@@ -5,6 +5,7 @@ must not panic
 
 import ./core/capacity { safe_tasks_fit_on_the_processor, share }
 import ./core/lemmas
+import ./core/progress { is_ample }
 import ./core/proposal { Proposal }
 import ./core/response { try_window }
 import ./core/rules { has_unique_ids, is_sound, meets_all_deadlines }
@@ -43,6 +44,7 @@ export fn TaskSet.check(self, task: Task) -> Verdict {
   claim result.skips_no_late_task(@tasks() + [task])
   claim try_window.calls.size <= @max_rounds
   claim if result.is_out_of_rounds() { try_window.calls.size == @max_rounds }
+  claim if is_ample(@max_rounds, @tasks() + [task]) { not result.is_out_of_rounds() }
   claim Proposal.task_at.calls.size <= max_reads(@max_rounds)
   claim terminates
   claim never allocates

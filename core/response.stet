@@ -7,6 +7,7 @@
 
 import ./blocking { max_blocker_reads, time_blocked_by, worst_blocker }
 import ./lemmas
+import ./progress { a_round_is_left, rounds_for, rounds_to_reach, widening_pays_for_its_round }
 import ./proposal { Proposal }
 import ./rules {
   can_preempt, demand, interference, is_done_by, is_on_time, is_sound, is_worst_response,
@@ -115,6 +116,12 @@ pub fn worst_response(proposal: Proposal, task: Task, edit rounds_left: u32) -> 
     :out_of_rounds(job) => 1 <= job <= max_job and rounds_left == 0
   }
 
+  claim if task.deadline <= task.period {
+    spent = old rounds_left - rounds_left
+    spent <= rounds_for(tasks, task)
+      and (result is not :out_of_rounds(_) or spent < rounds_for(tasks, task))
+  }
+
   claim try_window.calls.size == old rounds_left - rounds_left
   claim Proposal.task_at.calls.size
     <= max_blocker_reads + 2 * max_tasks * (old rounds_left - rounds_left)
@@ -122,6 +129,7 @@ pub fn worst_response(proposal: Proposal, task: Task, edit rounds_left: u32) -> 
   blocking = time_blocked_by(worst_blocker(proposal, task))
   proof lemmas.interference_grows(tasks, task, 1, 1)
   proof lemmas.one_job_refutes(tasks, task, 1, -1)
+  proof a_round_is_left(tasks, task, 1)
   var job: i128 = 1, window: i128 = 1, worst: i128 = 0
   while rounds_left > 0 {
     // This is the only loop whose length depends on the tasks' times.
@@ -136,7 +144,14 @@ pub fn worst_response(proposal: Proposal, task: Task, edit rounds_left: u32) -> 
     invariant not is_done_by(tasks, task, job, window - 1)
     invariant every done in 1..job { is_on_time(tasks, task, done, worst) }
     invariant not responds_within(tasks, task, worst - 1)
+    invariant if task.deadline <= task.period {
+      job == 1
+        and window <= task.deadline
+        and old rounds_left - rounds_left <= rounds_to_reach(tasks, task, window)
+    }
 
+    proof a_round_is_left(tasks, task, window)
+    proof widening_pays_for_its_round(tasks, task, window)
     rounds_left -= 1
     needed = try_window(proposal, task, blocking, job, window)
     proof lemmas.widening_skips_nothing(tasks, task, job, window)
@@ -161,5 +176,6 @@ pub fn worst_response(proposal: Proposal, task: Task, edit rounds_left: u32) -> 
     job += 1
   }
 
+  proof a_round_is_left(tasks, task, window)
   :out_of_rounds(job)
 }

@@ -4,6 +4,7 @@ import ./blocking { max_blocker_reads }
 import ./capacity { needs_at_most }
 import ./explanation { Explanation, explain }
 import ./load { is_overloaded, overload_precision }
+import ./progress { is_ample, rounds_for }
 import ./proposal { Proposal }
 import ./response { try_window, worst_response }
 import ./rules { is_on_time, is_sound, is_worst_response, meets_all_deadlines, responds_within }
@@ -100,6 +101,7 @@ pub fn judge(proposal: Proposal, max_rounds: u32) -> Verdict {
 
   // It only gives up when the whole budget has been spent, and never on a job that it found late.
   claim if result.is_out_of_rounds() { try_window.calls.size == max_rounds }
+  claim if is_ample(max_rounds, proposal.tasks()) { not result.is_out_of_rounds() }
   claim every worst_response(_, _, _) returned outcome {
     if outcome is :late(_) { result is :late(_) }
   }
@@ -115,6 +117,10 @@ pub fn judge(proposal: Proposal, max_rounds: u32) -> Verdict {
   var items = [no_margin; max_tasks], rounds_left = max_rounds
   for at in 0..proposal.size() {
     invariant every done in 0..at { responds_within(tasks, tasks[done], tasks[done].deadline) }
+    invariant if is_ample(max_rounds, tasks) {
+      max_rounds - rounds_left <= tasks[..at].sum(task => rounds_for(tasks, task))
+    }
+
     invariant try_window.calls.size == max_rounds - rounds_left
     invariant Proposal.task_at.calls.size
       <= 128 * (max_rounds - rounds_left) + (max_blocker_reads + 1) * at
