@@ -97,6 +97,8 @@ core/rules.stet states in exact arithmetic, for every job of a task.
   processor, and `undecided` that they don't, or by no more than 2 parts in 10^17. `load_ppm` is
   within 1 of their exact load, and is over a million in the first case and not in the second.
 - A suggested period fits, and one that's a tick shorter is refused, or is below the one proposed.
+  If none is suggested, the longest is refused. Unless that refusal is `undecided`, no shorter period
+  fits either.
 
 ## What's only tested
 - That the response-time test describes a real scheduler. The simulated kernel runs 15,000 random
@@ -105,6 +107,4 @@ core/rules.stet states in exact arithmetic, for every job of a task.
 - That ordinary sets are decided when a deadline is past its period, or the budget is smaller than
   the one above. 2,400 proposals to sets of up to 64 tasks get the textbook's verdicts within the
   default rounds.
-- That no shorter period fits than the one suggested, and that none fits when none is suggested.
-  Either can be false if some of the search's verdicts are undecided.
 - The C interface, and the times above, which hosts/c/limits.c measures.

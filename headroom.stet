@@ -9,6 +9,7 @@ import ./core/progress { is_ample }
 import ./core/proposal { Proposal }
 import ./core/response { try_window }
 import ./core/rules { has_unique_ids, is_sound, meets_all_deadlines }
+import ./core/slowing { is_slowed, slowing_is_safe }
 import ./core/suggestion { Search }
 import ./core/task { Task, max_tasks }
 import ./core/verdict { Verdict, judge, max_reads }
@@ -123,12 +124,29 @@ export fn TaskSet.suggest_period(self, task: Task, moves_deadline: Bool) -> Task
     @check(Task { ..task, period: slower.period - 1, deadline }) is not :fits(_)
   }
 
+  // Nothing is suggested only if it wouldn't fit at its slowest.
+  claim if result is none {
+    extra = u64.max_value()
+      - if moves_deadline { max(task.period, task.deadline) } else { task.period }
+    deadline = if moves_deadline { task.deadline + extra } else { task.deadline }
+    @check(Task { ..task, period: task.period + extra, deadline }) is not :fits(_)
+  }
+
   claim judge.calls.size <= 66 and try_window.calls.size <= 66 * @max_rounds
   claim terminates
   claim never allocates
 
   proposal = Proposal { admitted: @tasks(), newcomer: task }
   Search { proposal, moves_deadline, max_rounds: @max_rounds }.fastest_fit()
+}
+
+// A refusal, unless it's undecided, rules out every shorter period and deadline too. With the
+// claims of `suggest_period`, that makes a suggestion the shortest period that fits.
+pub proof fn no_faster_task_fits(set: TaskSet, refused: Task, faster: Task) {
+  require is_slowed(refused, faster), set.check(refused) is not :fits(_) | :undecided(_)
+  claim set.check(faster) is not :fits(_)
+
+  if set.check(faster) is :fits(_) { slowing_is_safe(set.tasks(), refused, faster) }
 }
 
 // The admitted tasks never need more than the whole processor.

@@ -1,0 +1,98 @@
+// Shows that slowing a task never makes anyone late, which is what lets a search halve its range.
+
+import ./rules {
+  Job, demand, interference, is_on_time, meets_all_deadlines, most_periods, responds_within,
+  wait_for, work_ahead, worst_wait,
+}
+import ./task { Task, max_locks }
+
+// Whether `slow` is the same task as `fast`, with a period and a deadline that are no shorter.
+pub spec fn is_slowed(slow: Task, fast: Task) -> Bool {
+  slow.period >= fast.period
+    and slow.deadline >= fast.deadline
+    and slow == Task { ..fast, period: slow.period, deadline: slow.deadline }
+}
+
+proof fn fewer_periods(slow: Task, fast: Task, stretch: Int) {
+  require slow.period >= fast.period >= 1, stretch >= 0
+  claim most_periods(slow, stretch) <= most_periods(fast, stretch)
+
+  jobs = most_periods(fast, stretch)
+  prove jobs >= 0 and stretch <= jobs * fast.period <= jobs * slow.period
+}
+
+proof fn blocking_stays(others: [Task], slow: Task, fast: Task, after: Task, before: Task) {
+  require is_slowed(slow, fast), is_slowed(after, before)
+  claim worst_wait(others + [slow], after) <= worst_wait(others + [fast], before)
+
+  prove every at in 0..=others.size {
+    every lock in 0..max_locks {
+      wait_for(others + [slow], after, (others + [slow])[at], lock)
+        == wait_for(others + [fast], before, (others + [fast])[at], lock)
+    }
+  }
+}
+
+// `before` and `after` are any one task, without and with the slowing.
+proof fn interference_falls(
+  others: [Task],
+  slow: Task,
+  fast: Task,
+  after: Task,
+  before: Task,
+  window: Int,
+) {
+  require is_slowed(slow, fast), is_slowed(after, before), fast.period >= 1, window >= 0
+  claim interference(others + [slow], after, window)
+    <= interference(others + [fast], before, window)
+
+  fewer_periods(slow, fast, window + fast.jitter)
+  prove work_ahead(slow, after, window + slow.jitter)
+    <= work_ahead(fast, before, window + fast.jitter)
+  prove interference(others, after, window) == interference(others, before, window)
+}
+
+proof fn stays_on_time(
+  others: [Task],
+  slow: Task,
+  fast: Task,
+  after: Task,
+  before: Task,
+  job: Int,
+) {
+  require is_slowed(slow, fast), is_slowed(after, before), fast.period >= 1, job >= 1
+  require is_on_time(others + [fast], before, job, before.deadline)
+  claim is_on_time(others + [slow], after, job, after.deadline)
+
+  blocking_stays(others, slow, fast, after, before)
+  prove (job - 1) * before.period <= (job - 1) * after.period
+  prove every window in 1..=(job - 1) * before.period - before.jitter + before.deadline {
+    demand(others + [slow], after, job, window) <= demand(others + [fast], before, job, window)
+  } by {
+    interference_falls(others, slow, fast, after, before, window)
+  }
+}
+
+proof fn stays_safe(others: [Task], slow: Task, fast: Task, after: Task, before: Task) {
+  require is_slowed(slow, fast), is_slowed(after, before), fast.period >= 1
+  require responds_within(others + [fast], before, before.deadline)
+  claim responds_within(others + [slow], after, after.deadline)
+
+  prove every job: Job {
+    if job.number >= 1 {
+      is_on_time(others + [slow], after, job.number, after.deadline)
+    }
+  } by {
+    stays_on_time(others, slow, fast, after, before, job.number)
+  }
+}
+
+pub proof fn slowing_is_safe(others: [Task], slow: Task, fast: Task) {
+  require is_slowed(slow, fast), fast.period >= 1, meets_all_deadlines(others + [fast])
+  claim meets_all_deadlines(others + [slow])
+
+  stays_safe(others, slow, fast, slow, fast)
+  prove every task in others { responds_within(others + [slow], task, task.deadline) } by {
+    stays_safe(others, slow, fast, task, task)
+  }
+}
