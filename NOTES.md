@@ -15,7 +15,9 @@
 2. Huge values never crash the kernel, and never turn a refusal into an admission.
 3. A refusal leaves the admitted set untouched.
 4. The answer comes in bounded time, however overloaded the proposal.
-5. No task ever has less spare time than it was told.
+5. Each job has at least the spare time that the latest admission before its end gave for its task.
+   So a later admission may take spare time away, even from a job that's under way, but it gives
+   everyone's new figure, which is never below 0. A refusal or a removal takes none away.
 6. A task that a refusal calls late really could be, and the delays that it names add up to that.
 7. A suggested period fits.
 

@@ -88,7 +88,8 @@ core/rules.stet states in exact arithmetic, for every job of a task.
 - If no deadline is past its period, a proposal is always decided by a budget that has, for each
   task, 2 rounds and 1 for each job that can preempt it before its deadline. So with that budget, a
   valid task that can't make anyone late is admitted.
-- Each response time is the exact worst case, and the spare time is the rest of the deadline.
+- Each response time is the exact worst case, and the spare time is the rest of the deadline. That's
+  for the set as it then is: a later admission may take spare time away, and a removal never does.
 - A task that's called late or overloaded really can be late. An explanation names the worst blocker
   and every task that can preempt, with the right times, each shown as UINT64_MAX if it's larger.
 - A refusal names the first task, in order of admission, that isn't found to be safe. A flaw that's

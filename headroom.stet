@@ -8,7 +8,7 @@ import ./core/lemmas
 import ./core/progress { is_ample }
 import ./core/proposal { Proposal }
 import ./core/response { try_window }
-import ./core/rules { has_unique_ids, is_sound, meets_all_deadlines }
+import ./core/rules { has_unique_ids, is_sound, keeps_response_times, meets_all_deadlines }
 import ./core/slowing { is_slowed, slowing_is_safe }
 import ./core/suggestion { Search }
 import ./core/task { Task, max_tasks }
@@ -88,6 +88,9 @@ export fn TaskSet.remove(edit self, id: u32) -> Bool {
   } else {
     not result and identical(self, old self)
   }
+
+  // Nobody loses any spare time.
+  claim keeps_response_times(before, @tasks())
 
   claim terminates
   claim never allocates

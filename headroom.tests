@@ -31,6 +31,12 @@ test "an admission gives everyone's spare time" {
   expect set.tasks() == [fast, slow, middle]
 }
 
+test "a later admission takes spare time away, and says how much is left" {
+  var set = TaskSet.new(default_max_rounds)
+  expect margins_in(set.admit(slow)) == [(2, 5, 15)]
+  expect margins_in(set.admit(fast)) == [(2, 11, 9), (1, 3, 4)]
+}
+
 test "a newcomer that would be late is refused" {
   expect refusal_of(set_of([fast, slow]), periodic(3, 0, 12, 3)) is :late(why) and why.task == 3
 }

@@ -1,8 +1,8 @@
 // Facts about the terms in rules.stet, which the proofs of the code rely on.
 
 import ./rules {
-  Job, meets_all_deadlines, demand, interference, is_done_by, is_on_time, responds_within,
-  work_ahead,
+  Job, meets_all_deadlines, demand, interference, is_done_by, is_on_time, keeps_response_times,
+  responds_within, work_ahead,
 }
 import ./task { Task }
 
@@ -137,9 +137,17 @@ pub proof fn removal_is_safe(tasks: [Task], at: Int) {
 
   require 0 <= at < tasks.size, meets_all_deadlines(tasks)
 
-  claim meets_all_deadlines(rest)
+  claim meets_all_deadlines(rest) and keeps_response_times(tasks, rest)
 
   prove every task in rest { responds_within(rest, task, task.deadline) } by {
     removal_delays_nobody(tasks, at, task, task.deadline)
+  }
+
+  prove every task in rest {
+    every limit: u64 {
+      if responds_within(tasks, task, limit) { responds_within(rest, task, limit) }
+    }
+  } by {
+    removal_delays_nobody(tasks, at, task, limit)
   }
 }

@@ -94,6 +94,15 @@ pub spec fn meets_all_deadlines(tasks: [Task]) -> Bool {
   every task in tasks { responds_within(tasks, task, task.deadline) }
 }
 
+// Whether each task that's left still responds within any time that it did before.
+pub spec fn keeps_response_times(before: [Task], after: [Task]) -> Bool {
+  every task in after {
+    every limit: u64 {
+      if responds_within(before, task, limit) { responds_within(after, task, limit) }
+    }
+  }
+}
+
 // `can_preempt` tells tasks apart by their ids, so it would overlook one whose id was repeated.
 pub spec fn has_unique_ids(tasks: [Task]) -> Bool {
   every at in 0..tasks.size {
