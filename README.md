@@ -66,11 +66,13 @@ up to 66 verdicts, so ask for one from a task that can wait.
 ### What the kernel has to do
 - Run the most urgent ready task, and each task's jobs in order. Ties may go either way.
 - Give each lock the ceiling of the most urgent task that takes it, and no higher. When an admission
-  raises a ceiling, apply that while no lock is held, and before the newcomer first runs.
+  raises a ceiling, apply that while no lock is held. Start the newcomer's first period only then,
+  since the wait for that moment isn't part of its response time.
 - Keep holds nested, and let no job sleep or wait for anything but a lock.
 - Round run times, lock times and jitters up, and periods and deadlines down. Count context switches
   in run times, and admit interrupt handlers as tasks.
-- After `remove`, let the processor go idle once before admitting another task.
+- Call `remove` only when the task's last job is done, even one that jitter is holding back, and
+  lower its locks' ceilings then. After that, let the processor go idle once before any `admit`.
 - Let nothing else use a set during `admit` or `remove`, and pass those no pointer into it.
 
 ## What's proved
@@ -105,6 +107,10 @@ core/rules.stet states in exact arithmetic, for every job of a task.
 - That the response-time test describes a real scheduler. The simulated kernel runs 15,000 random
   proposals. No run is worse than its prediction, the worst run meets it to the tick, and each task
   that's called late does miss its deadline. A separate tick-by-tick model agrees too.
+- That spare times hold while tasks come and go, if the kernel does as it's told above.
+  hosts/c/changes.c makes over 40,000 admissions and 20,000 removals on the running simulated kernel,
+  and no job takes longer than the latest admission said. It also gets each piece of the advice on
+  ceilings and removals wrong in turn, and each time a deadline is missed.
 - That ordinary sets are decided when a deadline is past its period, or the budget is smaller than
   the one above. 2,400 proposals to sets of up to 64 tasks get the textbook's verdicts within the
   default rounds.

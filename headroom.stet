@@ -78,9 +78,9 @@ export fn TaskSet.admit(edit self, task: Task) -> Verdict {
   verdict
 }
 
-// Takes a task out of the set, and returns whether it was there. Its last job still delays the
-// others, so wait until the processor has been idle since then before admitting a task in its
-// place.
+// Takes a task out of the set, and returns whether it was there. Call this only when its last job
+// is done. The work that it held up may still be waiting, so let the processor go idle once before
+// admitting any task.
 export fn TaskSet.remove(edit self, id: u32) -> Bool {
   spec before = (old self).tasks()
   claim if before.find_where(task => task.id == id) is some(at) {

@@ -20,5 +20,8 @@ diff hosts/c/motor.txt dist/motor.txt
 build predictions hosts/c/kernel.c
 dist/predictions
 
+build changes hosts/c/kernel.c
+dist/changes
+
 build limits hosts/c/kernel.c
 dist/limits

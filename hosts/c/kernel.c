@@ -1,22 +1,6 @@
 #include "kernel.h"
 #include <assert.h>
 
-// A task's oldest unfinished job.
-typedef struct {
-  int64_t period_start, ready_at, work_left;
-  int64_t hold_left[headroom_max_locks];  // 0 for a lock that it doesn't hold
-  int locks_held;
-} Job;
-
-typedef struct {
-  headroom_TaskSlice tasks;
-  bool is_random;
-  size_t victim;  // This task loses every tie.
-  int32_t ceilings[headroom_max_locks];
-  Job jobs[headroom_max_tasks];
-  int64_t responses[headroom_max_tasks];
-} Kernel;
-
 uint64_t random_below(uint64_t bound) {
   static uint64_t state = 1;
   state = state * 6364136223846793005u + 1442695040888963407u;
@@ -33,32 +17,65 @@ static int64_t random_between(int64_t low, int64_t high) {
 }
 
 static void begin_job(Kernel *kernel, size_t at, int64_t period_start) {
-  const headroom_Task *task = &kernel->tasks.data[at];
+  const headroom_Task *task = &kernel->tasks[at];
   Job *job = &kernel->jobs[at];
   job->period_start = period_start;
   job->ready_at = period_start + (kernel->is_random ? random_between(0, task->jitter) : 0);
   job->work_left = kernel->is_random ? random_between(1, task->run_time) : (int64_t)task->run_time;
 }
 
-static void boot(Kernel *kernel) {
-  for (int lock = 0; lock < headroom_max_locks; lock++) kernel->ceilings[lock] = INT32_MIN;
-  for (size_t at = 0; at < kernel->tasks.size; at++) {
-    const headroom_Task *task = &kernel->tasks.data[at];
-    for (int lock = 0; lock < headroom_max_locks; lock++) {
-      if (task->lock_times.data[lock] && task->priority > kernel->ceilings[lock]) {
-        kernel->ceilings[lock] = task->priority;
-      }
+static void raise_ceilings(Kernel *kernel, const headroom_Task *task) {
+  for (int lock = 0; lock < headroom_max_locks; lock++) {
+    if (task->lock_times.data[lock] && task->priority > kernel->ceilings[lock]) {
+      kernel->ceilings[lock] = task->priority;
     }
+  }
+}
+
+void kernel_reset_ceilings(Kernel *kernel) {
+  for (int lock = 0; lock < headroom_max_locks; lock++) kernel->ceilings[lock] = INT32_MIN;
+  for (size_t at = 0; at < kernel->count; at++) raise_ceilings(kernel, &kernel->tasks[at]);
+}
+
+void kernel_start(Kernel *kernel, const headroom_Task *task, int64_t period_start) {
+  assert(kernel->count < headroom_max_tasks);
+  size_t at = kernel->count++;
+  kernel->tasks[at] = *task;
+  kernel->jobs[at] = (Job){0};
+  kernel->responses[at] = 0;
+  raise_ceilings(kernel, task);
+  begin_job(kernel, at, period_start);
+}
+
+void kernel_stop(Kernel *kernel, size_t at) {
+  assert(at < kernel->count && !kernel->jobs[at].locks_held);
+  size_t last = --kernel->count;
+  kernel->tasks[at] = kernel->tasks[last];
+  kernel->jobs[at] = kernel->jobs[last];
+  kernel->responses[at] = kernel->responses[last];
+}
+
+bool kernel_has_a_lock_held(const Kernel *kernel) {
+  for (size_t at = 0; at < kernel->count; at++) {
+    if (kernel->jobs[at].locks_held) return true;
+  }
+  return false;
+}
+
+static void boot(Kernel *kernel, headroom_TaskSlice tasks) {
+  kernel_reset_ceilings(kernel);
+  for (size_t at = 0; at < tasks.size; at++) {
     // Nothing runs before tick 0, so a period that starts before it has used all of its jitter.
+    const headroom_Task *task = &tasks.data[at];
     int64_t phase = kernel->is_random ? (int64_t)random_below(task->period) : 0;
-    begin_job(kernel, at, phase - (int64_t)task->jitter);
+    kernel_start(kernel, task, phase - (int64_t)task->jitter);
   }
 }
 
 // A job that holds a lock runs at that lock's ceiling, and ahead of the tasks of that priority.
 static int64_t rank_of(const Kernel *kernel, size_t at) {
   const Job *job = &kernel->jobs[at];
-  int64_t rank = 3 * (int64_t)kernel->tasks.data[at].priority + (at != kernel->victim);
+  int64_t rank = 3 * (int64_t)kernel->tasks[at].priority + (at != kernel->victim);
   for (int lock = 0; job->locks_held && lock < headroom_max_locks; lock++) {
     int64_t raised = 3 * (int64_t)kernel->ceilings[lock] + 2;
     if (job->hold_left[lock] && raised > rank) rank = raised;
@@ -66,10 +83,10 @@ static int64_t rank_of(const Kernel *kernel, size_t at) {
   return rank;
 }
 
-static void take_lock(Kernel *kernel, size_t at, int lock, int64_t time) {
+void kernel_take_lock(Kernel *kernel, size_t at, int lock, int64_t time) {
   // The ceilings alone have to keep two tasks from holding one lock.
-  for (size_t other = 0; other < kernel->tasks.size; other++) {
-    assert(!kernel->jobs[other].hold_left[lock]);
+  for (size_t other = 0; other < kernel->count; other++) {
+    if (kernel->jobs[other].hold_left[lock]) kernel->has_clashed = true;
   }
   kernel->jobs[at].hold_left[lock] = time;
   kernel->jobs[at].locks_held++;
@@ -78,7 +95,7 @@ static void take_lock(Kernel *kernel, size_t at, int lock, int64_t time) {
 static void maybe_take_locks(Kernel *kernel, size_t at) {
   const Job *job = &kernel->jobs[at];
   for (int lock = 0; lock < headroom_max_locks; lock++) {
-    int64_t longest = kernel->tasks.data[at].lock_times.data[lock];
+    int64_t longest = kernel->tasks[at].lock_times.data[lock];
     if (!longest || job->hold_left[lock] || random_below(3)) continue;
 
     // A hold has to end before its job does, and before any hold that it's nested in.
@@ -86,7 +103,7 @@ static void maybe_take_locks(Kernel *kernel, size_t at) {
     for (int outer = 0; outer < headroom_max_locks; outer++) {
       if (job->hold_left[outer] && job->hold_left[outer] < longest) longest = job->hold_left[outer];
     }
-    take_lock(kernel, at, lock, random_between(1, longest));
+    kernel_take_lock(kernel, at, lock, random_between(1, longest));
   }
 }
 
@@ -100,31 +117,38 @@ static void run_for_a_tick(Kernel *kernel, size_t at) {
 
   // Now and then a period runs long, so that the tasks drift through different alignments.
   int64_t drift = kernel->is_random && random_below(16) == 0;
-  begin_job(kernel, at, job->period_start + (int64_t)kernel->tasks.data[at].period + drift);
+  begin_job(kernel, at, job->period_start + (int64_t)kernel->tasks[at].period + drift);
+}
+
+bool kernel_tick(Kernel *kernel) {
+  int64_t now = kernel->now++;
+  size_t chosen = 0;
+  int64_t best_rank = INT64_MIN;
+  for (size_t at = 0; at < kernel->count; at++) {
+    if (kernel->jobs[at].ready_at > now) continue;
+
+    int64_t age = now + 1 - kernel->jobs[at].period_start;
+    if (age > kernel->responses[at]) kernel->responses[at] = age;
+    int64_t rank = rank_of(kernel, at);
+    if (rank > best_rank) {
+      best_rank = rank;
+      chosen = at;
+    }
+  }
+  if (best_rank == INT64_MIN) return false;
+
+  run_for_a_tick(kernel, chosen);
+  return true;
 }
 
 static void run(Kernel *kernel, int64_t ticks) {
-  for (int64_t now = 0; now < ticks; now++) {
-    size_t chosen = 0;
-    int64_t best_rank = INT64_MIN;
-    for (size_t at = 0; at < kernel->tasks.size; at++) {
-      if (kernel->jobs[at].ready_at > now) continue;
-
-      int64_t age = now + 1 - kernel->jobs[at].period_start;
-      if (age > kernel->responses[at]) kernel->responses[at] = age;
-      int64_t rank = rank_of(kernel, at);
-      if (rank > best_rank) {
-        best_rank = rank;
-        chosen = at;
-      }
-    }
-    if (best_rank != INT64_MIN) run_for_a_tick(kernel, chosen);
-  }
+  while (kernel->now < ticks) kernel_tick(kernel);
+  assert(!kernel->has_clashed);
 }
 
 void kernel_run_randomly(headroom_TaskSlice tasks, int64_t ticks, int64_t responses[]) {
-  Kernel kernel = {.tasks = tasks, .is_random = true, .victim = random_below(tasks.size)};
-  boot(&kernel);
+  Kernel kernel = {.is_random = true, .victim = random_below(tasks.size)};
+  boot(&kernel, tasks);
   run(&kernel, ticks);
   for (size_t at = 0; at < tasks.size; at++) responses[at] = kernel.responses[at];
 }
@@ -132,8 +156,8 @@ void kernel_run_randomly(headroom_TaskSlice tasks, int64_t ticks, int64_t respon
 // All the tasks become ready at once. That's tried with no lock held, and then with each lock that
 // a less urgent task could have taken an instant before.
 int64_t kernel_run_against(headroom_TaskSlice tasks, size_t victim, int64_t ticks) {
-  Kernel booted = {.tasks = tasks, .victim = victim};
-  boot(&booted);
+  Kernel booted = {.victim = victim};
+  boot(&booted, tasks);
   Kernel kernel = booted;
   run(&kernel, ticks);
   int64_t worst = kernel.responses[victim];
@@ -143,7 +167,7 @@ int64_t kernel_run_against(headroom_TaskSlice tasks, size_t victim, int64_t tick
     for (int lock = 0; lock < headroom_max_locks; lock++) {
       if (!tasks.data[at].lock_times.data[lock]) continue;
       kernel = booted;
-      take_lock(&kernel, at, lock, tasks.data[at].lock_times.data[lock]);
+      kernel_take_lock(&kernel, at, lock, tasks.data[at].lock_times.data[lock]);
       run(&kernel, ticks);
       if (kernel.responses[victim] > worst) worst = kernel.responses[victim];
     }

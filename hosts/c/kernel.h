@@ -4,6 +4,25 @@
 #define KERNEL_H
 #include "headroom.h"
 
+// A task's oldest unfinished job.
+typedef struct {
+  int64_t period_start, ready_at, work_left;
+  int64_t hold_left[headroom_max_locks];  // 0 for a lock that it doesn't hold
+  int locks_held;
+} Job;
+
+typedef struct {
+  bool is_random;
+  size_t victim;  // This task loses every tie.
+  int64_t now;
+  size_t count;
+  headroom_Task tasks[headroom_max_tasks];
+  Job jobs[headroom_max_tasks];
+  int64_t responses[headroom_max_tasks];  // The longest so far, counting unfinished jobs.
+  int32_t ceilings[headroom_max_locks];
+  bool has_clashed;  // Whether two tasks have ever held one lock at once.
+} Kernel;
+
 // Returns a number from 0 to bound - 1. The sequence is the same in every run.
 uint64_t random_below(uint64_t bound);
 
@@ -13,5 +32,24 @@ void kernel_run_randomly(headroom_TaskSlice tasks, int64_t ticks, int64_t respon
 
 // Returns the longest response that one task shows when everything is arranged against it.
 int64_t kernel_run_against(headroom_TaskSlice tasks, size_t victim, int64_t ticks);
+
+// The rest are for a caller that drives a kernel itself, and changes its tasks as it runs.
+
+// Gives each lock the ceiling of the most urgent task that takes it. A new kernel needs this.
+void kernel_reset_ceilings(Kernel *kernel);
+
+// Adds a task, and raises the ceilings of its locks at once.
+void kernel_start(Kernel *kernel, const headroom_Task *task, int64_t period_start);
+
+// Drops a task that holds no lock, and moves the last one into its place. It lowers no ceiling.
+void kernel_stop(Kernel *kernel, size_t at);
+
+// Has a task hold a lock for its next `time` ticks of work. A random kernel does this by itself.
+void kernel_take_lock(Kernel *kernel, size_t at, int lock, int64_t time);
+
+// Runs for a tick, and returns false if the processor was idle.
+bool kernel_tick(Kernel *kernel);
+
+bool kernel_has_a_lock_held(const Kernel *kernel);
 
 #endif
