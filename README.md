@@ -114,4 +114,6 @@ core/rules.stet states in exact arithmetic, for every job of a task.
 - That ordinary sets are decided when a deadline is past its period, or the budget is smaller than
   the one above. 2,400 proposals to sets of up to 64 tasks get the textbook's verdicts within the
   default rounds.
-- The C interface, and the times above, which hosts/c/limits.c measures.
+- The C interface, the example above, and that nothing but `memmove` is needed to link.
+
+The times above are measured by hosts/c/limits.c, and no test holds the library to them.

@@ -25,3 +25,13 @@ dist/changes
 
 build limits hosts/c/kernel.c
 dist/limits
+
+# README.md's example has to build as it's printed, and give the answer in its comment.
+sed -n '/^```c$/,/^```$/p' README.md | grep -v '^```' > dist/readme.c
+cc -O2 -Wall -Wextra -Werror -iquote dist/c dist/readme.c \
+  dist/c/headroom_rt.o dist/c/libheadroom.a -o dist/readme
+test "$(dist/readme)" = "450 ticks to spare"
+
+# A kernel has no C library, so a new need of one would stop it from linking.
+needs=$(nm -u dist/c/headroom_rt.o dist/c/libheadroom.a | awk '$1 == "U" { print $2 }')
+test "$(echo "$needs" | grep -v '^headroom_' | sort -u)" = memmove
