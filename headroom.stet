@@ -97,6 +97,7 @@ export fn TaskSet.remove(edit self, id: u32) -> Bool {
 
   found = @tasks().find_where(task => task.id == id) else return false
   for at in found + 1..@count {
+    // The tasks before `at` have closed the gap.
     invariant @slots[..at - 1] == before[..at].without(found)
 
     @slots[at - 1] = @slots[at]

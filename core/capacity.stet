@@ -64,31 +64,13 @@ pub proof fn one_span_bounds_load(tasks: [Task], task: Task, known: Int, parts: 
     needs_at_most(tasks, task, parts, whole)
   }
 
-  prove load(tasks, task, Span { ticks: known }.ticks) == measured
   if (measured + tasks.size + 1) * whole > parts * known { return }
   prove every span: Span {
     if span.ticks >= 1 { load(tasks, task, span.ticks) * whole <= parts * span.ticks }
   } by {
     shares_scale(tasks, task, span.ticks, known)
     share_scales(task, span.ticks, known)
-    ratios_chain(
-      load(tasks, task, span.ticks),
-      span.ticks,
-      measured + tasks.size + 1,
-      known,
-      parts,
-      whole,
-    )
   }
-}
-
-// If a/b <= c/d <= e/f, then a/b <= e/f.
-proof fn ratios_chain(a: Int, b: Int, c: Int, d: Int, e: Int, f: Int) {
-  require b >= 1, d >= 1, f >= 1, a * d <= c * b, c * f <= e * d
-  claim a * f <= e * b
-
-  prove a * d * f <= c * b * f
-  prove c * f * b <= e * d * b
 }
 
 proof fn share_is_demanded(other: Task, span: Int, window: Int) {

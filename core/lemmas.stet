@@ -143,6 +143,7 @@ pub proof fn removal_is_safe(tasks: [Task], at: Int) {
     removal_delays_nobody(tasks, at, task, task.deadline)
   }
 
+  // The same goes for any limit, and not just the deadline.
   prove every task in rest {
     every limit: u64 {
       if responds_within(tasks, task, limit) { responds_within(rest, task, limit) }

@@ -13,26 +13,6 @@ pub spec fn is_slowed(slow: Task, fast: Task) -> Bool {
     and slow == Task { ..fast, period: slow.period, deadline: slow.deadline }
 }
 
-proof fn fewer_periods(slow: Task, fast: Task, stretch: Int) {
-  require slow.period >= fast.period >= 1, stretch >= 0
-  claim most_periods(slow, stretch) <= most_periods(fast, stretch)
-
-  jobs = most_periods(fast, stretch)
-  prove jobs >= 0 and stretch <= jobs * fast.period <= jobs * slow.period
-}
-
-proof fn blocking_stays(others: [Task], slow: Task, fast: Task, after: Task, before: Task) {
-  require is_slowed(slow, fast), is_slowed(after, before)
-  claim worst_wait(others + [slow], after) <= worst_wait(others + [fast], before)
-
-  prove every at in 0..=others.size {
-    every lock in 0..max_locks {
-      wait_for(others + [slow], after, (others + [slow])[at], lock)
-        == wait_for(others + [fast], before, (others + [fast])[at], lock)
-    }
-  }
-}
-
 // `before` and `after` are any one task, without and with the slowing.
 proof fn interference_falls(
   others: [Task],
@@ -46,10 +26,8 @@ proof fn interference_falls(
   claim interference(others + [slow], after, window)
     <= interference(others + [fast], before, window)
 
-  fewer_periods(slow, fast, window + fast.jitter)
   prove work_ahead(slow, after, window + slow.jitter)
     <= work_ahead(fast, before, window + fast.jitter)
-  prove interference(others, after, window) == interference(others, before, window)
 }
 
 proof fn stays_on_time(
@@ -64,8 +42,6 @@ proof fn stays_on_time(
   require is_on_time(others + [fast], before, job, before.deadline)
   claim is_on_time(others + [slow], after, job, after.deadline)
 
-  blocking_stays(others, slow, fast, after, before)
-  prove (job - 1) * before.period <= (job - 1) * after.period
   prove every window in 1..=(job - 1) * before.period - before.jitter + before.deadline {
     demand(others + [slow], after, job, window) <= demand(others + [fast], before, job, window)
   } by {
@@ -92,6 +68,8 @@ pub proof fn slowing_is_safe(others: [Task], slow: Task, fast: Task) {
   claim meets_all_deadlines(others + [slow])
 
   stays_safe(others, slow, fast, slow, fast)
+
+  // The others see fewer of its jobs, and the same locks.
   prove every task in others { responds_within(others + [slow], task, task.deadline) } by {
     stays_safe(others, slow, fast, task, task)
   }
