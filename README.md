@@ -83,10 +83,10 @@ core/rules.stet states in exact arithmetic, for every job of a task.
 - A refusal leaves the set untouched, and an admission only adds the newcomer.
 - Nothing overflows, panics or allocates.
 - Every call ends. A whole verdict takes no more rounds than `new` was given, and a suggestion takes
-  at most 66 verdicts. The analysis reads a task at most 128 times for each round in the budget, and
+  at most 66 verdicts. A verdict reads a task at most 128 times for each round in the budget, and
   275,000 times more. That counts reads through `Proposal.task_at`, and not machine instructions.
-- A verdict is only `undecided` or `overloaded` once every round has been spent, and a job that's
-  found late is always reported as `late`.
+- A verdict is only `undecided` or `overloaded` once every round has been spent, and never if some
+  round, even the last, has found a job late.
 - If no deadline is past its period, a proposal is always decided by a budget that has, for each
   task, 2 rounds and 1 for each job that can preempt it before its deadline. So with that budget, a
   valid task that can't make anyone late is admitted.

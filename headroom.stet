@@ -7,7 +7,7 @@ import ./core/capacity { safe_tasks_fit_on_the_processor, share }
 import ./core/lemmas
 import ./core/progress { is_ample }
 import ./core/proposal { Proposal }
-import ./core/response { try_window }
+import ./core/response { no_round_passed_a_deadline, try_window }
 import ./core/rules { has_unique_ids, is_sound, keeps_response_times, meets_all_deadlines }
 import ./core/slowing { is_slowed, slowing_is_safe }
 import ./core/suggestion { Search }
@@ -43,9 +43,14 @@ export fn TaskSet.tasks(self) -> [Task] { @slots[..@count] }
 export fn TaskSet.check(self, task: Task) -> Verdict {
   claim result.is_right_for(@tasks(), task)
   claim result.skips_no_late_task(@tasks() + [task])
-  claim try_window.calls.size <= @max_rounds
+
+  // It only gives up when it has to.
   claim if result.is_out_of_rounds() { try_window.calls.size == @max_rounds }
   claim if is_ample(@max_rounds, @tasks() + [task]) { not result.is_out_of_rounds() }
+  claim result is :late(_) or no_round_passed_a_deadline()
+
+  // It takes bounded time.
+  claim try_window.calls.size <= @max_rounds
   claim Proposal.task_at.calls.size <= max_reads(@max_rounds)
   claim terminates
   claim never allocates

@@ -75,6 +75,13 @@ pub fn try_window(proposal: Proposal, task: Task, blocking: u64, job: i128, wind
   blocking + job * task.run_time + interference_in(proposal, task, window)
 }
 
+// Whether the work that each round so far has found could be done by its job's deadline.
+pub spec fn no_round_passed_a_deadline() -> Bool {
+  every try_window(_, task, _, job, _) returned needed {
+    needed <= (job - 1) * task.period - task.jitter + task.deadline
+  }
+}
+
 // When a job's period starts. For the first job, that's before the busy period begins.
 pub fn period_start(task: Task, job: i128) -> i128 {
   proved require 1 <= job <= max_job
@@ -122,6 +129,7 @@ pub fn worst_response(proposal: Proposal, task: Task, edit rounds_left: u32) -> 
       and (result is not :out_of_rounds(_) or spent < rounds_for(tasks, task))
   }
 
+  claim result is :late(_) or no_round_passed_a_deadline()
   claim try_window.calls.size == old rounds_left - rounds_left
   claim Proposal.task_at.calls.size
     <= max_blocker_reads + 2 * max_tasks * (old rounds_left - rounds_left)
@@ -134,6 +142,7 @@ pub fn worst_response(proposal: Proposal, task: Task, edit rounds_left: u32) -> 
   while rounds_left > 0 {
     // This is the only loop whose length depends on the tasks' times.
     decreases rounds_left
+    invariant no_round_passed_a_deadline()
     invariant try_window.calls.size == old rounds_left - rounds_left
     invariant Proposal.task_at.calls.size
       <= max_blocker_reads + 2 * max_tasks * (old rounds_left - rounds_left)

@@ -6,7 +6,7 @@ import ./explanation { Explanation, explain }
 import ./load { is_overloaded, overload_precision }
 import ./progress { is_ample, rounds_for }
 import ./proposal { Proposal }
-import ./response { try_window, worst_response }
+import ./response { no_round_passed_a_deadline, try_window, worst_response }
 import ./rules { is_on_time, is_sound, is_worst_response, meets_all_deadlines, responds_within }
 import ./task { Flaw, Task, max_tasks }
 
@@ -102,10 +102,7 @@ pub fn judge(proposal: Proposal, max_rounds: u32) -> Verdict {
   // It only gives up when the whole budget has been spent, and never on a job that it found late.
   claim if result.is_out_of_rounds() { try_window.calls.size == max_rounds }
   claim if is_ample(max_rounds, proposal.tasks()) { not result.is_out_of_rounds() }
-  claim every worst_response(_, _, _) returned outcome {
-    if outcome is :late(_) { result is :late(_) }
-  }
-
+  claim result is :late(_) or no_round_passed_a_deadline()
   claim Proposal.task_at.calls.size <= max_reads(max_rounds)
 
   if proposal.newcomer.flaw() is some(flaw) { return :invalid(flaw) }
@@ -121,6 +118,7 @@ pub fn judge(proposal: Proposal, max_rounds: u32) -> Verdict {
       max_rounds - rounds_left <= tasks[..at].sum(task => rounds_for(tasks, task))
     }
 
+    invariant no_round_passed_a_deadline()
     invariant try_window.calls.size == max_rounds - rounds_left
     invariant Proposal.task_at.calls.size
       <= 128 * (max_rounds - rounds_left) + (max_blocker_reads + 1) * at
