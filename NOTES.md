@@ -2,7 +2,8 @@
 
 ## Open questions
 - **How large may a set be?** SPEC.md gives no limit, but asks for bounded time, and a kernel may
-  have no heap. So a set holds up to 64 tasks, which share up to 32 locks. Each is one constant.
+  have no heap. So a set holds up to 64 tasks, which share up to 32 locks. Each is one constant,
+  though raising one also raises the bound on work in `max_reads`.
 - **What should happen when bounded time isn't enough?** Exact analysis can take as many rounds as
   a deadline has ticks. So the kernel chooses how many rounds a question may take, and when they
   run out the task is refused as undecided, though it might have fitted.

@@ -88,8 +88,8 @@ core/rules.stet states in exact arithmetic, for every job of a task.
 - A verdict is only `undecided` or `overloaded` once every round has been spent, and never if some
   round, even the last, has found a job late.
 - If no deadline is past its period, a proposal is always decided by a budget that has, for each
-  task, 2 rounds and 1 for each job that can preempt it before its deadline. So with that budget, a
-  valid task that can't make anyone late is admitted.
+  task, 2 rounds and 1 for each job that can preempt it in a stretch as long as its deadline. With
+  that budget, a valid task that can't make anyone late is admitted, if its id and a slot are free.
 - Each response time is the exact worst case, and the spare time is the rest of the deadline. That's
   for the set as it then is: a later admission may take spare time away, and a removal never does.
 - A task that's called late or overloaded really can be late. An explanation names the worst blocker
