@@ -139,3 +139,10 @@ test "the search reaches the longest period that there is" {
   expect set.suggest_period(periodic(2, 1, 1, 1), moves_deadline: true)
     == periodic(2, 1, longest, 1)
 }
+
+test "a deadline that has little or no room to grow doesn't stop the period from growing" {
+  set = set_of([periodic(1, 2, 1000, 500)])
+  patient = Task { ..periodic(2, 1, 900, 500), deadline: longest - each(0, 99, 100) }
+  expect set.suggest_period(patient, moves_deadline: true)
+    == Task { ..patient, period: 1000, deadline: longest }
+}
