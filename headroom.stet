@@ -9,7 +9,7 @@ import ./core/progress { is_ample }
 import ./core/proposal { Proposal }
 import ./core/response { no_round_passed_a_deadline, try_window }
 import ./core/rules { has_unique_ids, is_sound, keeps_response_times, meets_all_deadlines }
-import ./core/slowing { is_slowed, slowing_is_safe }
+import ./core/slowing { at_period, is_slowed, slowing_is_safe }
 import ./core/suggestion { Search }
 import ./core/task { Task, max_tasks }
 import ./core/verdict { Verdict, judge, max_reads }
@@ -120,25 +120,17 @@ export fn TaskSet.remove(edit self, id: u32) -> Bool {
 export fn TaskSet.suggest_period(self, task: Task, moves_deadline: Bool) -> Task? {
   claim if @check(task) is :fits(_) { result == task }
   claim if result is some(slower) {
-    extra = slower.period - task.period
-    @check(slower) is :fits(_)
-      and extra >= 0
-      and slower.deadline == task.deadline + (if moves_deadline { extra } else { 0 })
-      and slower == Task { ..task, period: slower.period, deadline: slower.deadline }
+    slower == at_period(task, slower.period, moves_deadline) and @check(slower) is :fits(_)
   }
 
   // It wouldn't fit a tick faster.
   claim if result is some(slower) and slower.period > task.period {
-    deadline = if moves_deadline { slower.deadline - 1 } else { slower.deadline }
-    @check(Task { ..task, period: slower.period - 1, deadline }) is not :fits(_)
+    @check(at_period(task, slower.period - 1, moves_deadline)) is not :fits(_)
   }
 
-  // Nothing is suggested only if it wouldn't fit at its slowest.
+  // Nothing is suggested only if it wouldn't fit at the longest period that there is.
   claim if result is none {
-    extra = u64.max_value()
-      - if moves_deadline { max(task.period, task.deadline) } else { task.period }
-    deadline = if moves_deadline { task.deadline + extra } else { task.deadline }
-    @check(Task { ..task, period: task.period + extra, deadline }) is not :fits(_)
+    @check(at_period(task, u64.max_value(), moves_deadline)) is not :fits(_)
   }
 
   claim judge.calls.size <= 66 and try_window.calls.size <= 66 * @max_rounds

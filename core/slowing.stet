@@ -13,6 +13,15 @@ pub spec fn is_slowed(slow: Task, fast: Task) -> Bool {
     and slow == Task { ..fast, period: slow.period, deadline: slow.deadline }
 }
 
+// The task, slowed to a period. A deadline that moves with it goes as far as 64 bits allow.
+pub spec fn at_period(task: Task, period: u64, moves_deadline: Bool) -> Task {
+  claim is_slowed(result, task)
+
+  extra = max(period - task.period, 0)
+  deadline = task.deadline + if moves_deadline { extra } else { 0 }
+  Task { ..task, period: task.period + extra, deadline: min(deadline, u64.max_value()) }
+}
+
 // `before` and `after` are any one task, without and with the slowing.
 proof fn interference_falls(
   others: [Task],
