@@ -116,7 +116,8 @@ export fn TaskSet.remove(edit self, id: u32) -> Bool {
 
 // Returns the task with the shortest period at which it would fit, which is its own if it fits
 // already, or none if slowing it doesn't help. With `moves_deadline`, its deadline grows by as many
-// ticks as its period. This admits nothing, and takes as long as up to 66 verdicts.
+// ticks as its period, up to UINT64_MAX. This admits nothing, and takes as long as up to 66
+// verdicts.
 export fn TaskSet.suggest_period(self, task: Task, moves_deadline: Bool) -> Task? {
   claim if @check(task) is :fits(_) { result == task }
   claim if result is some(slower) {

@@ -9,17 +9,15 @@ import ./verdict { judge }
 // The question that the search asks again and again, with only the period changing.
 pub data Search { proposal: Proposal, moves_deadline: Bool, max_rounds: u32 }
 
-// The most ticks that can be added before a time leaves its 64 bits.
-pub fn Search.max_extra(self) -> u64 {
-  task = @proposal.newcomer
-  u64.max_value() - if @moves_deadline { max(task.period, task.deadline) } else { task.period }
-}
+// The most ticks that can be added to the period.
+pub fn Search.max_extra(self) -> u64 { u64.max_value() - @proposal.newcomer.period }
 
+// A deadline that can't grow any further stays at its longest, which only asks more of the task.
 pub fn Search.slowed_by(self, extra: u64) -> Task {
   proved require extra <= @max_extra()
 
   task = @proposal.newcomer
-  deadline = if @moves_deadline { task.deadline + extra } else { task.deadline }
+  deadline = if @moves_deadline { task.deadline.saturating_add(extra) } else { task.deadline }
   Task { ..task, period: task.period + extra, deadline }
 }
 
