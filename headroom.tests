@@ -95,6 +95,15 @@ test "an overload is called one, even if the first late job is ages away" {
   expect refusal_of(set, patient) is :overloaded(why) and (why.task, why.load_ppm) == (2, 1_001_000)
 }
 
+test "an overload is called one, even if the rounds run out on a task that's safe" {
+  // The newcomer leaves the first task a sliver of time, which takes long to confirm, and the
+  // second none.
+  patient = Task { ..periodic(1, 2, 1_000_000, 500_000), deadline: 3_000_000 }
+  set = set_of([patient, periodic(2, 1, 1_000_000, 300_000)])
+  expect refusal_of(set, periodic(3, 3, 999_983, 499_991)) is :overloaded(why)
+    and (why.task, why.job, why.load_ppm) == (2, 1, 1_300_000)
+}
+
 test "removing a task makes room, and keeps the others in order" {
   middle = periodic(3, 20, 12, 3)
   var set = set_of([fast, slow, middle])
