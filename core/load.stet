@@ -34,7 +34,12 @@ fn load_at(proposal: Proposal, task: Task) -> i128 {
 }
 
 // An overload of up to 2 parts in this many may be lost in the rounding.
-pub const overload_precision = 100_000_000_000_000_000
+const overload_precision = 100_000_000_000_000_000
+
+// Whether a task and those that can preempt it fit on the processor, but for that rounding.
+pub spec fn has_room(tasks: [Task], task: Task) -> Bool {
+  needs_at_most(tasks, task, overload_precision + 2, overload_precision)
+}
 
 pub fn is_overloaded(proposal: Proposal, task: Task) -> Bool {
   spec tasks = proposal.tasks()
@@ -42,7 +47,7 @@ pub fn is_overloaded(proposal: Proposal, task: Task) -> Bool {
   claim if result {
     not needs_at_most(tasks, task, 1, 1) and not responds_within(tasks, task, task.deadline)
   } else {
-    needs_at_most(tasks, task, overload_precision + 2, overload_precision)
+    has_room(tasks, task)
   }
 
   claim result == (load_in_millionths(proposal, task) > 1_000_000)

@@ -3,7 +3,7 @@
 import ./blocking { max_blocker_reads }
 import ./capacity { needs_at_most }
 import ./explanation { Explanation, explain }
-import ./load { is_overloaded, overload_precision }
+import ./load { has_room, is_overloaded }
 import ./progress { is_ample, rounds_for }
 import ./proposal { Proposal }
 import ./response { no_round_passed_a_deadline, try_window, worst_response }
@@ -60,10 +60,10 @@ pub spec fn Verdict.is_right_for(self, admitted: [Task], newcomer: Task) -> Bool
         and not needs_at_most(tasks, task, 1, 1)
         and not responds_within(tasks, task, task.deadline)
     }
-    :undecided(why) => can_join and why.load_ppm <= 1_000_000 and any task in tasks {
-      why.is_right_for(tasks, task)
-        and needs_at_most(tasks, task, overload_precision + 2, overload_precision)
-    }
+    :undecided(why) => can_join
+      and why.load_ppm <= 1_000_000
+      and any task in tasks { why.is_right_for(tasks, task) }
+      and every task in tasks { has_room(tasks, task) }
     :invalid(flaw) => not is_sound(newcomer) and flaw.is_in(newcomer)
     :duplicate_id => is_sound(newcomer) and is_id_taken
     :full => is_sound(newcomer) and not is_id_taken and admitted.size == max_tasks
