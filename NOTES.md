@@ -30,7 +30,8 @@
   run time together are over its deadline, or it holds a lock for longer than it runs.
 - A flaw is reported ahead of a repeated id, and that ahead of a full set.
 - Tasks are examined and listed in order of admission, with the newcomer last. A refusal names the
-  first that isn't found to be safe.
+  first that isn't found to be safe. But if the rounds run out and any task is overloaded, it names
+  the first of those.
 - The rounds are shared by all the tasks in one verdict. With 0 rounds, nothing is admitted.
 - An overload of up to 2 parts in 10^17 may be refused as undecided.
 - A suggestion is never faster than the proposed period, and treats an undecided period as refused.

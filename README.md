@@ -94,11 +94,13 @@ core/rules.stet states in exact arithmetic, for every job of a task.
   for the set as it then is: a later admission may take spare time away, and a removal never does.
 - A task that's called late or overloaded really can be late. An explanation names the worst blocker
   and every task that can preempt, with the right times, each shown as UINT64_MAX if it's larger.
-- A refusal names the first task, in order of admission, that isn't found to be safe. A flaw that's
-  named is real. It's reported ahead of a repeated id, and that ahead of a full set.
+- `late` and `undecided` name the first task, in order of admission, that isn't found to be safe,
+  and `overloaded` the first that's overloaded. A flaw that's named is real. It's reported ahead of a
+  repeated id, and that ahead of a full set.
 - `overloaded` means that the named task and those that can preempt it need more than the whole
-  processor, and `undecided` that they don't, or by no more than 2 parts in 10^17. `load_ppm` is
-  within 1 of their exact load, and is over a million in the first case and not in the second.
+  processor. `undecided` means that this is true of no task in the set. An overload of up to 2 parts
+  in 10^17 may go unseen. `load_ppm` is within 1 of the exact load, and is over a million in the
+  first case and not in the second.
 - A suggested period fits, and one that's a tick shorter is refused, or is below the one proposed.
   If none is suggested, the longest is refused. Unless that refusal is `undecided`, no shorter period
   fits either.

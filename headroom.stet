@@ -42,7 +42,7 @@ export fn TaskSet.tasks(self) -> [Task] { @slots[..@count] }
 // Says whether a task would fit, without admitting it.
 export fn TaskSet.check(self, task: Task) -> Verdict {
   claim result.is_right_for(@tasks(), task)
-  claim result.skips_no_late_task(@tasks() + [task])
+  claim result.names_the_first_task(@tasks() + [task])
 
   // It only gives up when it has to.
   claim if result.is_out_of_rounds() { try_window.calls.size == @max_rounds }

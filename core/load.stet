@@ -41,7 +41,7 @@ pub spec fn has_room(tasks: [Task], task: Task) -> Bool {
   needs_at_most(tasks, task, overload_precision + 2, overload_precision)
 }
 
-pub fn is_overloaded(proposal: Proposal, task: Task) -> Bool {
+fn is_overloaded(proposal: Proposal, task: Task) -> Bool {
   spec tasks = proposal.tasks()
   proved require proposal.is_valid(), is_sound(task)
   claim if result {
@@ -63,6 +63,27 @@ pub fn is_overloaded(proposal: Proposal, task: Task) -> Bool {
   proof one_span_bounds_load(tasks, task, whole_processor, 1, 1)
   proof overload_is_late(tasks, task, whole_processor)
   true
+}
+
+// Returns the position of the first task that's overloaded, in order of admission.
+pub fn first_overloaded(proposal: Proposal) -> Int? {
+  spec tasks = proposal.tasks()
+  proved require proposal.is_valid()
+  claim if result is some(at) { 0 <= at < tasks.size and is_overloaded(proposal, tasks[at]) }
+  claim every task in tasks[..result else tasks.size] { has_room(tasks, task) }
+  claim if result is none {
+    every task in tasks { load_in_millionths(proposal, task) <= 1_000_000 }
+  }
+
+  claim Proposal.task_at.calls.size <= max_tasks * (max_tasks + 1)
+
+  for at in 0..proposal.size() {
+    invariant Proposal.task_at.calls.size <= at * (max_tasks + 1)
+
+    if is_overloaded(proposal, proposal.task_at(at)) { return at }
+  }
+
+  none
 }
 
 // Whether a load is right to within a millionth of the processor.

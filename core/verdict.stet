@@ -3,10 +3,10 @@
 import ./blocking { max_blocker_reads }
 import ./capacity { needs_at_most }
 import ./explanation { Explanation, explain }
-import ./load { has_room, is_overloaded }
+import ./load { first_overloaded, has_room }
 import ./progress { is_ample, rounds_for }
 import ./proposal { Proposal }
-import ./response { no_round_passed_a_deadline, try_window, worst_response }
+import ./response { max_job, no_round_passed_a_deadline, try_window, worst_response }
 import ./rules { is_on_time, is_sound, is_worst_response, meets_all_deadlines, responds_within }
 import ./task { Flaw, Task, max_tasks }
 
@@ -15,7 +15,7 @@ pub type Verdict =
   | fits(Margins)
   // A job could miss its deadline. If several tasks could, this is the first in order of admission.
   | late(Explanation)
-  // The rounds ran out at this job, but `load_ppm` shows that it or a later one could be late.
+  // The rounds ran out, but `load_ppm` shows that this job or a later one could be late.
   | overloaded(Explanation)
   // The rounds ran out before this job was found to be safe or late. More rounds may settle it.
   | undecided(Explanation)
@@ -70,12 +70,16 @@ pub spec fn Verdict.is_right_for(self, admitted: [Task], newcomer: Task) -> Bool
   }
 }
 
-// A refusal names the first task, in order of admission, that isn't found to be safe.
-pub spec fn Verdict.skips_no_late_task(self, tasks: [Task]) -> Bool {
+// A refusal names the first task, in order of admission, that isn't found to be safe. An overload
+// is found without any rounds, so that names the first that's overloaded.
+pub spec fn Verdict.names_the_first_task(self, tasks: [Task]) -> Bool {
   match self {
-    :late(why) | :overloaded(why) | :undecided(why) => any at, named in tasks {
+    :late(why) | :undecided(why) => any at, named in tasks {
       named.id == why.task
         and every task in tasks[..at] { responds_within(tasks, task, task.deadline) }
+    }
+    :overloaded(why) => any at, named in tasks {
+      named.id == why.task and every task in tasks[..at] { has_room(tasks, task) }
     }
     :fits(_) | :invalid(_) | :duplicate_id | :full => true
   }
@@ -88,13 +92,13 @@ pub spec fn Margin.is_right_for(self, tasks: [Task], task: Task) -> Bool {
 }
 
 // The most times that a verdict reads a task. That's two passes over a full set for each round, and
-// a fixed number for finding everyone's blocker and explaining a refusal.
+// a fixed number for finding everyone's blocker and load, and explaining a refusal.
 pub spec fn max_reads(max_rounds: Int) -> Int { 128 * max_rounds + 275_000 }
 
 pub fn judge(proposal: Proposal, max_rounds: u32) -> Verdict {
   proved require every task in proposal.admitted { is_sound(task) }
   claim result.is_right_for(proposal.admitted, proposal.newcomer)
-  claim result.skips_no_late_task(proposal.tasks())
+  claim result.names_the_first_task(proposal.tasks())
 
   // All the tasks share one budget.
   claim try_window.calls.size <= max_rounds
@@ -129,12 +133,32 @@ pub fn judge(proposal: Proposal, max_rounds: u32) -> Verdict {
         items[at] = Margin { task: task.id, response_time: time, spare_time: task.deadline - time }
       }
       :late(job) => return :late(explain(proposal, task, job))
-      :out_of_rounds(job) => {
-        why = explain(proposal, task, job)
-        return if is_overloaded(proposal, task) { :overloaded(why) } else { :undecided(why) }
-      }
+      :out_of_rounds(job) => return give_up(proposal, at, job)
     }
   }
 
   :fits(Margins { count: proposal.size(), items })
+}
+
+// Refuses a proposal whose rounds ran out at a job of one task. That task may be safe while another
+// is starved, so everyone's load is weighed.
+fn give_up(proposal: Proposal, at: Int, job: i128) -> Verdict {
+  spec tasks = proposal.tasks()
+  proved require proposal.is_valid(), 0 <= at < tasks.size, 1 <= job <= max_job
+  proved require every task in proposal.admitted { task.id != proposal.newcomer.id }
+  proved require every task in tasks[..at] { responds_within(tasks, task, task.deadline) }
+  claim result.is_out_of_rounds()
+  claim result.is_right_for(proposal.admitted, proposal.newcomer)
+  claim result.names_the_first_task(tasks)
+
+  // There's a pass for each task's load, and a few for the explanation.
+  claim Proposal.task_at.calls.size <= max_blocker_reads + (max_tasks + 4) * (max_tasks + 1)
+
+  if first_overloaded(proposal) is some(starved) {
+    return :overloaded(
+      explain(proposal, proposal.task_at(starved), if starved == at { job } else { 1 })
+    )
+  }
+
+  :undecided(explain(proposal, proposal.task_at(at), job))
 }
