@@ -83,18 +83,29 @@ static int64_t rank_of(const Kernel *kernel, size_t at) {
   return rank;
 }
 
-void kernel_take_lock(Kernel *kernel, size_t at, int lock, int64_t time) {
-  // The ceilings alone have to keep two tasks from holding one lock.
-  for (size_t other = 0; other < kernel->count; other++) {
-    if (kernel->jobs[other].hold_left[lock]) kernel->has_clashed = true;
+static bool is_held(const Kernel *kernel, int lock) {
+  for (size_t at = 0; at < kernel->count; at++) {
+    if (kernel->jobs[at].hold_left[lock]) return true;
   }
-  kernel->jobs[at].hold_left[lock] = time;
-  kernel->jobs[at].locks_held++;
+  return false;
+}
+
+void kernel_take_lock(Kernel *kernel, size_t at, int lock, int64_t time) {
+  Job *job = &kernel->jobs[at];
+  if (is_held(kernel, lock)) {
+    kernel->has_clashed = true;
+    job->awaited_lock = lock;
+    job->awaited_hold = time;
+    return;
+  }
+  job->awaited_hold = 0;
+  job->hold_left[lock] = time;
+  job->locks_held++;
 }
 
 static void maybe_take_locks(Kernel *kernel, size_t at) {
   const Job *job = &kernel->jobs[at];
-  for (int lock = 0; lock < headroom_max_locks; lock++) {
+  for (int lock = 0; !job->awaited_hold && lock < headroom_max_locks; lock++) {
     int64_t longest = kernel->tasks[at].lock_times.data[lock];
     if (!longest || job->hold_left[lock] || random_below(3)) continue;
 
@@ -107,9 +118,16 @@ static void maybe_take_locks(Kernel *kernel, size_t at) {
   }
 }
 
+// Has a job take the locks for its next tick of work, and returns false if it has to wait for one.
+static bool take_locks(Kernel *kernel, size_t at) {
+  const Job *job = &kernel->jobs[at];
+  if (job->awaited_hold) kernel_take_lock(kernel, at, job->awaited_lock, job->awaited_hold);
+  if (kernel->is_random) maybe_take_locks(kernel, at);
+  return !job->awaited_hold;
+}
+
 static void run_for_a_tick(Kernel *kernel, size_t at) {
   Job *job = &kernel->jobs[at];
-  if (kernel->is_random) maybe_take_locks(kernel, at);
   for (int lock = 0; job->locks_held && lock < headroom_max_locks; lock++) {
     if (job->hold_left[lock] && --job->hold_left[lock] == 0) job->locks_held--;
   }
@@ -120,23 +138,35 @@ static void run_for_a_tick(Kernel *kernel, size_t at) {
   begin_job(kernel, at, job->period_start + (int64_t)kernel->tasks[at].period + drift);
 }
 
+// Finds the most urgent job that can run, and returns false if there's none.
+static bool choose(const Kernel *kernel, int64_t now, size_t *chosen) {
+  int64_t best_rank = INT64_MIN;
+  for (size_t at = 0; at < kernel->count; at++) {
+    const Job *job = &kernel->jobs[at];
+    if (job->ready_at > now || (job->awaited_hold && is_held(kernel, job->awaited_lock))) continue;
+
+    int64_t rank = rank_of(kernel, at);
+    if (rank > best_rank) {
+      best_rank = rank;
+      *chosen = at;
+    }
+  }
+  return best_rank > INT64_MIN;
+}
+
 bool kernel_tick(Kernel *kernel) {
   int64_t now = kernel->now++;
-  size_t chosen = 0;
-  int64_t best_rank = INT64_MIN;
   for (size_t at = 0; at < kernel->count; at++) {
     if (kernel->jobs[at].ready_at > now) continue;
 
     int64_t age = now + 1 - kernel->jobs[at].period_start;
     if (age > kernel->responses[at]) kernel->responses[at] = age;
-    int64_t rank = rank_of(kernel, at);
-    if (rank > best_rank) {
-      best_rank = rank;
-      chosen = at;
-    }
   }
-  if (best_rank == INT64_MIN) return false;
 
+  size_t chosen = 0;
+  do {
+    if (!choose(kernel, now, &chosen)) return false;
+  } while (!take_locks(kernel, chosen));
   run_for_a_tick(kernel, chosen);
   return true;
 }

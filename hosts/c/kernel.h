@@ -9,6 +9,8 @@ typedef struct {
   int64_t period_start, ready_at, work_left;
   int64_t hold_left[headroom_max_locks];  // 0 for a lock that it doesn't hold
   int locks_held;
+  int awaited_lock;
+  int64_t awaited_hold;  // 0 unless it has asked for a lock that was held
 } Job;
 
 typedef struct {
@@ -20,7 +22,7 @@ typedef struct {
   Job jobs[headroom_max_tasks];
   int64_t responses[headroom_max_tasks];  // The longest so far, counting unfinished jobs.
   int32_t ceilings[headroom_max_locks];
-  bool has_clashed;  // Whether two tasks have ever held one lock at once.
+  bool has_clashed;  // Whether a job has ever found a lock held, which the ceilings should prevent.
 } Kernel;
 
 // Returns a number from 0 to bound - 1. The sequence is the same in every run.
@@ -44,7 +46,8 @@ void kernel_start(Kernel *kernel, const headroom_Task *task, int64_t period_star
 // Drops a task that holds no lock, and moves the last one into its place. It lowers no ceiling.
 void kernel_stop(Kernel *kernel, size_t at);
 
-// Has a task hold a lock for its next `time` ticks of work. A random kernel does this by itself.
+// Has a task hold a lock for its next `time` ticks of work, once the lock is free. A random kernel
+// does this by itself.
 void kernel_take_lock(Kernel *kernel, size_t at, int lock, int64_t time);
 
 // Runs for a tick, and returns false if the processor was idle.
