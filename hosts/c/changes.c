@@ -141,6 +141,7 @@ static void check_promises(Controller *c, Tally *tally) {
 
 static void boot(Controller *c, Mistake mistake, bool is_random) {
   *c = (Controller){.mistake = mistake, .kernel.is_random = is_random};
+  c->kernel.can_holder_lose_ties = true;  // README.md says that ties may go either way.
   kernel_reset_ceilings(&c->kernel);
   headroom_TaskSet_new(headroom_default_max_rounds, &c->set);
 }

@@ -72,12 +72,13 @@ static void boot(Kernel *kernel, headroom_TaskSlice tasks) {
   }
 }
 
-// A job that holds a lock runs at that lock's ceiling, and ahead of the tasks of that priority.
+// A job that holds a lock runs at that lock's ceiling.
 static int64_t rank_of(const Kernel *kernel, size_t at) {
   const Job *job = &kernel->jobs[at];
-  int64_t rank = 3 * (int64_t)kernel->tasks[at].priority + (at != kernel->victim);
+  int standing = at != kernel->victim;
+  int64_t rank = 3 * (int64_t)kernel->tasks[at].priority + standing;
   for (int lock = 0; job->locks_held && lock < headroom_max_locks; lock++) {
-    int64_t raised = 3 * (int64_t)kernel->ceilings[lock] + 2;
+    int64_t raised = 3 * (int64_t)kernel->ceilings[lock] + (kernel->can_holder_lose_ties ? standing : 2);
     if (job->hold_left[lock] && raised > rank) rank = raised;
   }
   return rank;

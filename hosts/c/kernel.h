@@ -16,6 +16,7 @@ typedef struct {
 typedef struct {
   bool is_random;
   size_t victim;  // This task loses every tie.
+  bool can_holder_lose_ties;  // Otherwise it runs ahead of the tasks at its lock's ceiling.
   int64_t now;
   size_t count;
   headroom_Task tasks[headroom_max_tasks];
