@@ -139,7 +139,8 @@ static void run_for_a_tick(Kernel *kernel, size_t at) {
   begin_job(kernel, at, job->period_start + (int64_t)kernel->tasks[at].period + drift);
 }
 
-// Finds the most urgent job that can run, and returns false if there's none.
+// Finds the most urgent job that can run, and returns false if there's none. A random kernel tosses
+// a coin for each tie.
 static bool choose(const Kernel *kernel, int64_t now, size_t *chosen) {
   int64_t best_rank = INT64_MIN;
   for (size_t at = 0; at < kernel->count; at++) {
@@ -147,7 +148,7 @@ static bool choose(const Kernel *kernel, int64_t now, size_t *chosen) {
     if (job->ready_at > now || (job->awaited_hold && is_held(kernel, job->awaited_lock))) continue;
 
     int64_t rank = rank_of(kernel, at);
-    if (rank > best_rank) {
+    if (rank > best_rank || (rank == best_rank && kernel->is_random && random_below(2))) {
       best_rank = rank;
       *chosen = at;
     }
