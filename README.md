@@ -64,7 +64,9 @@ task took 0.4 ms, and using up the default 20,000 rounds on a full set took 19 m
 up to 66 verdicts, so ask for one from a task that can wait.
 
 ### What the kernel has to do
-- Run the most urgent ready task, and each task's jobs in order. Ties may go either way.
+- Run the most urgent ready task, and each task's jobs in order.
+- Run a job that holds a lock at that lock's ceiling, and let it win every tie there, so don't slice
+  its time with a task of that priority. Other ties may go either way.
 - Give each lock the ceiling of the most urgent task that takes it, and no higher. When an admission
   raises a ceiling, apply that while no lock is held. Start the newcomer's first period only then,
   since the wait for that moment isn't part of its response time.
@@ -112,7 +114,7 @@ core/rules.stet states in exact arithmetic, for every job of a task.
 - That spare times hold while tasks come and go, if the kernel does as it's told above.
   hosts/c/changes.c makes over 40,000 admissions and 20,000 removals on the running simulated kernel,
   and no job takes longer than the latest admission said. It also gets each piece of the advice on
-  ceilings and removals wrong in turn, and each time a deadline is missed.
+  ties, ceilings and removals wrong in turn, and each time a deadline is missed.
 - That ordinary sets are decided when a deadline is past its period, or the budget is smaller than
   the one above. 2,400 proposals to sets of up to 64 tasks get the textbook's verdicts within the
   default rounds.

@@ -9,6 +9,7 @@ enum { RUNS = 6000, TICKS = 300, LOCKS = 3 };
 
 typedef enum {
   NO_MISTAKE,
+  LETS_A_HOLDER_LOSE_A_TIE,
   RAISES_A_CEILING_DURING_A_HOLD,
   STARTS_THE_PERIOD_AT_ADMISSION,
   REMOVES_BEFORE_THE_LAST_JOB,
@@ -19,6 +20,7 @@ typedef enum {
 
 static const char *const mistake_names[MISTAKES] = {
   "Following the advice",
+  "Letting a job that holds a lock lose a tie",
   "Raising a ceiling while a lock is held",
   "Starting a period before its ceilings are raised",
   "Removing a task before its last job is done",
@@ -141,7 +143,7 @@ static void check_promises(Controller *c, Tally *tally) {
 
 static void boot(Controller *c, Mistake mistake, bool is_random) {
   *c = (Controller){.mistake = mistake, .kernel.is_random = is_random};
-  c->kernel.can_holder_lose_ties = true;  // README.md says that ties may go either way.
+  c->kernel.can_holder_lose_ties = mistake == LETS_A_HOLDER_LOSE_A_TIE;
   kernel_reset_ceilings(&c->kernel);
   headroom_TaskSet_new(headroom_default_max_rounds, &c->set);
 }
