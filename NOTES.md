@@ -6,7 +6,9 @@
   though raising one also raises the bound on work in `max_reads`.
 - **What should happen when bounded time isn't enough?** Exact analysis can take as many rounds as
   a deadline has ticks. So the kernel chooses how many rounds a question may take, and when they
-  run out the task is refused as undecided, though it might have fitted.
+  run out the task is refused as undecided, though it might have fitted. With the default, that
+  can happen at 60% load, to a fast task with a backlog of 10,000 jobs. The alternative is an
+  analysis that skips over many jobs in a round, which would need new proofs.
 - **Does release jitter count against the deadline?** It's taken to: a deadline and a response
   time both run from the start of the period, and not from the late release. That's the safer
   reading.
@@ -35,3 +37,4 @@
 - The rounds are shared by all the tasks in one verdict. With 0 rounds, nothing is admitted.
 - An overload of up to 2 parts in 10^17 may be refused as undecided.
 - A suggestion is never faster than the proposed period, and treats an undecided period as refused.
+  So if the rounds run out, a shorter period may fit too, or one may fit though none is suggested.

@@ -44,7 +44,7 @@ int main(void) {
 | `new` | Makes an empty set, for up to 64 tasks and 32 locks. It takes 19 KB. |
 | `admit` | Gives a verdict, and adds the task if it fits. |
 | `check` | Gives the same verdict, and adds nothing. |
-| `suggest_period` | Finds the shortest period at which a task would fit, and may move its deadline too. |
+| `suggest_period` | Finds a period at which a task would fit, and may move its deadline too. It's the shortest, unless the rounds run out. |
 | `remove`, `tasks` | Take a task out, and list those that are in. |
 
 | Verdict | What it means |
@@ -62,6 +62,11 @@ A verdict takes at most the number of rounds that `new` was given, each of which
 passes over the tasks, plus a fixed amount of other work. On one x86-64 machine, admitting the 64th
 task took 0.4 ms, and using up the default 20,000 rounds on a full set took 19 ms. A suggestion takes
 up to 66 verdicts, so ask for one from a task that can wait.
+
+A task whose deadline is past its period takes 2 or more rounds for each job in its backlog. So the
+default rounds can run out on a nearly full processor, and also where a fast task waits behind a very
+long job. A logger that runs every 50 us, behind a job of 400 ms, is `undecided` at a load of 60%.
+More rounds settle it.
 
 ### What the kernel has to do
 - Run the most urgent ready task, and each task's jobs in order.

@@ -14,7 +14,7 @@ import ./core/suggestion { Search }
 import ./core/task { Task, max_tasks }
 import ./core/verdict { Verdict, judge, max_reads }
 
-// A limit on rounds that ordinary sets stay far below.
+// A limit on rounds that most sets stay far below. README.md says which don't.
 export const default_max_rounds = 20_000
 
 // The admitted tasks. It owns no memory, so the kernel can keep it anywhere and needn't free it.
@@ -114,10 +114,10 @@ export fn TaskSet.remove(edit self, id: u32) -> Bool {
   true
 }
 
-// Returns the task with the shortest period at which it would fit, which is its own if it fits
-// already, or none if slowing it doesn't help. With `moves_deadline`, its deadline grows by as many
-// ticks as its period, up to UINT64_MAX. This admits nothing, and takes as long as up to 66
-// verdicts.
+// Returns the task with a period at which it would fit, which is its own if it fits already, or
+// none if the longest period is refused. It's the shortest that fits, unless the period a tick
+// below it is undecided. With `moves_deadline`, its deadline grows by as many ticks as its period,
+// up to UINT64_MAX. This admits nothing, and takes as long as up to 66 verdicts.
 export fn TaskSet.suggest_period(self, task: Task, moves_deadline: Bool) -> Task? {
   claim if @check(task) is :fits(_) { result == task }
   claim if result is some(slower) {

@@ -89,6 +89,14 @@ test "the rounds are shared by all the tasks, and running out of them is a refus
   expect refusal_of(set_of([], max_rounds: 0), fast) is :undecided(why) and why.task == 1
 }
 
+test "a backlog of 10,000 jobs takes more than the default rounds, though the load is light" {
+  flash = periodic(1, 2, 1_000_000, 400_000)
+  logger = Task { ..periodic(2, 1, 50, 10), deadline: 1_000_000 }
+  expect refusal_of(set_of([flash]), logger) is :undecided(why) and why.load_ppm == 600_000
+  expect margins_in(set_of([flash], max_rounds: 21_000).check(logger))
+    == [(1, 400_000, 600_000), (2, 400_010, 599_990)]
+}
+
 test "an overload is called one, even if the first late job is ages away" {
   set = set_of([periodic(1, 2, 1000, 500)])
   patient = Task { ..periodic(2, 1, 1000, 501), deadline: longest }
@@ -154,4 +162,17 @@ test "a deadline that has little or no room to grow doesn't stop the period from
   patient = Task { ..periodic(2, 1, 900, 500), deadline: longest - each(0, 99, 100) }
   expect set.suggest_period(patient, moves_deadline: true)
     == Task { ..patient, period: 1000, deadline: longest }
+}
+
+test "a suggestion fits even if undecided periods hide the shortest, which more rounds find" {
+  urgent = Task { ..periodic(1, 2, 1_000_000, 500_000), jitter: 1000 }
+  task = Task { ..periodic(2, 1, 900_000, 500_000), deadline: 3_000_000 }
+  shortest = Task { ..task, period: 1_000_000 }
+  set = set_of([urgent])
+  expect set.check(shortest) is :fits(_)
+  expect set.suggest_period(task, moves_deadline: false) is some(slower)
+    and set.check(slower) is :fits(_)
+    and set.check(Task { ..slower, period: slower.period - 1 }) is :undecided(_)
+  expect set_of([urgent], max_rounds: 2_000_000).suggest_period(task, moves_deadline: false)
+    == shortest
 }

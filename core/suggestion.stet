@@ -29,7 +29,8 @@ pub fn Search.fits_with(self, extra: u64) -> Bool {
   judge(Proposal { admitted: @proposal.admitted, newcomer: slower }, @max_rounds) is :fits(_)
 }
 
-// Slowing a task never makes anyone later, so the range can be halved until one period is left.
+// Slowing a task never makes anyone later, so the range can be halved until one period is left. It
+// can take more rounds to decide, though, so an undecided period may hide a shorter one that fits.
 pub fn Search.fastest_fit(self) -> Task? {
   proved require every task in @proposal.admitted { is_sound(task) }
   claim if result is some(slower) {
