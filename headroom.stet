@@ -32,12 +32,19 @@ const vacant = Task { id: 0, priority: 0, period: 0, deadline: 0, run_time: 0 }
 // passes over the tasks, with one division for each task in a pass.
 export fn TaskSet.new(max_rounds: u32) -> TaskSet {
   claim result.tasks().is_empty() and result.max_rounds == max_rounds
+  claim terminates
+  claim never allocates
 
   TaskSet { slots: [vacant; max_tasks], count: 0, max_rounds }
 }
 
 // The admitted tasks, in order of admission.
-export fn TaskSet.tasks(self) -> [Task] { @slots[..@count] }
+export fn TaskSet.tasks(self) -> [Task] {
+  claim terminates
+  claim never allocates
+
+  @slots[..@count]
+}
 
 // Says whether a task would fit, without admitting it.
 export fn TaskSet.check(self, task: Task) -> Verdict {
