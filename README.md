@@ -3,7 +3,7 @@ A library that tells a real-time kernel, written in C, whether a new periodic ta
 making any task late. It works out worst-case response times on one processor, with fixed
 priorities, release jitter and priority ceiling locking. It answers with everyone's spare time, or
 names the task that could be late and what delays it. It needs no heap, no clock, and nothing of the
-C library but `memmove`.
+C library but `memmove`. It does need a 64-bit processor, since Stet builds for no other.
 
 ## Try it
     stet release --lib c --freestanding headroom.stet -o dist/c
@@ -80,7 +80,11 @@ More rounds settle it.
   in run times, and admit interrupt handlers as tasks.
 - Call `remove` only when the task's last job is done, even one that jitter is holding back, and
   lower its locks' ceilings then. After that, let the processor go idle once before any `admit`.
-- Let nothing else use a set during `admit` or `remove`, and pass those no pointer into it.
+- Let nothing else use a set during `admit` or `remove`. Pass `admit` no pointer into it, or it traps.
+- Ask for verdicts where they can be preempted: below every admitted task, or in a task whose run
+  time covers them. A lock that guards the set needs a lock time that covers them too.
+- Leave 4 KB of stack for the library's own frames, and 1.6 KB for each verdict that the caller
+  holds. On x86-64, call it only where SSE registers may be used.
 
 ## What's proved
 These hold for all 64-bit times. "Late" is defined by the standard response-time test, which
@@ -88,7 +92,7 @@ core/rules.stet states in exact arithmetic, for every job of a task.
 - No task in the admitted set can be late, after any admissions and removals. It follows, and is
   proved too, that the set never needs more than the whole processor.
 - A refusal leaves the set untouched, and an admission only adds the newcomer.
-- Nothing overflows, panics or allocates.
+- No call overflows, panics or allocates, as long as the set came from `new` and C leaves it alone.
 - Every call ends. A whole verdict takes no more rounds than `new` was given, and a suggestion takes
   at most 66 verdicts. A verdict reads a task at most 128 times for each round in the budget, and
   275,000 times more. That counts reads through `Proposal.task_at`, and not machine instructions.
@@ -123,6 +127,7 @@ core/rules.stet states in exact arithmetic, for every job of a task.
 - That ordinary sets are decided when a deadline is past its period, or the budget is smaller than
   the one above. 2,400 proposals to sets of up to 64 tasks get the textbook's verdicts within the
   default rounds.
-- The C interface, the example above, and that nothing but `memmove` is needed to link.
+- The C interface, the example above, the stack that Stet reports, and that nothing but `memmove` is
+  needed to link.
 
 The times above are measured by hosts/c/limits.c, and no test holds the library to them.

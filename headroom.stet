@@ -65,7 +65,8 @@ export fn TaskSet.check(self, task: Task) -> Verdict {
   judge(Proposal { admitted: @tasks(), newcomer: task }, @max_rounds)
 }
 
-// Admits a task if it fits. Otherwise the set is untouched.
+// Admits a task if it fits. Otherwise the set is untouched. Copy a task that came from `tasks`
+// first, since a pointer into the set stops the call with a trap.
 export fn TaskSet.admit(edit self, task: Task) -> Verdict {
   claim result == (old self).check(task)
   claim result.is_right_for((old self).tasks(), task)
