@@ -92,7 +92,7 @@ core/rules.stet states in exact arithmetic, for every job of a task.
 - No task in the admitted set can be late, after any admissions and removals. It follows, and is
   proved too, that the set never needs more than the whole processor.
 - A refusal leaves the set untouched, and an admission only adds the newcomer.
-- No call overflows, panics or allocates, as long as the set came from `new` and C leaves it alone.
+- No call overflows, panics or allocates, as long as C keeps to the rules in headroom.h.
 - Every call ends. A whole verdict takes no more rounds than `new` was given, and a suggestion takes
   at most 66 verdicts. A verdict reads a task at most 128 times for each round in the budget, and
   275,000 times more. That counts reads through `Proposal.task_at`, and not machine instructions.
