@@ -60,7 +60,6 @@ fn is_overloaded(proposal: Proposal, task: Task) -> Bool {
     overload_precision,
   )
   if load_at(proposal, task) <= whole_processor { return false }
-  proof one_span_bounds_load(tasks, task, whole_processor, 1, 1)
   proof overload_is_late(tasks, task, whole_processor)
   true
 }
