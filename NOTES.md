@@ -1,17 +1,7 @@
 # Notes
 
 ## Open questions
-- **How large may a set be?** SPEC.md gives no limit, but asks for bounded time, and a kernel may
-  have no heap. So a set holds up to 64 tasks, which share up to 32 locks. Each is one constant,
-  though raising one also raises the bound on work in `max_reads`.
-- **What should happen when bounded time isn't enough?** Exact analysis can take as many rounds as
-  a deadline has ticks. So the kernel chooses how many rounds a question may take, and when they
-  run out the task is refused as undecided, though it might have fitted. With the default, that
-  can happen at 60% load, to a fast task with a backlog of 10,000 jobs. The alternative is an
-  analysis that skips over many jobs in a round, which would need new proofs.
-- **Does release jitter count against the deadline?** It's taken to: a deadline and a response
-  time both run from the start of the period, and not from the late release. That's the safer
-  reading.
+None. The owner has settled the earlier ones as things stand.
 
 ## Rules that must always hold
 1. No task is admitted if it, or anyone already admitted, could then miss a deadline.
@@ -20,17 +10,23 @@
 4. The answer comes in bounded time, however overloaded the proposal.
 5. Each job has at least the spare time that the latest admission before its end gave for its task.
    So a later admission may take spare time away, even from a job that's under way, but it gives
-   everyone's new figure, which is never below 0. A refusal or a removal takes none away.
+   everyone's new figure, which is never below 0. A refusal or a removal takes none away. An
+   admission that moves admitted tasks counts from the kernel's switch to the new priorities.
 6. A task that a refusal calls late really could be, and the delays that it names add up to that.
 7. A suggested period fits.
+8. A plan fits, and moves no task that's pinned or outside the range. If it's said that no
+   priorities would do, none would.
+9. Moves are all or none, and none is made if anyone could then miss a deadline.
 
 ## Other rules
 - A larger priority is more urgent. Tasks of one priority are each assumed to wait for the others.
+- A deadline and a response time both run from the start of the period, so jitter counts against them.
 - A deadline may be longer than the period, and so may a jitter.
 - A lock time of 0 means that the task never takes that lock.
 - A task is invalid if its period or run time is 0, its run time is over its period, its jitter and
   run time together are over its deadline, or it holds a lock for longer than it runs.
-- A flaw is reported ahead of a repeated id, and that ahead of a full set.
+- A flaw is reported ahead of a taken id, and that ahead of a full set. After those comes the
+  first id in a list of pins or moves that's unknown, or that the list has already named.
 - Tasks are examined and listed in order of admission, with the newcomer last. A refusal names the
   first that isn't found to be safe. But if the rounds run out and any task is overloaded, it names
   the first of those.
@@ -38,3 +34,13 @@
 - An overload of up to 2 parts in 10^17 may be refused as undecided.
 - A suggestion is never faster than the proposed period, and treats an undecided period as refused.
   So if the rounds run out, a shorter period may fit too, or one may fit though none is suggested.
+- A newcomer that's proposed outside the range keeps its priority, like any other task. A range whose
+  lowest is above its highest is empty, so nobody may move.
+- A plan moves nobody if the newcomer fits as proposed, and only the newcomer if that's enough. No
+  task could be a step nearer its old priority. But a plan needn't move the fewest tasks.
+- Only an answer that says it was cut short may miss a plan, or move more than it must. A proposal
+  that's overloaded is never cut short, and nor is an ordinary set with the default rounds.
+- A plan that's handed to `admit_with_moves` on the unchanged set is admitted with the same figures.
+- A move may give any task any priority, since pins and the range belong to one plan. The priorities
+  stay when the newcomer is removed.
+- Nobody takes a lock whose number isn't from 0 to 31, so it has no ceiling.
