@@ -46,6 +46,7 @@ int main(void) {
 | `check` | Gives the same verdict, and adds nothing. |
 | `suggest_period` | Finds a period at which a task would fit, and may move its deadline too. It's the shortest, unless the rounds run out. |
 | `remove`, `tasks` | Take a task out, and list those that are in. |
+| `ceiling` | Gives a lock's ceiling for the admitted set, or none if nobody takes it. |
 
 | Verdict | What it means |
 |-|-|

@@ -8,10 +8,12 @@ import ./core/lemmas
 import ./core/progress { is_ample }
 import ./core/proposal { Proposal }
 import ./core/response { no_round_passed_a_deadline, try_window }
-import ./core/rules { has_unique_ids, is_sound, keeps_response_times, meets_all_deadlines }
+import ./core/rules {
+  has_unique_ids, is_sound, keeps_response_times, meets_all_deadlines, time_holding,
+}
 import ./core/slowing { at_period, is_slowed, slowing_is_safe }
 import ./core/suggestion { Search }
-import ./core/task { Task, max_tasks }
+import ./core/task { Task, max_locks, max_tasks }
 import ./core/verdict { Verdict, judge, max_reads }
 
 // A limit on rounds that most sets stay far below. README.md says which don't.
@@ -44,6 +46,27 @@ export fn TaskSet.tasks(self) -> [Task] {
   claim never allocates
 
   @slots[..@count]
+}
+
+// The priority of the most urgent admitted task that takes a lock, or none if nobody takes it.
+export fn TaskSet.ceiling(self, lock: Int) -> i32? {
+  claim (result is none) == every task in @tasks() { time_holding(task, lock) == 0 }
+  claim if result is some(ceiling) {
+    (any task in @tasks() { time_holding(task, lock) > 0 and task.priority == ceiling })
+      and every task in @tasks() { time_holding(task, lock) == 0 or task.priority <= ceiling }
+  }
+
+  claim terminates
+  claim never allocates
+
+  if not (0 <= lock < max_locks) { return none }
+
+  var highest: i32? = none
+  for task in @tasks() {
+    if task.lock_times[lock] > 0 { highest = max(task.priority, highest else task.priority) }
+  }
+
+  highest
 }
 
 // Says whether a task would fit, without admitting it.

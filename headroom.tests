@@ -128,6 +128,20 @@ test "removing a task lowers the ceilings that it had raised" {
   expect set.remove(3) and set.admit(fast) is :fits(_)
 }
 
+test "a lock's ceiling is the priority of the most urgent task that takes it, as tasks come and go" {
+  lock = each(0, max_locks - 1)
+  lowest = periodic(3, i32.min_value(), 1000, 1)
+  var set = set_of([holding(slow, lock, 1), holding(fast, lock, 1), holding(lowest, lock, 1)])
+  expect set.ceiling(lock) == fast.priority
+  expect set.remove(fast.id) and set.ceiling(lock) == slow.priority
+  expect set.remove(slow.id) and set.ceiling(lock) == lowest.priority
+  expect set.remove(lowest.id) and set.ceiling(lock) is none
+}
+
+test "a lock that nobody takes has no ceiling, and nor has one that doesn't exist" {
+  expect set_of([holding(fast, 0, 1)]).ceiling(each(1, -1, max_locks, 256)) is none
+}
+
 test "a suggestion has the shortest period that fits" {
   set = set_of([fast, slow])
   task = periodic(3, 20, 8, 3)
