@@ -85,7 +85,7 @@ export fn TaskSet.check(self, task: Task) -> Verdict {
   claim terminates
   claim never allocates
 
-  judge(Proposal { admitted: @tasks(), newcomer: task }, @max_rounds)
+  judge(@tasks(), task, @max_rounds)
 }
 
 // Admits a task if it fits. Otherwise the set is untouched. Copy a task that came from `tasks`
@@ -169,8 +169,12 @@ export fn TaskSet.suggest_period(self, task: Task, moves_deadline: Bool) -> Task
   claim terminates
   claim never allocates
 
-  proposal = Proposal { admitted: @tasks(), newcomer: task }
-  Search { proposal, moves_deadline, max_rounds: @max_rounds }.fastest_fit()
+  Search {
+    admitted: @tasks(),
+    newcomer: task,
+    moves_deadline,
+    max_rounds: @max_rounds,
+  }.fastest_fit()
 }
 
 // A refusal, unless it's undecided, rules out every shorter period and deadline too. With the

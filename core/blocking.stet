@@ -28,8 +28,9 @@ fn ceiling_reaches(proposal: Proposal, lock: Int, priority: i32) -> Bool {
   claim Proposal.task_at.calls.size <= proposal.size()
 
   for at in 0..proposal.size() {
-    user = proposal.task_at(at)
-    if user.priority >= priority and user.lock_times[lock] > 0 { return true }
+    if proposal.priorities[at] >= priority and proposal.task_at(at).lock_times[lock] > 0 {
+      return true
+    }
   }
 
   false
@@ -65,11 +66,11 @@ pub fn worst_blocker(proposal: Proposal, task: Task) -> Blocker? {
         wait_for(tasks, task, tasks[done], lock) <= time_blocked_by(worst)
       }
 
+      if proposal.priorities[at] >= task.priority { continue }
+
       holder = proposal.task_at(at)
       time = holder.lock_times[lock]
-      if holder.priority < task.priority and time > time_blocked_by(worst) {
-        worst = Blocker { task: holder.id, lock: u8(lock), time }
-      }
+      if time > time_blocked_by(worst) { worst = Blocker { task: holder.id, lock: u8(lock), time } }
     }
   }
 

@@ -5,7 +5,7 @@ const middle = periodic(2, 2, 100, 10)
 const low = periodic(3, 1, 100, 10)
 
 fn blocker_of(task: Task, others: [Task]) -> Blocker? {
-  worst_blocker(Proposal { admitted: others, newcomer: task }, task)
+  worst_blocker(Proposal(others, task), task)
 }
 
 test "a less urgent task blocks one that shares its lock, and not the other way round" {
@@ -33,4 +33,13 @@ test "only the longest hold counts" {
 
 test "a task of the same priority isn't a blocker, since all of its run time counts already" {
   expect blocker_of(holding(high, 0, 1), [holding(Task { ..low, priority: 3 }, 0, 9)]) is none
+}
+
+test "blocking follows the proposed priorities, and not the tasks' own" {
+  others = [holding(low, 0, 7), holding(middle, 0, 2)]
+  var proposal = Proposal(others, high)
+  expect worst_blocker(proposal, high) is none
+
+  proposal.priorities[0] = 4
+  expect worst_blocker(proposal, high) == Blocker { task: 2, lock: 0, time: 2 }
 }

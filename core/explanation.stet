@@ -95,7 +95,7 @@ fn preemptions_in(proposal: Proposal, task: Task, window: i128) -> Preemptions {
   var items = [no_preemption; max_tasks], count = 0
   for at in 0..proposal.size() {
     other = proposal.task_at(at)
-    if not runs_ahead_of(other, task) { continue }
+    if not runs_ahead_of(other, proposal.priorities[at], task) { continue }
 
     jobs = releases_in(other, window)
     time = capped(jobs * other.run_time)

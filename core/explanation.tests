@@ -1,7 +1,7 @@
 import ./helpers { holding, longest, periodic }
 
 fn explanation_of(task: Task, others: [Task], job: i128 = 1) -> Explanation {
-  explain(Proposal { admitted: others, newcomer: task }, task, job)
+  explain(Proposal(others, task), task, job)
 }
 
 fn preemptions_of(why: Explanation) -> List<(u32, u64, u64)> {

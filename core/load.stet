@@ -27,7 +27,7 @@ fn load_at(proposal: Proposal, task: Task) -> i128 {
     invariant 0 <= total <= whole_processor * (at + 1)
 
     other = proposal.task_at(at)
-    if runs_ahead_of(other, task) { total += share_of(other) }
+    if runs_ahead_of(other, proposal.priorities[at], task) { total += share_of(other) }
   }
 
   total
@@ -79,7 +79,7 @@ pub fn first_overloaded(proposal: Proposal) -> Int? {
   for at in 0..proposal.size() {
     invariant Proposal.task_at.calls.size <= at * (max_tasks + 1)
 
-    if is_overloaded(proposal, proposal.task_at(at)) { return at }
+    if is_overloaded(proposal, proposal.moved_task_at(at)) { return at }
   }
 
   none

@@ -1,7 +1,7 @@
 import ./helpers { longest, periodic }
 
 fn load_of(task: Task, others: [Task]) -> (u32, Bool) {
-  proposal = Proposal { admitted: others, newcomer: task }
+  proposal = Proposal(others, task)
   (load_in_millionths(proposal, task), is_overloaded(proposal, task))
 }
 

@@ -25,10 +25,10 @@ pub const max_window: i128 = 1 << 97
 pub type Outcome = responds_in(u64) | late(i128) | out_of_rounds(i128)
 
 // A task of the same priority counts, since the kernel may break a tie either way.
-pub fn runs_ahead_of(other: Task, task: Task) -> Bool {
-  claim result == can_preempt(other, task)
+pub fn runs_ahead_of(other: Task, its_priority: i32, task: Task) -> Bool {
+  claim result == can_preempt(Task { ..other, priority: its_priority }, task)
 
-  other.id != task.id and other.priority >= task.priority
+  other.id != task.id and its_priority >= task.priority
 }
 
 // The most periods of a task that can start in a stretch of time.
@@ -61,7 +61,9 @@ pub fn interference_in(proposal: Proposal, task: Task, window: i128) -> i128 {
     invariant total == interference(proposal.tasks()[..at], task, window)
 
     other = proposal.task_at(at)
-    if runs_ahead_of(other, task) { total += releases_in(other, window) * other.run_time }
+    if runs_ahead_of(other, proposal.priorities[at], task) {
+      total += releases_in(other, window) * other.run_time
+    }
   }
 
   total
@@ -106,7 +108,9 @@ fn keeps_pace(proposal: Proposal, task: Task, jobs: i128) -> Bool {
       == jobs * task.run_time + lemmas.steady_work(proposal.tasks()[..at], task, stretch)
 
     other = proposal.task_at(at)
-    if runs_ahead_of(other, task) { work += periods_in(other, stretch) * other.run_time }
+    if runs_ahead_of(other, proposal.priorities[at], task) {
+      work += periods_in(other, stretch) * other.run_time
+    }
   }
 
   work <= stretch

@@ -2,7 +2,7 @@ import ./helpers { holding, longest, periodic }
 
 fn outcome_of(task: Task, others: [Task], rounds: u32 = 1000) -> Outcome {
   var rounds_left = rounds
-  worst_response(Proposal { admitted: others, newcomer: task }, task, edit rounds_left)
+  worst_response(Proposal(others, task), task, edit rounds_left)
 }
 
 test "the textbook set responds in 3, 6 and 20" {

@@ -110,6 +110,18 @@ pub spec fn has_unique_ids(tasks: [Task]) -> Bool {
   }
 }
 
+// The tasks with new priorities, which are given by position. Those past the last keep their own.
+pub spec fn at_priorities(tasks: [Task], priorities: [i32]) -> [Task] {
+  claim result.size == tasks.size
+  claim every at, task in tasks {
+    result[at] == Task { ..task, priority: priorities.get(at) else task.priority }
+  }
+
+  range_list(0, tasks.size).map(at => {
+    Task { ..tasks[at], priority: priorities.get(at) else tasks[at].priority }
+  })
+}
+
 // The largest of some numbers and 0.
 spec fn largest(numbers: [Int]) -> Int {
   claim result >= 0 and every number in numbers { number <= result }

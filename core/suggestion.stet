@@ -1,40 +1,39 @@
 // Looks for a slower period at which a newcomer would fit.
 
-import ./proposal { Proposal }
 import ./response { try_window }
 import ./rules { is_sound }
-import ./task { Task }
+import ./task { Task, max_tasks }
 import ./verdict { judge }
 
 // The question that the search asks again and again, with only the period changing.
-pub data Search { proposal: Proposal, moves_deadline: Bool, max_rounds: u32 }
+pub data Search { admitted: [Task], newcomer: read Task, moves_deadline: Bool, max_rounds: u32 }
+  where admitted.size <= max_tasks
 
 // The most ticks that can be added to the period.
-pub fn Search.max_extra(self) -> u64 { u64.max_value() - @proposal.newcomer.period }
+pub fn Search.max_extra(self) -> u64 { u64.max_value() - @newcomer.period }
 
 // A deadline that can't grow any further stays at its longest, which only asks more of the task.
 pub fn Search.slowed_by(self, extra: u64) -> Task {
   proved require extra <= @max_extra()
 
-  task = @proposal.newcomer
+  task = @newcomer
   deadline = if @moves_deadline { task.deadline.saturating_add(extra) } else { task.deadline }
   Task { ..task, period: task.period + extra, deadline }
 }
 
 pub fn Search.fits_with(self, extra: u64) -> Bool {
-  proved require every task in @proposal.admitted { is_sound(task) }
+  proved require every task in @admitted { is_sound(task) }
   proved require extra <= @max_extra()
 
-  slower = @slowed_by(extra)
-  judge(Proposal { admitted: @proposal.admitted, newcomer: slower }, @max_rounds) is :fits(_)
+  judge(@admitted, @slowed_by(extra), @max_rounds) is :fits(_)
 }
 
 // Slowing a task never makes anyone later, so the range can be halved until one period is left. It
 // can take more rounds to decide, though, so an undecided period may hide a shorter one that fits.
 pub fn Search.fastest_fit(self) -> Task? {
-  proved require every task in @proposal.admitted { is_sound(task) }
+  proved require every task in @admitted { is_sound(task) }
   claim if result is some(slower) {
-    extra = slower.period - @proposal.newcomer.period
+    extra = slower.period - @newcomer.period
     0 <= extra <= @max_extra()
       and slower == @slowed_by(extra)
       and @fits_with(extra)

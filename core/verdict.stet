@@ -70,6 +70,11 @@ pub spec fn Verdict.is_right_for(self, admitted: [Task], newcomer: Task) -> Bool
   }
 }
 
+// The same, for a list that ends with the newcomer.
+pub spec fn Verdict.is_right_for_all(self, tasks: [Task]) -> Bool {
+  tasks.last() is some(newcomer) and @is_right_for(tasks[..tasks.size - 1], newcomer)
+}
+
 // A refusal names the first task, in order of admission, that isn't found to be safe. An overload
 // is found without any rounds, so that names the first that's overloaded.
 pub spec fn Verdict.names_the_first_task(self, tasks: [Task]) -> Bool {
@@ -95,26 +100,42 @@ pub spec fn Margin.is_right_for(self, tasks: [Task], task: Task) -> Bool {
 // a fixed number for finding everyone's blocker and load, and explaining a refusal.
 pub spec fn max_reads(max_rounds: Int) -> Int { 128 * max_rounds + 275_000 }
 
-pub fn judge(proposal: Proposal, max_rounds: u32) -> Verdict {
-  proved require every task in proposal.admitted { is_sound(task) }
-  claim result.is_right_for(proposal.admitted, proposal.newcomer)
-  claim result.names_the_first_task(proposal.tasks())
+// Judges a newcomer, with everyone at their own priority.
+pub fn judge(admitted: [Task], newcomer: Task, max_rounds: u32) -> Verdict {
+  spec tasks = admitted + [newcomer]
+  proved require admitted.size <= max_tasks, every task in admitted { is_sound(task) }
+  claim result.is_right_for(admitted, newcomer) and result.names_the_first_task(tasks)
+  claim try_window.calls.size <= max_rounds
+  claim if result.is_out_of_rounds() { try_window.calls.size == max_rounds }
+  claim if is_ample(max_rounds, tasks) { not result.is_out_of_rounds() }
+  claim result is :late(_) or no_round_passed_a_deadline()
+  claim Proposal.task_at.calls.size <= max_reads(max_rounds)
+
+  if newcomer.flaw() is some(flaw) { return :invalid(flaw) }
+  if admitted.any(task => task.id == newcomer.id) { return :duplicate_id }
+  if admitted.size == max_tasks { return :full }
+
+  analyze(Proposal(admitted, newcomer), max_rounds)
+}
+
+// Judges a newcomer that has no flaw and a free id, at the proposed priorities.
+pub fn analyze(proposal: Proposal, max_rounds: u32) -> Verdict {
+  spec tasks = proposal.tasks()
+  proved require proposal.is_valid()
+  proved require every task in proposal.admitted { task.id != proposal.newcomer.id }
+  claim result.is_right_for_all(tasks)
+  claim result.names_the_first_task(tasks)
 
   // All the tasks share one budget.
   claim try_window.calls.size <= max_rounds
 
   // It only gives up when the whole budget has been spent, and never on a job that it found late.
   claim if result.is_out_of_rounds() { try_window.calls.size == max_rounds }
-  claim if is_ample(max_rounds, proposal.tasks()) { not result.is_out_of_rounds() }
+  claim if is_ample(max_rounds, tasks) { not result.is_out_of_rounds() }
   claim result is :late(_) or no_round_passed_a_deadline()
   claim Proposal.task_at.calls.size <= max_reads(max_rounds)
 
-  if proposal.newcomer.flaw() is some(flaw) { return :invalid(flaw) }
-  if proposal.admitted.any(task => task.id == proposal.newcomer.id) { return :duplicate_id }
-  if proposal.size() > max_tasks { return :full }
-
   // Everyone is looked at, since a newcomer's locks can delay even the most urgent task.
-  spec tasks = proposal.tasks()
   var items = [no_margin; max_tasks], rounds_left = max_rounds
   for at in 0..proposal.size() {
     invariant every done in 0..at { responds_within(tasks, tasks[done], tasks[done].deadline) }
@@ -127,7 +148,7 @@ pub fn judge(proposal: Proposal, max_rounds: u32) -> Verdict {
     invariant Proposal.task_at.calls.size
       <= 128 * (max_rounds - rounds_left) + (max_blocker_reads + 1) * at
 
-    task = proposal.task_at(at)
+    task = proposal.moved_task_at(at)
     match worst_response(proposal, task, edit rounds_left) {
       :responds_in(time) => {
         items[at] = Margin { task: task.id, response_time: time, spare_time: task.deadline - time }
@@ -141,24 +162,23 @@ pub fn judge(proposal: Proposal, max_rounds: u32) -> Verdict {
 }
 
 // Refuses a proposal whose rounds ran out at a job of one task. That task may be safe while another
-// is starved, so everyone's load is weighed.
-fn give_up(proposal: Proposal, at: Int, job: i128) -> Verdict {
+// is starved, so everyone's load is weighed. It's inlined to save stack.
+inline fn give_up(proposal: Proposal, at: Int, job: i128) -> Verdict {
   spec tasks = proposal.tasks()
   proved require proposal.is_valid(), 0 <= at < tasks.size, 1 <= job <= max_job
   proved require every task in proposal.admitted { task.id != proposal.newcomer.id }
   proved require every task in tasks[..at] { responds_within(tasks, task, task.deadline) }
   claim result.is_out_of_rounds()
-  claim result.is_right_for(proposal.admitted, proposal.newcomer)
+  claim result.is_right_for_all(tasks)
   claim result.names_the_first_task(tasks)
 
   // There's a pass for each task's load, and a few for the explanation.
   claim Proposal.task_at.calls.size <= max_blocker_reads + (max_tasks + 4) * (max_tasks + 1)
 
-  if first_overloaded(proposal) is some(starved) {
-    return :overloaded(
-      explain(proposal, proposal.task_at(starved), if starved == at { job } else { 1 })
-    )
-  }
+  starved = first_overloaded(proposal)
+  named = starved else at
+  task = proposal.moved_task_at(named)
+  if starved is none { return :undecided(explain(proposal, task, job)) }
 
-  :undecided(explain(proposal, proposal.task_at(at), job))
+  :overloaded(explain(proposal, task, if named == at { job } else { 1 }))
 }
