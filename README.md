@@ -43,7 +43,8 @@ int main(void) {
 |-|-|
 | `new` | Makes an empty set, for up to 64 tasks and 32 locks. It takes 19 KB. |
 | `admit` | Gives a verdict, and adds the task if it fits. |
-| `check` | Gives the same verdict, and adds nothing. |
+| `admit_with_moves` | Does the same with a list of ids and new priorities, which may name the newcomer. It judges the whole result, and makes every move or none. |
+| `check` | Gives the verdict that `admit` would, and adds nothing. |
 | `suggest_period` | Finds a period at which a task would fit, and may move its deadline too. It's the shortest, unless the rounds run out. |
 | `remove`, `tasks` | Take a task out, and list those that are in. |
 | `ceiling` | Gives a lock's ceiling for the admitted set, or none if nobody takes it. |
@@ -55,6 +56,7 @@ int main(void) {
 | `overloaded` | The rounds ran out, but the named task and those ahead of it need more than the whole processor. |
 | `undecided` | The rounds ran out. The task might have fitted. |
 | `invalid`, `duplicate_id`, `full` | The task has the flaw that's named, its id is taken, or the set is full. |
+| `unknown_id`, `repeated_id` | The named id is the first in a list that's nobody's, or that's there twice. |
 
 dist/c/headroom.h describes every field.
 

@@ -5,6 +5,8 @@ must not panic
 
 import ./core/capacity { safe_tasks_fit_on_the_processor, share }
 import ./core/lemmas
+import ./core/lists { is_good_list, names_first_bad_id }
+import ./core/moves { Move, after_moves, ids_in, judge_moves, priority_after }
 import ./core/progress { is_ample }
 import ./core/proposal { Proposal }
 import ./core/response { no_round_passed_a_deadline, try_window }
@@ -14,7 +16,7 @@ import ./core/rules {
 import ./core/slowing { at_period, is_slowed, slowing_is_safe }
 import ./core/suggestion { Search }
 import ./core/task { Task, max_locks, max_tasks }
-import ./core/verdict { Verdict, judge, max_reads }
+import ./core/verdict { Verdict, can_join, judge, max_reads }
 
 // A limit on rounds that most sets stay far below. README.md says which don't.
 export const default_max_rounds = 20_000
@@ -109,6 +111,40 @@ export fn TaskSet.admit(edit self, task: Task) -> Verdict {
   if verdict is :fits(_) {
     @slots[@count] = task
     @count += 1
+  }
+
+  verdict
+}
+
+// Admits a task and makes every move, if everyone fits at the new priorities. Otherwise the set is
+// untouched. A move may name the newcomer. As for `admit`, pass no pointer into the set. README.md
+// says when a running kernel may switch to the new priorities.
+export fn TaskSet.admit_with_moves(edit self, task: Task, moves: [Move]) -> Verdict {
+  spec before = (old self).tasks()
+  spec tasks = before + [task]
+  spec moved = after_moves(tasks, moves)
+  claim result == judge_moves(before, task, moves, old @max_rounds)
+  claim if not can_join(before, task) {
+    result == (old self).check(task)
+  } else if not is_good_list(tasks, ids_in(moves)) {
+    names_first_bad_id(result, tasks, ids_in(moves))
+  } else {
+    result.is_right_for_all(moved) and result.names_the_first_task(moved)
+  }
+
+  // The moves are all or none.
+  claim if result is :fits(_) { @tasks() == moved } else { identical(self, old self) }
+
+  claim try_window.calls.size <= old @max_rounds
+  claim if result.is_out_of_rounds() { try_window.calls.size == old @max_rounds }
+  claim terminates
+  claim never allocates
+
+  verdict = judge_moves(@tasks(), task, moves, @max_rounds)
+  if verdict is :fits(_) {
+    @slots[@count] = task
+    @count += 1
+    for at in 0..@count { @slots[at].priority = priority_after(@slots[at], moves) }
   }
 
   verdict

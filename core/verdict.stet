@@ -22,6 +22,10 @@ pub type Verdict =
   | invalid(Flaw)
   | duplicate_id
   | full
+  // A list of pins or moves has this id, which is neither an admitted task's nor the newcomer's.
+  | unknown_id(u32)
+  // Such a list has this id more than once.
+  | repeated_id(u32)
 
 // A task's worst case.
 pub data Margin {
@@ -44,29 +48,30 @@ pub spec fn Verdict.is_out_of_rounds(self) -> Bool { self is :overloaded(_) | :u
 pub spec fn Verdict.is_right_for(self, admitted: [Task], newcomer: Task) -> Bool {
   tasks = admitted + [newcomer]
   is_id_taken = any task in admitted { task.id == newcomer.id }
-  can_join = is_sound(newcomer) and not is_id_taken and admitted.size < max_tasks
+  may_join = is_sound(newcomer) and not is_id_taken and admitted.size < max_tasks
   match self {
-    :fits(margins) => can_join
+    :fits(margins) => may_join
       and meets_all_deadlines(tasks)
       and margins.count == tasks.size
       and every at, task in tasks { margins.items[at].is_right_for(tasks, task) }
-    :late(why) => can_join
+    :late(why) => may_join
       and any task in tasks {
         why.is_right_for(tasks, task) and not is_on_time(tasks, task, why.job, task.deadline)
       }
       and (why.time_needed > why.time_available or why.time_needed == u64.max_value())
-    :overloaded(why) => can_join and why.load_ppm > 1_000_000 and any task in tasks {
+    :overloaded(why) => may_join and why.load_ppm > 1_000_000 and any task in tasks {
       why.is_right_for(tasks, task)
         and not needs_at_most(tasks, task, 1, 1)
         and not responds_within(tasks, task, task.deadline)
     }
-    :undecided(why) => can_join
+    :undecided(why) => may_join
       and why.load_ppm <= 1_000_000
       and any task in tasks { why.is_right_for(tasks, task) }
       and every task in tasks { has_room(tasks, task) }
     :invalid(flaw) => not is_sound(newcomer) and flaw.is_in(newcomer)
     :duplicate_id => is_sound(newcomer) and is_id_taken
     :full => is_sound(newcomer) and not is_id_taken and admitted.size == max_tasks
+    :unknown_id(_) | :repeated_id(_) => false
   }
 }
 
@@ -86,7 +91,7 @@ pub spec fn Verdict.names_the_first_task(self, tasks: [Task]) -> Bool {
     :overloaded(why) => any at, named in tasks {
       named.id == why.task and every task in tasks[..at] { has_room(tasks, task) }
     }
-    :fits(_) | :invalid(_) | :duplicate_id | :full => true
+    :fits(_) | :invalid(_) | :duplicate_id | :full | :unknown_id(_) | :repeated_id(_) => true
   }
 }
 
@@ -99,6 +104,18 @@ pub spec fn Margin.is_right_for(self, tasks: [Task], task: Task) -> Bool {
 // The most times that a verdict reads a task. That's two passes over a full set for each round, and
 // a fixed number for finding everyone's blocker and load, and explaining a refusal.
 pub spec fn max_reads(max_rounds: Int) -> Int { 128 * max_rounds + 275_000 }
+
+// Whether a newcomer has no flaw, a free id and a free slot.
+pub fn can_join(admitted: [Task], newcomer: Task) -> Bool {
+  claim result
+    == (is_sound(newcomer)
+      and admitted.size < max_tasks
+      and every task in admitted { task.id != newcomer.id })
+
+  newcomer.flaw() is none
+    and admitted.size < max_tasks
+    and admitted.all(task => task.id != newcomer.id)
+}
 
 // Judges a newcomer, with everyone at their own priority.
 pub fn judge(admitted: [Task], newcomer: Task, max_rounds: u32) -> Verdict {

@@ -63,6 +63,7 @@ static bool propose(headroom_TaskSet *set, const headroom_Task *task) {
   case headroom_Verdict_invalid: printf("  Refused: it has flaw %d.\n", verdict.invalid); break;
   case headroom_Verdict_duplicate_id: puts("  Refused: its id is taken."); break;
   case headroom_Verdict_full: puts("  Refused: the set is full."); break;
+  default: puts("  Refused: a list has a bad id."); break;
   }
   return verdict.kind == headroom_Verdict_fits;
 }

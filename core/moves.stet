@@ -1,0 +1,60 @@
+// Judges a newcomer together with a list of changes to priorities.
+
+import ./lists { first_bad_id, is_good_list, names_first_bad_id, refusal_of_id }
+import ./proposal { Proposal }
+import ./response { try_window }
+import ./rules { is_sound }
+import ./task { Task, max_tasks }
+import ./verdict { Verdict, analyze, can_join, judge }
+
+// A new priority for a task.
+pub data Move {
+  // Its id.
+  task: u32,
+  priority: i32,
+}
+
+pub spec fn ids_in(moves: [Move]) -> [u32] { moves.map(move => move.task) }
+
+// The tasks as they are once the moves have been made.
+pub spec fn after_moves(tasks: [Task], moves: [Move]) -> [Task] {
+  tasks.map(task => {
+    Task {
+      ..task,
+      priority: moves.first_where(move => move.task == task.id)?.priority else task.priority,
+    }
+  })
+}
+
+pub fn priority_after(task: Task, moves: [Move]) -> i32 {
+  moves.first_where(move => move.task == task.id)?.priority else task.priority
+}
+
+pub fn judge_moves(admitted: [Task], newcomer: Task, moves: [Move], max_rounds: u32) -> Verdict {
+  spec tasks = admitted + [newcomer]
+  spec moved = after_moves(tasks, moves)
+  proved require admitted.size <= max_tasks, every task in admitted { is_sound(task) }
+  claim if not can_join(admitted, newcomer) {
+    result == judge(admitted, newcomer, max_rounds) and result is not :fits(_)
+  } else if not is_good_list(tasks, ids_in(moves)) {
+    names_first_bad_id(result, tasks, ids_in(moves))
+  } else {
+    result.is_right_for_all(moved) and result.names_the_first_task(moved)
+  }
+
+  claim try_window.calls.size <= max_rounds
+  claim if result.is_out_of_rounds() { try_window.calls.size == max_rounds }
+
+  if not can_join(admitted, newcomer) { return judge(admitted, newcomer, max_rounds) }
+
+  var proposal = Proposal(admitted, newcomer)
+  if first_bad_id(proposal, moves, move => move.task) is some(id) {
+    return refusal_of_id(proposal, id)
+  }
+
+  for at in 0..proposal.size() {
+    proposal.priorities[at] = priority_after(proposal.task_at(at), moves)
+  }
+
+  analyze(proposal, max_rounds)
+}
