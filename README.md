@@ -46,6 +46,7 @@ int main(void) {
 | `admit_with_moves` | Does the same with a list of ids and new priorities, which may name the newcomer. It judges the whole result, and makes every move or none. |
 | `check` | Gives the verdict that `admit` would, and adds nothing. |
 | `suggest_period` | Finds a period at which a task would fit, and may move its deadline too. It's the shortest, unless the rounds run out. |
+| `plan` | Finds priorities at which a task would fit, within a range and without moving any pinned task. It changes nothing. |
 | `remove`, `tasks` | Take a task out, and list those that are in. |
 | `ceiling` | Gives a lock's ceiling for the admitted set, or none if nobody takes it. |
 
@@ -57,6 +58,17 @@ int main(void) {
 | `undecided` | The rounds ran out. The task might have fitted. |
 | `invalid`, `duplicate_id`, `full` | The task has the flaw that's named, its id is taken, or the set is full. |
 | `unknown_id`, `repeated_id` | The named id is the first in a list that's nobody's, or that's there twice. |
+
+| Plan | What it means |
+|-|-|
+| `found` | It has each task's priority, response time and spare time, and its `moves` can be handed to `admit_with_moves`. With `is_cut_short`, the rounds ran out along the way, so it may move more than it must. |
+| `impossible` | No allowed priorities would do. It has the verdict on the task as proposed. |
+| `cut_short` | The rounds ran out, so a plan may have been missed. It has the same verdict. |
+| `refused` | Its verdict is one of the last two rows above. |
+
+A task that's pinned, or whose priority is outside the range, keeps its own. A plan moves nobody if
+the newcomer fits as proposed, and only the newcomer if that's enough. No task could be a step nearer
+its old priority, though another plan might move fewer tasks.
 
 dist/c/headroom.h describes every field.
 

@@ -7,8 +7,10 @@ import ./core/capacity { safe_tasks_fit_on_the_processor, share }
 import ./core/lemmas
 import ./core/lists { is_good_list, names_first_bad_id }
 import ./core/moves { Move, after_moves, ids_in, judge_moves, priority_after }
+import ./core/plan { Plan, make_plan }
 import ./core/progress { is_ample }
 import ./core/proposal { Proposal }
+import ./core/ranking { Leeway }
 import ./core/response { no_round_passed_a_deadline, try_window }
 import ./core/rules {
   has_unique_ids, is_sound, keeps_response_times, meets_all_deadlines, time_holding,
@@ -211,6 +213,17 @@ export fn TaskSet.suggest_period(self, task: Task, moves_deadline: Bool) -> Task
     moves_deadline,
     max_rounds: @max_rounds,
   }.fastest_fit()
+}
+
+// Looks for priorities at which a task and everyone else would fit, and changes nothing. A task
+// keeps its own priority if its id is pinned, or if that priority isn't from `lowest` to `highest`.
+// The others stay in that range, and move no further than they must. This takes as many rounds as
+// up to 128 verdicts.
+export fn TaskSet.plan(self, task: Task, lowest: i32, highest: i32, pinned: [u32]) -> Plan {
+  claim terminates
+  claim never allocates
+
+  make_plan(@tasks(), task, Leeway { lowest, highest, pinned }, @max_rounds)
 }
 
 // A refusal, unless it's undecided, rules out every shorter period and deadline too. With the

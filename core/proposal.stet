@@ -18,9 +18,8 @@ pub fn Proposal.new(admitted: [Task], newcomer: Task) -> Proposal {
   claim result.admitted == admitted and result.newcomer == newcomer
   claim result.tasks() == admitted + [newcomer]
 
-  var proposal = Proposal { admitted, newcomer, priorities: [0; max_tasks] }
+  var proposal = Proposal { admitted, newcomer, priorities: [newcomer.priority; max_tasks] }
   for at, task in admitted { proposal.priorities[at] = task.priority }
-  proposal.priorities[admitted.size] = newcomer.priority
   proposal
 }
 

@@ -35,3 +35,7 @@ test "$(dist/readme)" = "450 ticks to spare"
 # A kernel has no C library, so a new need of one would stop it from linking.
 needs=$(nm -u dist/c/headroom_rt.o dist/c/libheadroom.a | awk '$1 == "U" { print $2 }')
 test "$(echo "$needs" | grep -v '^headroom_' | sort -u)" = memmove
+
+# README.md asks a kernel to allow SSE, and nothing wider.
+objdump -d dist/c/libheadroom.a > dist/headroom.s
+test "$(grep -c '%[yz]mm' dist/headroom.s)" = 0

@@ -1,7 +1,8 @@
 // Works through examples of moves and plans, on a pair of tasks and on a motor controller.
 
-import ../core/helpers { holding, periodic }
+import ../core/helpers { holding, longest, periodic }
 import ../core/moves { Move }
+import ../core/plan { Plan }
 import ../core/task { Task, max_tasks }
 import ../core/verdict { Margins, Verdict }
 import ../headroom { TaskSet, default_max_rounds }
@@ -66,7 +67,7 @@ test "a refusal of moves speaks of the new priorities" {
 }
 
 test "an overload is found at the new priorities" {
-  patient = Task { ..periodic(2, 3, 1000, 501), deadline: u64.max_value() }
+  patient = Task { ..periodic(2, 3, 1000, 501), deadline: longest }
   set = set_of([periodic(1, 2, 1000, 500)])
   expect refusal_of(set, patient, moves_of([2])) is :overloaded(why) and why.task == 2
 }
@@ -93,4 +94,126 @@ test "a flaw, a taken id and a full set are reported ahead of a bad list of move
   expect refusal_of(set_of(pair), Task { ..third, period: 0 }, moves) == :invalid(:zero_period)
   expect refusal_of(set_of(pair), Task { ..third, id: 2 }, moves) == :duplicate_id
   expect refusal_of(full_set(), third, moves) == :full
+}
+
+const motor = [
+  holding(Task { ..periodic(0, 50, 100, 25), deadline: 50 }, 0, 3),
+  Task { ..periodic(1, 40, 1000, 200), deadline: 600, jitter: 20 },
+  holding(Task { ..periodic(2, 30, 2000, 300), jitter: 100 }, 1, 40),
+  holding(Task { ..periodic(3, 10, 10_000, 900), deadline: 8000 }, 1, 80),
+]
+
+const least = i32.min_value()
+const most = i32.max_value()
+
+// The priorities, response times and spare times of a plan that wasn't cut short.
+fn columns_of(plan: Plan) -> (List<i32>, List<u64>, List<u64>)? {
+  :found(ranking) = plan else return none
+  if ranking.is_cut_short { return none }
+
+  margins = ranking.margins.items[..ranking.margins.count]
+  priorities = ranking.moves[..margins.size].map(move => move.priority)
+  (priorities, margins.map(item => item.response_time), margins.map(item => item.spare_time))
+}
+
+fn sampler_plan(priority: i32) -> Plan {
+  set_of(motor).plan(Task { ..periodic(4, priority, 5000, 100), deadline: 500 }, least, most, [])
+}
+
+test "nobody moves if the newcomer fits as proposed" {
+  expect columns_of(sampler_plan(35)) is some((priorities, _, _))
+    and priorities == [50, 40, 30, 10, 35]
+}
+
+test "the newcomer alone moves up or down, and no further than it must" {
+  expect columns_of(sampler_plan(each(20, least))) is some((priorities, responses, _))
+    and priorities == [50, 40, 30, 10, 31]
+    and responses == [25, 295, 1030, 2950, 400]
+  expect columns_of(sampler_plan(each(60, most))) is some((priorities, responses, _))
+    and priorities == [50, 40, 30, 10, 49]
+    and responses == [25, 420, 1030, 2950, 150]
+}
+
+test "no priorities would do if a lock is held too long" {
+  hog = holding(periodic(4, 20, 1500, 420), 0, 40)
+  expect set_of(motor).plan(hog, least, most, []) is :impossible(:late(why))
+    and (why.task, why.time_needed, why.time_available) == (0, 65, 50)
+}
+
+test "admitted tasks move too, and the plan is admitted with its own figures" {
+  var set = set_of(pair)
+  plan = set.plan(third, 1, 3, [2])
+  expect columns_of(plan) == ([1, 2, 2], [75, 50, 50], [25, 10, 20])
+  expect plan is :found(ranking)
+    and set.admit_with_moves(third, ranking.moves[..3]) == :fits(ranking.margins)
+}
+
+const huge: u64 = 90_000_000_000_000_000
+
+fn scaled(task: Task) -> Task {
+  longer = Task {
+    ..task,
+    period: task.period * huge,
+    deadline: task.deadline * huge,
+    run_time: task.run_time * huge,
+  }
+
+  holding(longer, 0, task.lock_times[0] * huge)
+}
+
+test "a plan is the same with huge times and a wide range" {
+  expect columns_of(set_of(pair.map(task => scaled(task))).plan(scaled(third), 1, most, [2]))
+    == ([1, 2, 2], [75 * huge, 50 * huge, 50 * huge], [25 * huge, 10 * huge, 20 * huge])
+}
+
+fn is_impossible_for_third(plan: Plan) -> Bool {
+  plan is :impossible(:late(why)) and (why.task, why.time_needed, why.time_available) == (3, 75, 70)
+}
+
+test "a pinned task keeps its priority, even if it's the newcomer" {
+  expect is_impossible_for_third(set_of(pair).plan(third, 1, 3, [each(1, 3)]))
+}
+
+test "a task outside the range keeps its priority, and nobody leaves the range" {
+  (lowest, highest) = each((1, 2), (2, 3), (3, 1))
+  expect is_impossible_for_third(set_of(pair).plan(third, i32(lowest), i32(highest), []))
+}
+
+test "a bad list of pins is refused, after a flaw, a taken id and a full set" {
+  set = set_of(pair)
+  expect set.plan(third, 1, 3, [1, 7, 1]) == :refused(:unknown_id(7))
+  expect set.plan(third, 1, 3, [1, 1, 7]) == :refused(:repeated_id(1))
+  expect set.plan(Task { ..third, deadline: 75 }, 1, 3, [3, 3]) == :refused(:repeated_id(3))
+  expect set.plan(Task { ..third, period: 0 }, 1, 3, [1, 7, 1]) == :refused(:invalid(:zero_period))
+  expect set.plan(Task { ..third, id: 2 }, 1, 3, [1, 7, 1]) == :refused(:duplicate_id)
+  expect full_set().plan(third, 1, 3, [1, 7, 1]) == :refused(:full)
+}
+
+test "with no rounds, a plan is cut short" {
+  expect TaskSet.new(0).plan(third, 1, 3, []) is :cut_short(:undecided(_))
+}
+
+test "an overload isn't cut short, whether it's called overloaded or late" {
+  set = set_of([periodic(1, 2, 100, 70)])
+  patient = Task { ..periodic(2, 1, 100, 60), deadline: longest }
+  expect set.plan(patient, least, most, []) is :impossible(:overloaded(_))
+  expect set.plan(Task { ..patient, priority: 3 }, least, most, []) is :impossible(:late(_))
+}
+
+const flash = periodic(1, 2, 1_000_000, 450_000)
+const logger = Task { ..periodic(2, 1, 50, 10), deadline: 1_000_000 }
+
+test "a plan that moves an undecided task says that it was cut short" {
+  // With more rounds, the logger fits as proposed.
+  expect set_of([flash]).plan(logger, 1, 3, []) is :found(ranking)
+    and ranking.is_cut_short
+    and ranking.moves[..2].map(move => move.priority) == [2, 3]
+  expect set_of([flash]).plan(logger, 1, 2, [1]) is :cut_short(:undecided(_))
+}
+
+test "a task that would be undecided at the bottom doesn't cut short a plan that leaves it be" {
+  on_top = [Task { ..logger, priority: 5 }, flash]
+  urgent = Task { ..periodic(3, 1, 1000, 100), deadline: 200 }
+  expect columns_of(set_of(on_top).plan(urgent, 0, 9, [3])) is some((priorities, _, _))
+    and priorities == [5, 0, 1]
 }
