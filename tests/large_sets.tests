@@ -2,6 +2,7 @@
 
 import random
 import ../core/helpers { periodic }
+import ../core/plan { Ranking }
 import ../core/task { Task, max_locks, max_tasks }
 import ../headroom { TaskSet, default_max_rounds }
 
@@ -127,4 +128,63 @@ test "controllers that fill up get the textbook's verdicts, within the default r
   var rng = random.new(1), reach = Reach {}
   for _ in 0..20 { fill_a_controller(edit rng, edit reach) }
   expect reach.full_sets >= 20 and reach.refusals_far_in >= 20
+}
+
+// Checks that a plan is admitted with its own figures, and that no task could be a step nearer.
+fn check_ranking(set: TaskSet, newcomer: Task, ranking: Ranking) {
+  moves = ranking.moves[..ranking.margins.count]
+  var admitting = copy set
+  expect not ranking.is_cut_short
+  expect admitting.admit_with_moves(newcomer, moves) == :fits(ranking.margins)
+
+  for at, task in set.tasks() + [newcomer] {
+    if moves[at].priority == task.priority { continue }
+
+    var nearer = copy moves, refusing = copy set
+    nearer[at].priority += if moves[at].priority < task.priority { 1 } else { -1 }
+    expect refusing.admit_with_moves(newcomer, nearer) is :late(_)
+  }
+}
+
+test "plans for the last place in a controller aren't cut short with the default rounds" {
+  set_time_limit(120s)
+  var rng = random.new(2), alone = 0, with_others = 0, impossible = 0
+  for _ in 0..20 {
+    var set = TaskSet.new(default_max_rounds), id = 0
+    while set.tasks().size < max_tasks - 1 {
+      var task = random_task(edit rng, id)
+      task.run_time -= task.run_time / 4
+      _ = set.admit(task)
+      id += 1
+    }
+
+    for _ in 0..10 {
+      var newcomer = random_task(edit rng, id)
+      newcomer.priority = i32(-rng.below(32))
+      newcomer.run_time += u64(rng.below(Int(newcomer.period) / 4))
+      (lowest, highest) = if rng.below(2) == 0 {
+        (-28, 4)
+      } else {
+        (i32.min_value(), i32.max_value())
+      }
+
+      plan =
+        set.plan(newcomer, i32(lowest), i32(highest), [set.tasks()[rng.below(max_tasks - 1)].id])
+      :found(ranking) = plan else {
+        expect plan == :impossible(set.check(newcomer))
+        impossible += 1
+        continue
+      }
+
+      check_ranking(set, newcomer, ranking)
+      if set.tasks().map(task => task.priority)
+          != ranking.moves[..max_tasks - 1].map(move => move.priority) {
+        with_others += 1
+      } else if ranking.moves[max_tasks - 1].priority != newcomer.priority {
+        alone += 1
+      }
+    }
+  }
+
+  expect min(alone, min(with_others, impossible)) >= 10
 }

@@ -1,5 +1,7 @@
 // Compares the library with a slow model, which follows the textbook and shares none of its code.
 
+import random
+import ../core/moves { Move }
 import ../core/task { Task }
 import ../headroom { TaskSet, default_max_rounds }
 
@@ -135,4 +137,140 @@ test "a suggestion is the first period that fits, counting up a tick at a time" 
   }
 
   expect not (suggestion is some(slower) and slower.period < task.period)
+}
+
+fn at_priorities(sketches: [Sketch], priorities: [Int]) -> List<Sketch> {
+  List.filled_by(sketches.size, at => Sketch { ..sketches[at], priority: priorities[at] })
+}
+
+// Everyone's response time, or none if anyone is late.
+fn model_responses(sketches: [Sketch]) -> List<u64>? {
+  var responses = List<u64>()
+  for at in 0..sketches.size { responses.push(u64(try model_response(sketches, at))) }
+  responses
+}
+
+test "an admission with moves gets the model's verdict at the new priorities" (
+  sketches: [Sketch; 5],
+  wishes: [[Priority?; 5]; 5],
+) {
+  var set = TaskSet.new(u32.max_value()), admitted = List<Sketch>()
+  for step, sketch in sketches {
+    var proposed = admitted + [sketch], moves = List<Move>()
+    for at in reverse 0..proposed.size {
+      priority = wishes[step][at] else continue
+      proposed[at].priority = priority
+      moves.push(Move { task: u32(at), priority: i32(priority) })
+    }
+
+    verdict = set.admit_with_moves(task_from(sketch, admitted.size, unit: 1), moves)
+    if model_responses(proposed) is some(responses) {
+      expect verdict is :fits(margins)
+        and margins.items[..margins.count].map(item => item.response_time) == responses
+      admitted = proposed
+    } else {
+      expect verdict is :late(why) and model_response(proposed, Int(why.task)) is none
+    }
+
+    expect set.tasks() == List.filled_by(admitted.size, at => task_from(admitted[at], at, unit: 1))
+  }
+}
+
+// Every way to give the tasks priorities that keeps to the pins and the range.
+fn allowed_priorities(own: [Int], lowest: Int, highest: Int, pinned: [u32]) -> List<List<Int>> {
+  var ways: List<List<Int>> = [[]]
+  for at, priority in own {
+    is_free = lowest <= priority <= highest and not pinned.has(u32(at))
+    choices = if is_free {
+      List.filled_by(highest - lowest + 1, n => lowest + n)
+    } else {
+      [priority]
+    }
+
+    ways = ways.flat_map(way => choices.map(choice => way + [choice]))
+  }
+
+  ways
+}
+
+type Answer = nobody_moves | newcomer_moves | others_move | impossible
+
+// Checks a plan for the last task against a trial of all the allowed priorities.
+fn check_plan(
+  set: TaskSet,
+  sketches: [Sketch],
+  lowest: Int,
+  highest: Int,
+  pinned: [u32],
+) -> Answer {
+  last = sketches.size - 1
+  newcomer = task_from(sketches[last], last, unit: 1)
+  own = sketches.map(sketch => Int(sketch.priority))
+  fitting = allowed_priorities(own, lowest, highest, pinned)
+    .filter(way => model_responses(at_priorities(sketches, way)) is not none)
+
+  plan = set.plan(newcomer, i32(lowest), i32(highest), pinned)
+  :found(ranking) = plan else {
+    expect plan == :impossible(set.check(newcomer)) and fitting.is_empty()
+    return :impossible
+  }
+
+  moves = ranking.moves[..ranking.margins.count]
+  planned = moves.map(move => Int(move.priority))
+  expect not ranking.is_cut_short and fitting.has(planned)
+  expect model_responses(at_priorities(sketches, planned))
+    == ranking.margins.items[..moves.size].map(item => item.response_time)
+
+  var admitting = copy set
+  expect admitting.admit_with_moves(newcomer, moves) == :fits(ranking.margins)
+
+  for at in 0..own.size {
+    var nearer = copy planned
+    nearer[at] += (own[at] - planned[at]).sign()
+    expect nearer == planned or not fitting.has(nearer)
+  }
+
+  if fitting.has(own) {
+    expect planned == own
+    return :nobody_moves
+  }
+
+  if fitting.all(way => way[..last] != own[..last]) { return :others_move }
+  expect planned[..last] == own[..last]
+  :newcomer_moves
+}
+
+// The periods all divide 48, which keeps the model quick, and most deadlines are tight.
+fn random_sketch(edit rng: random.Rng) -> Sketch {
+  run_time = 1 + rng.below(4)
+  period = if run_time == 4 { 16 } else { 8 + 4 * rng.below(2) }
+  var holds: [Short; 2] = [0, 0]
+  if rng.below(2) == 0 { holds[rng.below(2)] = rng.below(4) }
+  Sketch {
+    priority: rng.below(4),
+    run_time,
+    idle_time: period - run_time,
+    jitter: rng.below(2) * rng.below(4),
+    slack: rng.below(if rng.below(4) == 0 { 30 } else { 9 }),
+    holds,
+  }
+}
+
+test "plans match a trial of every allowed priority" {
+  set_time_limit(120s)
+  var rng = random.new(1), answers = List<Answer>()
+  for _ in 0..1000 {
+    var set = TaskSet.new(default_max_rounds), admitted = List<Sketch>()
+    for _ in 0..8 {
+      sketch = random_sketch(edit rng)
+      proposed = admitted + [sketch]
+      pinned = List.filled_by(proposed.size, at => u32(at)).filter(_ => rng.below(5) == 0)
+      (lowest, highest) = if rng.below(3) > 0 { (0, 3) } else { (rng.below(4), rng.below(4)) }
+      answers.push(check_plan(set, proposed, lowest, highest, pinned))
+      if set.admit(task_from(sketch, admitted.size, unit: 1)) is :fits(_) { admitted.push(sketch) }
+      if admitted.size == 5 { break }
+    }
+  }
+
+  expect Answer.all.all(kind => answers.count(answer => answer == kind) >= 100)
 }
