@@ -76,7 +76,11 @@ dist/c/headroom.h describes every field.
 A verdict takes at most the number of rounds that `new` was given, each of which is at most two
 passes over the tasks, plus a fixed amount of other work. On one x86-64 machine, admitting the 64th
 task took 0.4 ms, and using up the default 20,000 rounds on a full set took 19 ms. A suggestion takes
-up to 66 verdicts, so ask for one from a task that can wait.
+up to 66 verdicts, so ask for one from a task that can wait. An admission with moves is one verdict.
+
+A plan takes at most 128 times the rounds of a verdict, however wide the range. Apart from its rounds,
+it looks for a task's blocker at most 25,000 times. A plan that moved all of a full set took 7 ms, and
+one that used up every round took 1.6 s.
 
 A task whose deadline is past its period takes 2 or more rounds for each job in its backlog. So the
 default rounds can run out on a nearly full processor, and also where a fast task waits behind a very
@@ -98,8 +102,8 @@ More rounds settle it.
 - Let nothing else use a set during `admit` or `remove`. Pass `admit` no pointer into it, or it traps.
 - Ask for verdicts where they can be preempted: below every admitted task, or in a task whose run
   time covers them. A lock that guards the set needs a lock time that covers them too.
-- Leave 4 KB of stack for the library's own frames, and 1.6 KB for each verdict that the caller
-  holds. On x86-64, call it only where SSE registers may be used.
+- Leave 4 KB of stack for the library's own frames, and 1.6 KB for each verdict and 2.1 KB for each
+  plan that the caller holds. On x86-64, call it only where SSE registers may be used.
 
 ## What's proved
 These hold for all 64-bit times. "Late" is defined by the standard response-time test, which
