@@ -91,19 +91,35 @@ More rounds settle it.
 - Run the most urgent ready task, and each task's jobs in order.
 - Run a job that holds a lock at that lock's ceiling, and let it win every tie there, so don't slice
   its time with a task of that priority. Other ties may go either way.
-- Give each lock the ceiling of the most urgent task that takes it, and no higher. When an admission
-  raises a ceiling, apply that while no lock is held. Start the newcomer's first period only then,
-  since the wait for that moment isn't part of its response time.
+- Give each lock the ceiling that `ceiling` gives, and no higher. When an admission raises a ceiling,
+  apply that while no lock is held. Start the newcomer's first period only then, since the wait for
+  that moment isn't part of its response time.
 - Keep holds nested, and let no job sleep or wait for anything but a lock.
 - Round run times, lock times and jitters up, and periods and deadlines down. Count context switches
   in run times, and admit interrupt handlers as tasks.
 - Call `remove` only when the task's last job is done, even one that jitter is holding back, and
-  lower its locks' ceilings then. After that, let the processor go idle once before any `admit`.
-- Let nothing else use a set during `admit` or `remove`. Pass `admit` no pointer into it, or it traps.
+  lower its locks' ceilings then. If a newcomer is waiting to start, lower them when it does, since
+  `ceiling` counts it already. After a removal, let the processor go idle once before any admission.
+- Let nothing else use a set during an admission or a removal. Pass `admit` and `admit_with_moves` no
+  pointer into it, or they trap.
 - Ask for verdicts where they can be preempted: below every admitted task, or in a task whose run
   time covers them. A lock that guards the set needs a lock time that covers them too.
 - Leave 4 KB of stack for the library's own frames, and 1.6 KB for each verdict and 2.1 KB for each
   plan that the caller holds. On x86-64, call it only where SSE registers may be used.
+
+### When to switch priorities
+If an admission moves only the newcomer, it's an ordinary one. If it moves an admitted task:
+1. Go on running at the old priorities and ceilings, and admit nothing else. `tasks` and `ceiling`
+   give the new ones already, so don't apply those yet.
+2. Wait until the processor is idle, so that no job is ready or under way. It isn't enough that no
+   lock is held, since work that built up at the old priorities can make a task late at the new ones.
+   The moment does come, as the old tasks leave room for the newcomer.
+3. Then, before any job runs, set every priority and every ceiling. Start the newcomer's first period
+   no earlier.
+
+A job that ends before the switch has the spare time that the previous admission gave it. The new
+figure may be larger, and doesn't hold for that job. A job that becomes ready after the switch has the
+new spare time, even if its period began before. No job is under way across the switch.
 
 ## What's proved
 These hold for all 64-bit times. "Late" is defined by the standard response-time test, which
@@ -139,10 +155,10 @@ core/rules.stet states in exact arithmetic, for every job of a task.
 - That the response-time test describes a real scheduler. The simulated kernel runs 15,000 random
   proposals. No run is worse than its prediction, the worst run meets it to the tick, and each task
   that's called late does miss its deadline. A separate tick-by-tick model agrees too.
-- That spare times hold while tasks come and go, if the kernel does as it's told above.
-  hosts/c/changes.c makes over 40,000 admissions and 20,000 removals on the running simulated kernel,
-  and no job takes longer than the latest admission said. It also gets each piece of the advice on
-  ties, ceilings and removals wrong in turn, and each time a deadline is missed.
+- That spare times hold while tasks come, go and move, if the kernel does as it's told above.
+  hosts/c/changes.c makes over 60,000 admissions, 20,000 switches and 20,000 removals on the running
+  simulated kernel, and no job takes longer than it was promised. It also makes ten mistakes in turn,
+  with ties, ceilings, removals and the moment of a switch, and each time a deadline is missed.
 - That ordinary sets are decided when a deadline is past its period, or the budget is smaller than
   the one above. 2,400 proposals to sets of up to 64 tasks get the textbook's verdicts within the
   default rounds.

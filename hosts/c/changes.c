@@ -1,11 +1,12 @@
-// Admits and removes tasks while others are running, as README.md tells a kernel to, and checks at
-// every tick that each job keeps within the response time that the latest admission gave.
+// Admits, moves and removes tasks while others are running, as README.md tells a kernel to, and
+// checks at every tick that each job keeps within the response time that README.md promises it.
 // Then it leaves out each piece of that advice in turn, to show that it's needed, and that these
 // runs can tell.
+#include <string.h>
 #include "check.h"
 #include "kernel.h"
 
-enum { RUNS = 6000, TICKS = 300, LOCKS = 3 };
+enum { RUNS = 6000, TICKS = 300, LOCKS = 3, PRIORITIES = 6 };
 
 typedef enum {
   NO_MISTAKE,
@@ -15,6 +16,10 @@ typedef enum {
   REMOVES_BEFORE_THE_LAST_JOB,
   KEEPS_OLD_CEILINGS,
   ADMITS_BEFORE_IDLING,
+  SWITCHES_WHILE_BUSY,
+  STARTS_THE_PERIOD_BEFORE_THE_SWITCH,
+  TAKES_CEILINGS_BEFORE_THE_SWITCH,
+  SWITCHES_WITHOUT_CEILINGS,
   MISTAKES,
 } Mistake;
 
@@ -26,10 +31,15 @@ static const char *const mistake_names[MISTAKES] = {
   "Removing a task before its last job is done",
   "Leaving ceilings up after a removal",
   "Admitting after a removal without idling",
+  "Switching priorities while busy, with no lock held",
+  "Starting a period before the switch",
+  "Taking the new ceilings before the switch",
+  "Switching priorities but not ceilings",
 };
 
 typedef struct {
   int admissions, busy_admissions, put_off_starts, removals, exact_responses;
+  int switches, put_off_switches, removals_before_a_switch, early_figures_broken;
   int broken_promises, late_ticks, clashes;
 } Tally;
 
@@ -39,8 +49,9 @@ typedef struct {
   Kernel kernel;
   headroom_TaskSet set;
   headroom_Margins promised;
+  headroom_Margins promised_at_switch;
   uint32_t next_id;
-  bool is_joining, is_leaving, owes_idle_time, was_busy;
+  bool is_joining, owes_a_switch, is_leaving, owes_idle_time, was_busy;
   headroom_Task joiner;
   int64_t admitted_at;
   size_t leaver;
@@ -48,7 +59,7 @@ typedef struct {
 } Controller;
 
 static headroom_Task random_task(uint32_t id) {
-  headroom_Task task = {.id = id, .priority = (int32_t)random_below(6)};
+  headroom_Task task = {.id = id, .priority = (int32_t)random_below(PRIORITIES)};
   task.period = 6 + random_below(50);
   task.run_time = 1 + random_below(task.period / 3);
   task.jitter = random_below(2) ? 0 : random_below(task.period * 3 / 2);
@@ -60,10 +71,23 @@ static headroom_Task random_task(uint32_t id) {
   return task;
 }
 
-static void admit(Controller *c, headroom_Task task, Tally *tally) {
-  headroom_Verdict verdict = headroom_TaskSet_admit(&c->set, &task);
-  CHECK(verdict.kind == headroom_Verdict_fits);
-  c->promised = verdict.fits;
+static void take_ceilings(Controller *c) {
+  for (int lock = 0; lock < headroom_max_locks; lock++) {
+    headroom_I32OrNone ceiling = headroom_TaskSet_ceiling(&c->set, lock);
+    c->kernel.ceilings[lock] = ceiling.is_some ? ceiling.value : INT32_MIN;
+  }
+}
+
+// The kernel can work the ceilings out for itself, and has to get the same ones.
+static void check_ceilings(Controller *c) {
+  int32_t taken[headroom_max_locks];
+  memcpy(taken, c->kernel.ceilings, sizeof taken);
+  kernel_reset_ceilings(&c->kernel);
+  CHECK(memcmp(taken, c->kernel.ceilings, sizeof taken) == 0);
+}
+
+// Has the task that was just admitted wait to start.
+static void await_start(Controller *c, headroom_Task task, Tally *tally) {
   c->is_joining = true;
   c->joiner = task;
   c->admitted_at = c->kernel.now;
@@ -71,12 +95,55 @@ static void admit(Controller *c, headroom_Task task, Tally *tally) {
   tally->busy_admissions += c->was_busy;
 }
 
+static void admit(Controller *c, headroom_Task task, Tally *tally) {
+  headroom_Verdict verdict = headroom_TaskSet_admit(&c->set, &task);
+  CHECK(verdict.kind == headroom_Verdict_fits);
+  c->promised = verdict.fits;
+  await_start(c, task, tally);
+}
+
+// The moves name every task, in order of admission.
+static void admit_with_moves(Controller *c, headroom_Task task, headroom_MoveSlice moves,
+                             Tally *tally) {
+  headroom_TaskSlice tasks = headroom_TaskSet_tasks(&c->set);
+  bool moves_others = false;
+  for (size_t at = 0; at < tasks.size; at++) {
+    moves_others |= moves.data[at].priority != tasks.data[at].priority;
+  }
+
+  headroom_Verdict verdict = headroom_TaskSet_admit_with_moves(&c->set, &task, moves);
+  if (verdict.kind != headroom_Verdict_fits) return;
+
+  c->owes_a_switch = moves_others;
+  *(moves_others ? &c->promised_at_switch : &c->promised) = verdict.fits;
+  task.priority = moves.data[tasks.size].priority;
+  await_start(c, task, tally);
+  if (moves_others && c->mistake == TAKES_CEILINGS_BEFORE_THE_SWITCH) take_ceilings(c);
+}
+
+// Follows a plan, or now and then changes one priority in it, as an engineer might.
+static void make_room(Controller *c, headroom_Task task, Tally *tally) {
+  headroom_U32Slice pinned = {&task.id, random_below(2)};
+  headroom_Plan plan = headroom_TaskSet_plan(&c->set, &task, 0, PRIORITIES - 1, pinned);
+  if (plan.kind != headroom_Plan_found) return;
+
+  headroom_Move *moves = plan.found.moves.data;
+  size_t count = plan.found.margins.count;
+  if (random_below(2)) task.deadline -= plan.found.margins.items.data[count - 1].spare_time;
+  if (random_below(4) == 0) moves[random_below(count)].priority = random_below(PRIORITIES);
+  admit_with_moves(c, task, (headroom_MoveSlice){moves, count}, tally);
+}
+
 static void propose_a_task(Controller *c, Tally *tally) {
   if (c->is_joining || (c->owes_idle_time && c->mistake != ADMITS_BEFORE_IDLING)) return;
 
   headroom_Task task = random_task(c->next_id++);
   headroom_Verdict verdict = headroom_TaskSet_check(&c->set, &task);
-  if (verdict.kind != headroom_Verdict_fits) return;
+  if (verdict.kind != headroom_Verdict_fits) {
+    // Plans are slow, so the mistakes that have nothing to do with them go without.
+    if (c->mistake == NO_MISTAKE || c->mistake >= SWITCHES_WHILE_BUSY) make_room(c, task, tally);
+    return;
+  }
 
   // Half of the newcomers get no spare time, so that any slip makes them late.
   if (random_below(2)) task.deadline -= verdict.fits.items.data[verdict.fits.count - 1].spare_time;
@@ -88,14 +155,40 @@ static void start_the_joiner(Controller *c, Tally *tally) {
 
   int64_t start = c->mistake == STARTS_THE_PERIOD_AT_ADMISSION ? c->admitted_at : c->kernel.now;
   kernel_start(&c->kernel, &c->joiner, start);
+  if (c->mistake != KEEPS_OLD_CEILINGS) take_ceilings(c);
   c->is_joining = false;
   tally->put_off_starts += c->kernel.now > c->admitted_at;
+}
+
+// Changes every priority and ceiling at once, and starts the joiner.
+static void switch_priorities(Controller *c, Tally *tally) {
+  if (c->mistake == SWITCHES_WHILE_BUSY ? kernel_has_a_lock_held(&c->kernel)
+                                        : !kernel_is_idle(&c->kernel)) {
+    return;
+  }
+
+  headroom_TaskSlice tasks = headroom_TaskSet_tasks(&c->set);
+  for (size_t at = 0; at < c->kernel.count; at++) {
+    headroom_Task *running = &c->kernel.tasks[at];
+    for (size_t listed = 0; listed < tasks.size; listed++) {
+      if (tasks.data[listed].id == running->id) running->priority = tasks.data[listed].priority;
+    }
+  }
+
+  bool is_early = c->mistake == STARTS_THE_PERIOD_BEFORE_THE_SWITCH;
+  kernel_start(&c->kernel, &c->joiner, is_early ? c->admitted_at : c->kernel.now);
+  if (c->mistake != SWITCHES_WITHOUT_CEILINGS) take_ceilings(c);
+  c->promised = c->promised_at_switch;
+  c->is_joining = c->owes_a_switch = false;
+  tally->switches++;
+  tally->put_off_switches += c->kernel.now > c->admitted_at;
 }
 
 static void tell_the_library_to_remove(Controller *c, Tally *tally) {
   CHECK(headroom_TaskSet_remove(&c->set, c->kernel.tasks[c->leaver].id));
   c->owes_idle_time = true;
   tally->removals++;
+  tally->removals_before_a_switch += c->owes_a_switch;
 }
 
 static void choose_a_leaver(Controller *c, Tally *tally) {
@@ -112,13 +205,13 @@ static void stop_the_leaver(Controller *c, Tally *tally) {
 
   if (c->mistake != REMOVES_BEFORE_THE_LAST_JOB) tell_the_library_to_remove(c, tally);
   kernel_stop(&c->kernel, c->leaver);
-  if (c->mistake != KEEPS_OLD_CEILINGS) kernel_reset_ceilings(&c->kernel);
+  if (c->mistake != KEEPS_OLD_CEILINGS && !c->is_joining) take_ceilings(c);
   c->is_leaving = false;
 }
 
-static const headroom_Margin *promise_to(const Controller *c, uint32_t id) {
-  for (int at = 0; at < c->promised.count; at++) {
-    if (c->promised.items.data[at].task == id) return &c->promised.items.data[at];
+static const headroom_Margin *margin_of(const headroom_Margins *margins, uint32_t id) {
+  for (int at = 0; at < margins->count; at++) {
+    if (margins->items.data[at].task == id) return &margins->items.data[at];
   }
   return NULL;
 }
@@ -129,7 +222,7 @@ static void check_promises(Controller *c, Tally *tally) {
     uint64_t age = c->kernel.responses[at];
     c->kernel.responses[at] = 0;
     const headroom_Task *task = &c->kernel.tasks[at];
-    const headroom_Margin *promise = promise_to(c, task->id);
+    const headroom_Margin *promise = margin_of(&c->promised, task->id);
     if (!promise) {
       CHECK(c->mistake == REMOVES_BEFORE_THE_LAST_JOB);
       continue;
@@ -138,6 +231,10 @@ static void check_promises(Controller *c, Tally *tally) {
     tally->exact_responses += age == promise->response_time;
     tally->broken_promises += age > promise->response_time;
     tally->late_ticks += age > task->deadline;
+    if (c->owes_a_switch && c->mistake == NO_MISTAKE) {
+      const headroom_Margin *early = margin_of(&c->promised_at_switch, task->id);
+      tally->early_figures_broken += age > early->response_time;
+    }
   }
 }
 
@@ -149,7 +246,9 @@ static void boot(Controller *c, Mistake mistake, bool is_random) {
 }
 
 static void tick(Controller *c, Tally *tally) {
-  if (c->is_joining) start_the_joiner(c, tally);
+  if (c->owes_a_switch) switch_priorities(c, tally);
+  else if (c->is_joining) start_the_joiner(c, tally);
+  if (c->mistake == NO_MISTAKE && !c->is_joining) check_ceilings(c);
   c->was_busy = kernel_tick(&c->kernel);
   if (!c->was_busy) c->owes_idle_time = false;
   check_promises(c, tally);
@@ -191,9 +290,36 @@ static void join_during_two_holds(Mistake mistake, Tally *tally) {
   CHECK(c.kernel.count == 3);
 }
 
+// A fast task has built up a backlog behind a long job, and moves above it and the newcomer. The
+// newcomer has time to wait for only one of its jobs.
+static void switch_during_a_backlog(Mistake mistake, Tally *tally) {
+  static Controller c;
+  static const headroom_Task tasks[] = {
+    {.id = 0, .priority = 2, .period = 100, .deadline = 100, .run_time = 30},
+    {.id = 1, .priority = 1, .period = 10, .deadline = 40, .run_time = 3},
+    {.id = 2, .priority = 2, .period = 100, .deadline = 4, .run_time = 1},
+  };
+  boot(&c, mistake, false);
+  for (int n = 0; n < 2; n++) {
+    admit(&c, tasks[n], tally);
+    start_the_joiner(&c, tally);
+  }
+  while (c.kernel.now < 29) tick(&c, tally);
+
+  static const headroom_Move moves[] = {
+    {.task = 0, .priority = 1}, {.task = 1, .priority = 3}, {.task = 2, .priority = 2},
+  };
+  int late_before = tally->late_ticks;
+  admit_with_moves(&c, tasks[2], (headroom_MoveSlice){moves, 3}, tally);
+  while (c.kernel.now < TICKS) tick(&c, tally);
+  CHECK(c.kernel.count == 3);
+  CHECK(mistake != SWITCHES_WHILE_BUSY || tally->late_ticks > late_before);
+}
+
 static Tally tally_of(Mistake mistake) {
   Tally tally = {0};
   join_during_two_holds(mistake, &tally);
+  switch_during_a_backlog(mistake, &tally);
   for (int run = 0; run < RUNS; run++) run_randomly(mistake, &tally);
   printf("%-50s %5d ticks past a deadline\n", mistake_names[mistake], tally.late_ticks);
   return tally;
@@ -203,9 +329,15 @@ int main(void) {
   Tally good = tally_of(NO_MISTAKE);
   printf("  in %d admissions, %d of them to a busy processor, and %d removals\n", good.admissions,
          good.busy_admissions, good.removals);
+  printf("  with %d switches of priorities, %d of which had to wait\n", good.switches,
+         good.put_off_switches);
   CHECK(good.broken_promises == 0 && good.late_ticks == 0 && good.clashes == 0);
   CHECK(good.busy_admissions > RUNS && good.put_off_starts > RUNS / 10 && good.removals > RUNS);
   CHECK(good.exact_responses > RUNS);
+  CHECK(good.put_off_switches > RUNS / 2 && good.removals_before_a_switch > RUNS / 10);
+
+  // The new figures don't hold until the switch.
+  CHECK(good.early_figures_broken > 0);
 
   for (Mistake mistake = NO_MISTAKE + 1; mistake < MISTAKES; mistake++) {
     CHECK(tally_of(mistake).late_ticks > 0);

@@ -62,6 +62,13 @@ bool kernel_has_a_lock_held(const Kernel *kernel) {
   return false;
 }
 
+bool kernel_is_idle(const Kernel *kernel) {
+  for (size_t at = 0; at < kernel->count; at++) {
+    if (kernel->jobs[at].ready_at < kernel->now) return false;
+  }
+  return true;
+}
+
 static void boot(Kernel *kernel, headroom_TaskSlice tasks) {
   kernel_reset_ceilings(kernel);
   for (size_t at = 0; at < tasks.size; at++) {

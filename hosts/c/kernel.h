@@ -56,4 +56,7 @@ bool kernel_tick(Kernel *kernel);
 
 bool kernel_has_a_lock_held(const Kernel *kernel);
 
+// Whether every job that became ready before now is done.
+bool kernel_is_idle(const Kernel *kernel);
+
 #endif
