@@ -3,9 +3,9 @@
 #include <stdio.h>
 #include "headroom.h"
 
-enum { CURRENT_LOOP, SPEED_LOOP, CAN_BUS, THERMAL_MODEL, VIBRATION_LOG };
+enum { CURRENT_LOOP, SPEED_LOOP, CAN_BUS, THERMAL_MODEL, VIBRATION_LOG, BRAKE_CHECK };
 static const char *const task_names[] = {
-  "current loop", "speed loop", "CAN bus", "thermal model", "vibration log",
+  "current loop", "speed loop", "CAN bus", "thermal model", "vibration log", "brake check",
 };
 
 enum { ADC, SPI };
@@ -46,12 +46,8 @@ static void print_explanation(const char *problem, const headroom_Explanation *w
   }
 }
 
-// Asks for a task to be admitted, and prints the answer.
-static bool propose(headroom_TaskSet *set, const headroom_Task *task) {
-  printf("Add the %s every %" PRIu64 " us, holding the ADC lock for %" PRIu64 " us?\n",
-         task_names[task->id], task->period, task->lock_times.data[ADC]);
-
-  headroom_Verdict verdict = headroom_TaskSet_admit(set, task);
+// Prints a verdict, and returns whether the task was admitted.
+static bool report(headroom_Verdict verdict) {
   switch (verdict.kind) {
   case headroom_Verdict_fits:
     puts("  Admitted.");
@@ -66,6 +62,38 @@ static bool propose(headroom_TaskSet *set, const headroom_Task *task) {
   default: puts("  Refused: a list has a bad id."); break;
   }
   return verdict.kind == headroom_Verdict_fits;
+}
+
+static bool propose(headroom_TaskSet *set, const headroom_Task *task) {
+  printf("Add the %s every %" PRIu64 " us, holding the ADC lock for %" PRIu64 " us?\n",
+         task_names[task->id], task->period, task->lock_times.data[ADC]);
+  return report(headroom_TaskSet_admit(set, task));
+}
+
+// Asks for priorities that make room for a task, and admits it with them.
+static bool make_room(headroom_TaskSet *set, const headroom_Task *task) {
+  // The current loop is an interrupt handler, above the range, so it needs no pin.
+  puts("Would other priorities from 1 to 40 do, with the CAN bus pinned?");
+  uint32_t pinned[] = {CAN_BUS};
+  headroom_Plan plan = headroom_TaskSet_plan(set, task, 1, 40, (headroom_U32Slice){pinned, 1});
+  if (plan.kind != headroom_Plan_found) return false;
+
+  headroom_TaskSlice tasks = headroom_TaskSet_tasks(set);
+  headroom_MoveSlice moves = {plan.found.moves.data, plan.found.margins.count};
+  for (size_t at = 0; at < moves.size; at++) {
+    const headroom_Task *moved = at < tasks.size ? &tasks.data[at] : task;
+    if (moves.data[at].priority == moved->priority) continue;
+    printf("  Move the %s from %" PRId32 " to %" PRId32 ".\n", task_names[moved->id],
+           moved->priority, moves.data[at].priority);
+  }
+  if (!report(headroom_TaskSet_admit_with_moves(set, task, moves))) return false;
+
+  puts("When the processor is next idle, switch to those priorities, with these ceilings:");
+  for (int lock = ADC; lock <= SPI; lock++) {
+    headroom_I32OrNone ceiling = headroom_TaskSet_ceiling(set, lock);
+    if (ceiling.is_some) printf("    %s lock  %" PRId32 "\n", lock_names[lock], ceiling.value);
+  }
+  return true;
 }
 
 int main(void) {
@@ -88,5 +116,15 @@ int main(void) {
   headroom_TaskOrNone slower = headroom_TaskSet_suggest_period(&set, &logger, true);
   if (!slower.is_some) return 1;
   printf("The shortest period that fits is %" PRIu64 " us.\n", slower.value.period);
-  return propose(&set, &slower.value) ? 0 : 1;
+  if (!propose(&set, &slower.value)) return 1;
+
+  // Once the logging is over, a safety check is added. It's urgent, but is prioritized by its rate.
+  puts("Remove the vibration log.");
+  if (!headroom_TaskSet_remove(&set, VIBRATION_LOG)) return 1;
+  headroom_Task brake_check = {
+    .id = BRAKE_CHECK, .priority = 5, .period = 20000, .deadline = 300, .run_time = 100,
+    .lock_times.data = {[ADC] = 5, [SPI] = 20},
+  };
+  if (propose(&set, &brake_check)) return 0;
+  return make_room(&set, &brake_check) ? 0 : 1;
 }

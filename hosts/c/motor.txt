@@ -17,3 +17,23 @@ Add the vibration log every 1600 us, holding the ADC lock for 10 us?
     CAN bus        done within  880 us, with 1120 us to spare
     thermal model  done within 7750 us, with  250 us to spare
     vibration log  done within 1600 us, with    0 us to spare
+Remove the vibration log.
+Add the brake check every 20000 us, holding the ADC lock for 5 us?
+  Refused: the brake check could be late. It may need 1575 us, and has 300.
+     100 us of its own work
+      75 us for 3 jobs of the current loop
+     200 us for 1 jobs of the speed loop
+     300 us for 1 jobs of the CAN bus
+     900 us for 1 jobs of the thermal model
+Would other priorities from 1 to 40 do, with the CAN bus pinned?
+  Move the speed loop from 40 to 31.
+  Move the brake check from 5 to 32.
+  Admitted.
+    current loop   done within   30 us, with   20 us to spare
+    speed loop     done within  550 us, with   50 us to spare
+    CAN bus        done within 1030 us, with  970 us to spare
+    thermal model  done within 2950 us, with 5050 us to spare
+    brake check    done within  255 us, with   45 us to spare
+When the processor is next idle, switch to those priorities, with these ceilings:
+    ADC lock  50
+    SPI lock  32
