@@ -25,6 +25,7 @@ fn load_at(proposal: Proposal, task: Task) -> i128 {
   var total = share_of(task)
   for at in 0..proposal.size() {
     invariant 0 <= total <= whole_processor * (at + 1)
+    invariant total == load(proposal.tasks()[..at], task, whole_processor)
 
     other = proposal.task_at(at)
     if runs_ahead_of(other, proposal.priorities[at], task) { total += share_of(other) }

@@ -53,8 +53,12 @@ pub fn judge_moves(admitted: [Task], newcomer: Task, moves: [Move], max_rounds: 
   }
 
   for at in 0..proposal.size() {
+    invariant proposal.admitted == admitted and proposal.newcomer == newcomer
+    invariant every done in 0..at { proposal.priorities[done] == moved[done].priority }
+
     proposal.priorities[at] = priority_after(proposal.task_at(at), moves)
   }
 
+  prove proposal.tasks() == moved
   analyze(proposal, max_rounds)
 }
