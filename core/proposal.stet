@@ -27,6 +27,15 @@ pub fn Proposal.new(admitted: [Task], newcomer: Task) -> Proposal {
 pub spec fn Proposal.originals(self) -> [Task] { @admitted + [@newcomer] }
 pub spec fn Proposal.tasks(self) -> [Task] { at_priorities(@originals(), @priorities) }
 
+// Whether two proposals differ only in the priorities that they give their tasks.
+pub spec fn Proposal.has_tasks_of(self, other: Proposal) -> Bool {
+  @admitted == other.admitted
+    and @newcomer == other.newcomer
+    and every unused in @admitted.size + 1..max_tasks {
+      @priorities[unused] == other.priorities[unused]
+    }
+}
+
 // Whether it's fit to be analyzed.
 pub spec fn Proposal.is_valid(self) -> Bool {
   every task in @tasks() { is_sound(task) }

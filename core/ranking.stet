@@ -45,3 +45,24 @@ pub spec fn nothing_fits(tasks: [Task], leeway: Leeway) -> Bool {
     not (leeway.allows(tasks, priorities) and fits_at(tasks, priorities))
   }
 }
+
+// Whether `nearer` is `planned` with the task at one position a step nearer its own priority.
+pub spec fn is_step_nearer(
+  tasks: [Task],
+  planned: Priorities,
+  nearer: Priorities,
+  at: Int,
+) -> Bool {
+  0 <= at < tasks.size <= max_tasks
+    and planned[at] != tasks[at].priority
+    and nearer[at] == planned[at] + (if planned[at] < tasks[at].priority { 1 } else { -1 })
+    and every other in 0..tasks.size { other == at or nearer[other] == planned[other] }
+}
+
+pub spec fn moves_no_further(tasks: [Task], planned: Priorities) -> Bool {
+  every nearer: Priorities {
+    every at in 0..tasks.size {
+      not (is_step_nearer(tasks, planned, nearer, at) and fits_at(tasks, nearer))
+    }
+  }
+}

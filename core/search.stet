@@ -7,9 +7,10 @@
 // priorities.
 
 import hint
+import ./ordering { Group, is_floor, is_rankable, is_stopped }
 import ./proposal { Proposal }
-import ./ranking { Leeway }
-import ./response { Outcome, worst_response }
+import ./ranking { Leeway, is_late_at, moves_no_further, nothing_fits }
+import ./response { Outcome, try_window, worst_response }
 import ./task { max_tasks }
 
 // The rounds that a search has left.
@@ -21,19 +22,33 @@ pub data Budget {
   has_guessed: Bool = false,
 }
 
-// Some of the tasks, by position.
-type Group = [Bool; max_tasks]
-
 // Changes the proposal's priorities to the ones that are worth a verdict, or returns false if there
 // are none.
 pub fn search(edit proposal: Proposal, leeway: Leeway, edit budget: Budget) -> Bool {
-  proved require proposal.is_valid()
+  spec tasks = (old proposal).originals()
+  proved require is_rankable(proposal.originals())
+  claim proposal.has_tasks_of(old proposal)
+  claim if result { leeway.allows(tasks, proposal.priorities) }
+  claim if not budget.has_guessed {
+    if result { moves_no_further(tasks, proposal.priorities) } else { nothing_fits(tasks, leeway) }
+  }
+
+  claim if leeway.first_mover >= tasks.size { budget.has_guessed == old budget.has_guessed }
+  claim try_window.calls.size == old budget.rounds_left - budget.rounds_left
+  claim worst_response.calls.size <= max_looks
 
   // Its frame would otherwise add to the stack under a plan's verdicts.
   hint.no_inline()
 
   var movers = [false; max_tasks]
   for at in 0..proposal.size() {
+    invariant proposal.has_tasks_of(old proposal)
+    invariant every done in 0..at {
+      movers[done] == leeway.frees(done, tasks[done])
+        and proposal.priorities[done]
+          == if movers[done] { leeway.lowest } else { tasks[done].priority }
+    }
+
     task = proposal.task_at(at)
     movers[at] = at >= leeway.first_mover
       and leeway.lowest <= task.priority <= leeway.highest
@@ -41,19 +56,44 @@ pub fn search(edit proposal: Proposal, leeway: Leeway, edit budget: Budget) -> B
     proposal.priorities[at] = if movers[at] { leeway.lowest } else { task.priority }
   }
 
+  proof ordering.the_bottom_is_a_floor(tasks, leeway, proposal.priorities)
   if not lift(edit proposal, movers, leeway, edit budget) { return false }
 
   // Nobody can go any lower, so nothing can help a task that's late now.
+  spec has_guessed = budget.has_guessed
   for at in 0..proposal.size() {
-    if not movers[at] and look_at(proposal, at, edit budget) is :late(_) { return false }
+    invariant budget.has_guessed == has_guessed
+    invariant try_window.calls.size == old budget.rounds_left - budget.rounds_left
+    invariant worst_response.calls.size <= max_tasks * max_tasks + at
+
+    if not movers[at] and look_at(proposal, at, edit budget) is :late(_) {
+      prove if not has_guessed { nothing_fits(tasks, leeway) } by {
+        ordering.nothing_helps_a_fixed_task(tasks, leeway, proposal.priorities, at)
+      }
+
+      return false
+    }
   }
 
+  spec floor = proposal.priorities
   bring_back(edit proposal, edit budget)
+  prove leeway.allows(tasks, proposal.priorities)
+  prove if not budget.has_guessed { moves_no_further(tasks, proposal.priorities) } by {
+    ordering.nobody_is_too_far(tasks, leeway, floor, proposal.priorities)
+  }
+
   true
 }
 
+// Lifting and bringing back each make at most a pass for each task, and there's one pass between.
+pub const max_looks = (2 * max_tasks + 1) * max_tasks
+
 fn look_at(proposal: Proposal, at: Int, edit budget: Budget) -> Outcome {
-  proved require proposal.is_valid(), 0 <= at < proposal.size()
+  proved require is_rankable(proposal.originals()), 0 <= at < proposal.size()
+  claim if result is :late(_) { is_late_at(proposal.originals(), proposal.priorities, at) }
+  claim budget.has_guessed == old budget.has_guessed
+  claim try_window.calls.size == old budget.rounds_left - budget.rounds_left
+  claim worst_response.calls.size == 1
 
   // Each caller would otherwise keep room on the stack for a copy of the task.
   hint.no_inline()
@@ -68,26 +108,64 @@ fn look_at(proposal: Proposal, at: Int, edit budget: Budget) -> Outcome {
 // Lifts the movers together from the bottom of the range, and leaves each at the first level where
 // it's safe. Returns false if some are still late at the top.
 fn lift(edit proposal: Proposal, movers: Group, leeway: Leeway, edit budget: Budget) -> Bool {
-  proved require proposal.is_valid()
+  spec tasks = (old proposal).originals()
+  proved require is_rankable(proposal.originals())
+  proved require leeway.allows(proposal.originals(), proposal.priorities)
+  proved require is_floor(proposal.originals(), leeway, proposal.priorities)
+  proved require every at, task in proposal.originals() {
+    movers[at] == leeway.frees(at, task)
+      and (not movers[at] or proposal.priorities[at] == leeway.lowest)
+  }
+
+  claim proposal.has_tasks_of(old proposal) and leeway.allows(tasks, proposal.priorities)
+  claim if not budget.has_guessed {
+    if result { is_floor(tasks, leeway, proposal.priorities) } else { nothing_fits(tasks, leeway) }
+  }
+
+  claim if leeway.first_mover >= tasks.size { budget.has_guessed == old budget.has_guessed }
+  claim try_window.calls.size == old budget.rounds_left - budget.rounds_left
+  claim worst_response.calls.size <= max_tasks * max_tasks
 
   var rising = movers, level = leeway.lowest
 
   // Each pass gets above at least one task, however far off the next one is.
-  for _ in 0..proposal.size() {
-    var is_done = true
-    for at in 0..proposal.size() {
-      if not rising[at] { continue }
-      if must_rise(proposal, at, edit budget) { is_done = false } else { rising[at] = false }
+  for pass in 0..proposal.size() {
+    invariant proposal.has_tasks_of(old proposal) and leeway.allows(tasks, proposal.priorities)
+    invariant every at in 0..tasks.size {
+      if rising[at] { movers[at] and proposal.priorities[at] == level }
     }
 
-    if is_done { break }
+    invariant budget.has_guessed or is_floor(tasks, leeway, proposal.priorities)
+    invariant if leeway.first_mover >= tasks.size { budget.has_guessed == old budget.has_guessed }
+    invariant try_window.calls.size == old budget.rounds_left - budget.rounds_left
+    invariant worst_response.calls.size <= max_tasks * pass
 
-    next = lowest_to_pass(proposal, rising, level) else return false
-    if next >= leeway.highest { return false }
+    if not keep_the_late(proposal, edit rising, edit budget) { break }
 
+    spec floor = proposal.priorities
+    next = lowest_to_pass(proposal, rising, level, leeway.highest)
+    if next == leeway.highest {
+      prove if not budget.has_guessed { nothing_fits(tasks, leeway) } by {
+        ordering.nothing_passes_the_top(tasks, leeway, floor, rising, level)
+      }
+
+      return false
+    }
+
+    spec passed = level
     level = next + 1
     for at in 0..proposal.size() {
+      invariant proposal.has_tasks_of(old proposal)
+      invariant every other in 0..tasks.size {
+        proposal.priorities[other]
+          == if other < at and rising[other] { level } else { floor[other] }
+      }
+
       if rising[at] { place(edit proposal, at, level) }
+    }
+
+    prove if not budget.has_guessed { is_floor(tasks, leeway, proposal.priorities) } by {
+      ordering.the_floor_rises(tasks, leeway, floor, rising, passed, next, proposal.priorities)
     }
   }
 
@@ -102,8 +180,50 @@ fn place(edit proposal: Proposal, at: Int, priority: i32) {
   proposal.priorities[at] = priority
 }
 
+// Drops from a group the tasks that needn't rise, and returns whether any are left.
+fn keep_the_late(proposal: Proposal, edit rising: Group, edit budget: Budget) -> Bool {
+  spec tasks = proposal.originals()
+  proved require is_rankable(tasks)
+  claim result == any at in 0..tasks.size { rising[at] }
+  claim every at in 0..tasks.size {
+    if rising[at] {
+      (old rising)[at] and (budget.has_guessed or is_late_at(tasks, proposal.priorities, at))
+    }
+  }
+
+  claim if old budget.has_guessed or not result { budget.has_guessed == old budget.has_guessed }
+  claim try_window.calls.size == old budget.rounds_left - budget.rounds_left
+  claim worst_response.calls.size <= max_tasks
+
+  var has_any = false
+  for at in 0..proposal.size() {
+    invariant has_any == any done in 0..at { rising[done] }
+    invariant every other in 0..tasks.size {
+      if rising[other] { (old rising)[other] }
+    }
+
+    invariant every done in 0..at {
+      if rising[done] {
+        budget.has_guessed or is_late_at(tasks, proposal.priorities, done)
+      }
+    }
+
+    invariant if old budget.has_guessed or not has_any {
+      budget.has_guessed == old budget.has_guessed
+    }
+
+    invariant try_window.calls.size == old budget.rounds_left - budget.rounds_left
+    invariant worst_response.calls.size <= at
+
+    if not rising[at] { continue }
+    if must_rise(proposal, at, edit budget) { has_any = true } else { rising[at] = false }
+  }
+
+  has_any
+}
+
 fn must_rise(proposal: Proposal, at: Int, edit budget: Budget) -> Bool {
-  proved require proposal.is_valid(), 0 <= at < proposal.size()
+  proved require is_rankable(proposal.originals()), 0 <= at < proposal.size()
 
   match look_at(proposal, at, edit budget) {
     :responds_in(_) => false
@@ -117,12 +237,17 @@ fn must_rise(proposal: Proposal, at: Int, edit budget: Budget) -> Bool {
   }
 }
 
-// The lowest priority, from `level` up, of a task that isn't rising.
-fn lowest_to_pass(proposal: Proposal, rising: Group, level: i32) -> i32? {
-  var lowest: i32? = none
+// The lowest priority, from `level` up, of a task that isn't rising, or else the top of the range.
+fn lowest_to_pass(proposal: Proposal, rising: Group, level: i32, highest: i32) -> i32 {
+  claim min(level, highest) <= result <= highest
+  claim every at in 0..proposal.size() {
+    rising[at] or not (level <= proposal.priorities[at] < result)
+  }
+
+  var lowest = highest
   for at in 0..proposal.size() {
     priority = proposal.priorities[at]
-    if not rising[at] and priority >= level { lowest = min(priority, lowest else priority) }
+    if not rising[at] and level <= priority < lowest { lowest = priority }
   }
 
   lowest
@@ -131,23 +256,80 @@ fn lowest_to_pass(proposal: Proposal, rising: Group, level: i32) -> i32? {
 // Raises each task that's below its own priority, as far as the tasks above it can stand. The
 // highest goes first, so whoever stops a task has already settled.
 fn bring_back(edit proposal: Proposal, edit budget: Budget) {
-  proved require proposal.is_valid()
+  spec tasks = (old proposal).originals()
+  spec floor = (old proposal).priorities
+  proved require is_rankable(proposal.originals())
+  claim proposal.has_tasks_of(old proposal)
+  claim every at, task in tasks {
+    floor[at] <= proposal.priorities[at] <= max(floor[at], task.priority)
+  }
+
+  claim budget.has_guessed or every at, task in tasks {
+    if proposal.priorities[at] < task.priority { is_stopped(tasks, proposal.priorities, at) }
+  }
+
+  claim if old budget.has_guessed or every at, task in tasks { floor[at] >= task.priority } {
+    budget.has_guessed == old budget.has_guessed
+  }
+
+  claim try_window.calls.size == old budget.rounds_left - budget.rounds_left
+  claim worst_response.calls.size <= max_tasks * max_tasks
 
   var waiting = [false; max_tasks]
   for at in 0..proposal.size() {
+    invariant every other in 0..max_tasks {
+      waiting[other] == (other < at and floor[other] < tasks[other].priority)
+    }
+
     waiting[at] = proposal.priorities[at] < proposal.task_at(at).priority
   }
 
-  for _ in 0..proposal.size() {
-    at = highest_of(proposal, waiting) else break
+  while highest_of(proposal, waiting) is some(at) {
+    decreases waiting.count(is_waiting => is_waiting)
+    invariant proposal.has_tasks_of(old proposal)
+    invariant every other, task in tasks {
+      floor[other] <= proposal.priorities[other] <= max(floor[other], task.priority)
+        and (not waiting[other] or proposal.priorities[other] < task.priority)
+    }
+
+    invariant budget.has_guessed or every done, task in tasks {
+      if not waiting[done] and proposal.priorities[done] < task.priority {
+        is_stopped(tasks, proposal.priorities, done) and every other in 0..tasks.size {
+          if waiting[other] { proposal.priorities[other] <= proposal.priorities[done] }
+        }
+      }
+    }
+
+    invariant if old budget.has_guessed
+        or every other, task in tasks { floor[other] >= task.priority } {
+      budget.has_guessed == old budget.has_guessed
+    }
+
+    invariant try_window.calls.size == old budget.rounds_left - budget.rounds_left
+    invariant worst_response.calls.size
+      <= max_tasks * (max_tasks - waiting.count(is_waiting => is_waiting))
+
+    spec before = proposal.priorities
     waiting[at] = false
     raise(edit proposal, at, edit budget)
+    prove every done in 0..tasks.size {
+      if done != at and before[at] <= before[done] and is_stopped(tasks, before, done) {
+        is_stopped(tasks, proposal.priorities, done)
+      }
+    } by {
+      ordering.stays_stopped(tasks, before, proposal.priorities, done, at)
+    }
   }
 }
 
 // Among equals, this picks the one whose own priority is highest, which helps to keep their order.
 fn highest_of(proposal: Proposal, group: Group) -> Int? {
-  claim if result is some(at) { 0 <= at < proposal.size() }
+  claim if result is some(at) { 0 <= at < proposal.size() and group[at] }
+  claim every other in 0..proposal.size() {
+    if group[other] {
+      result is some(at) and proposal.priorities[other] <= proposal.priorities[at]
+    }
+  }
 
   var best: Int? = none
   for at in 0..proposal.size() {
@@ -168,16 +350,47 @@ fn rank_of(proposal: Proposal, at: Int) -> (i32, i32) {
 // Gives a task its own priority, or else the one just below the lowest task that it would make
 // late.
 fn raise(edit proposal: Proposal, at: Int, edit budget: Budget) {
-  proved require proposal.is_valid(), 0 <= at < proposal.size()
+  spec tasks = (old proposal).originals()
+  spec before = (old proposal).priorities
+  proved require is_rankable(proposal.originals()), 0 <= at < proposal.size()
+  proved require proposal.priorities[at] < proposal.originals()[at].priority
+  claim proposal.has_tasks_of(old proposal)
+  claim before[at] <= proposal.priorities[at] <= tasks[at].priority
+  claim every other in 0..tasks.size { other == at or proposal.priorities[other] == before[other] }
+  claim budget.has_guessed
+    or proposal.priorities[at] == tasks[at].priority
+    or is_stopped(tasks, proposal.priorities, at)
+  claim if old budget.has_guessed { budget.has_guessed }
+  claim try_window.calls.size == old budget.rounds_left - budget.rounds_left
+  claim worst_response.calls.size <= max_tasks
 
   start = proposal.priorities[at]
   proposal.priorities[at] = proposal.task_at(at).priority
   for other in 0..proposal.size() {
+    invariant proposal.has_tasks_of(old proposal)
+    invariant before[at] <= proposal.priorities[at] <= tasks[at].priority
+    invariant every rest in 0..tasks.size {
+      rest == at or proposal.priorities[rest] == before[rest]
+    }
+
+    invariant budget.has_guessed
+      or proposal.priorities[at] == tasks[at].priority
+      or is_stopped(tasks, proposal.priorities, at)
+    invariant if old budget.has_guessed { budget.has_guessed }
+    invariant try_window.calls.size == old budget.rounds_left - budget.rounds_left
+    invariant worst_response.calls.size <= other
+
     priority = proposal.priorities[other]
     if other == at or not (start < priority <= proposal.priorities[at]) { continue }
 
     outcome = look_at(proposal, other, edit budget)
+    if outcome is :responds_in(_) { continue }
     if outcome is :out_of_rounds(_) { budget.has_guessed = true }
-    if outcome is not :responds_in(_) { proposal.priorities[at] = priority - 1 }
+
+    spec tried = proposal.priorities
+    proposal.priorities[at] = priority - 1
+    prove if outcome is :late(_) { is_stopped(tasks, proposal.priorities, at) } by {
+      ordering.a_late_task_stops_it(tasks, tried, proposal.priorities, at, other)
+    }
   }
 }
