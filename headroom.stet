@@ -11,7 +11,7 @@ import ./core/plan { Plan, make_plan }
 import ./core/progress { is_ample }
 import ./core/proposal { Proposal }
 import ./core/ranking { Leeway }
-import ./core/response { no_round_passed_a_deadline, try_window }
+import ./core/response { no_round_passed_a_deadline, try_window, worst_response }
 import ./core/rules {
   has_unique_ids, is_sound, keeps_response_times, meets_all_deadlines, time_holding,
 }
@@ -220,6 +220,27 @@ export fn TaskSet.suggest_period(self, task: Task, moves_deadline: Bool) -> Task
 // The others stay in that range, and move no further than they must. This takes as many rounds as
 // up to 128 verdicts.
 export fn TaskSet.plan(self, task: Task, lowest: i32, highest: i32, pinned: [u32]) -> Plan {
+  spec tasks = @tasks() + [task]
+  claim if not can_join(@tasks(), task) {
+    result == :refused(@check(task))
+  } else if not is_good_list(tasks, pinned) {
+    result is :refused(verdict) and names_first_bad_id(verdict, tasks, pinned)
+  } else {
+    result.is_right_for(tasks, Leeway { lowest, highest, pinned }, @check(task))
+  }
+
+  // A task that would be admitted as it is gets a plan, and so nobody moves.
+  claim if @check(task) is :fits(_) and is_good_list(tasks, pinned) {
+    result is :found(ranking) and not ranking.is_cut_short
+  }
+
+  // `admit_with_moves` would admit the plan, with the same figures.
+  claim if result is :found(ranking) {
+    judge_moves(@tasks(), task, ranking.moves[..tasks.size], @max_rounds) == :fits(ranking.margins)
+  }
+
+  // It takes bounded time, whatever the range.
+  claim try_window.calls.size <= 128 * @max_rounds and worst_response.calls.size <= 25_100
   claim terminates
   claim never allocates
 

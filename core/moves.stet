@@ -39,7 +39,9 @@ pub fn judge_moves(admitted: [Task], newcomer: Task, moves: [Move], max_rounds: 
   } else if not is_good_list(tasks, ids_in(moves)) {
     names_first_bad_id(result, tasks, ids_in(moves))
   } else {
-    result.is_right_for_all(moved) and result.names_the_first_task(moved)
+    result.is_right_for_all(moved)
+      and result.names_the_first_task(moved)
+      and result == analyze(with_moves(Proposal(admitted, newcomer), moves), max_rounds)
   }
 
   claim try_window.calls.size <= max_rounds
@@ -47,18 +49,29 @@ pub fn judge_moves(admitted: [Task], newcomer: Task, moves: [Move], max_rounds: 
 
   if not can_join(admitted, newcomer) { return judge(admitted, newcomer, max_rounds) }
 
-  var proposal = Proposal(admitted, newcomer)
+  proposal = Proposal(admitted, newcomer)
   if first_bad_id(proposal, moves, move => move.task) is some(id) {
     return refusal_of_id(proposal, id)
   }
 
-  for at in 0..proposal.size() {
-    invariant proposal.admitted == admitted and proposal.newcomer == newcomer
-    invariant every done in 0..at { proposal.priorities[done] == moved[done].priority }
+  analyze(with_moves(proposal, moves), max_rounds)
+}
 
-    proposal.priorities[at] = priority_after(proposal.task_at(at), moves)
+pub fn with_moves(proposal: Proposal, moves: [Move]) -> Proposal {
+  claim result.has_tasks_of(proposal) and result.tasks() == after_moves(proposal.originals(), moves)
+  claim every at, task in proposal.originals() {
+    result.priorities[at] == priority_after(task, moves)
   }
 
-  prove proposal.tasks() == moved
-  analyze(proposal, max_rounds)
+  var moved = proposal
+  for at in 0..proposal.size() {
+    invariant moved.has_tasks_of(proposal)
+    invariant every done in 0..at {
+      moved.priorities[done] == priority_after(proposal.originals()[done], moves)
+    }
+
+    moved.priorities[at] = priority_after(proposal.task_at(at), moves)
+  }
+
+  moved
 }

@@ -17,6 +17,7 @@ pub fn Proposal.new(admitted: [Task], newcomer: Task) -> Proposal {
   require admitted.size < max_tasks
   claim result.admitted == admitted and result.newcomer == newcomer
   claim result.tasks() == admitted + [newcomer]
+  claim every unused in admitted.size..max_tasks { result.priorities[unused] == newcomer.priority }
 
   var proposal = Proposal { admitted, newcomer, priorities: [newcomer.priority; max_tasks] }
   for at, task in admitted { proposal.priorities[at] = task.priority }

@@ -123,6 +123,11 @@ pub fn judge(admitted: [Task], newcomer: Task, max_rounds: u32) -> Verdict {
   spec tasks = admitted + [newcomer]
   proved require admitted.size <= max_tasks, every task in admitted { is_sound(task) }
   claim result.is_right_for(admitted, newcomer) and result.names_the_first_task(tasks)
+  claim if can_join(admitted, newcomer) {
+    result == analyze(Proposal(admitted, newcomer), max_rounds)
+  }
+
+  claim worst_response.calls.size <= max_tasks
   claim try_window.calls.size <= max_rounds
   claim if result.is_out_of_rounds() { try_window.calls.size == max_rounds }
   claim if is_ample(max_rounds, tasks) { not result.is_out_of_rounds() }
@@ -143,6 +148,8 @@ pub fn analyze(proposal: Proposal, max_rounds: u32) -> Verdict {
   proved require every task in proposal.admitted { task.id != proposal.newcomer.id }
   claim result.is_right_for_all(tasks)
   claim result.names_the_first_task(tasks)
+  claim if result is :overloaded(_) { first_overloaded(proposal) is not none }
+  claim worst_response.calls.size <= max_tasks
 
   // All the tasks share one budget.
   claim try_window.calls.size <= max_rounds
@@ -165,6 +172,7 @@ pub fn analyze(proposal: Proposal, max_rounds: u32) -> Verdict {
     }
 
     invariant no_round_passed_a_deadline()
+    invariant worst_response.calls.size == at
     invariant try_window.calls.size == max_rounds - rounds_left
     invariant Proposal.task_at.calls.size
       <= 128 * (max_rounds - rounds_left) + (max_blocker_reads + 1) * at
@@ -190,6 +198,7 @@ inline fn give_up(proposal: Proposal, at: Int, job: i128) -> Verdict {
   proved require every task in proposal.admitted { task.id != proposal.newcomer.id }
   proved require every task in tasks[..at] { responds_within(tasks, task, task.deadline) }
   claim result.is_out_of_rounds()
+  claim if result is :overloaded(_) { first_overloaded(proposal) is not none }
   claim result.is_right_for_all(tasks)
   claim result.names_the_first_task(tasks)
 
