@@ -20,7 +20,7 @@ None. The owner has settled the earlier ones as things stand.
 
 ## Other rules
 - A larger priority is more urgent. Tasks of one priority are each assumed to wait for the others.
-- A deadline and a response time both run from the start of the period, so jitter counts against them.
+- A deadline and a response time run from the start of the period, so jitter counts against both.
 - A deadline may be longer than the period, and so may a jitter.
 - A lock time of 0 means that the task never takes that lock.
 - A task is invalid if its period or run time is 0, its run time is over its period, its jitter and
@@ -36,11 +36,10 @@ None. The owner has settled the earlier ones as things stand.
   So if the rounds run out, a shorter period may fit too, or one may fit though none is suggested.
 - A newcomer that's proposed outside the range keeps its priority, like any other task. A range whose
   lowest is above its highest is empty, so nobody may move.
-- A plan moves nobody if the newcomer fits as proposed, and only the newcomer if that's enough. No
-  task could be a step nearer its old priority. But a plan needn't move the fewest tasks.
+- A plan that has to move admitted tasks raises nobody further than every plan must. So it may move
+  many tasks down below the newcomer, where another plan would move fewer. Pins prevent that.
 - Only an answer that says it was cut short may miss a plan, or move more than it must. A proposal
   that's overloaded is never cut short, and nor is an ordinary set with the default rounds.
-- A plan that's handed to `admit_with_moves` on the unchanged set is admitted with the same figures.
 - A move may give any task any priority, since pins and the range belong to one plan. The priorities
   stay when the newcomer is removed.
 - Nobody takes a lock whose number isn't from 0 to 31, so it has no ceiling.

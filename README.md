@@ -65,7 +65,7 @@ int main(void) {
 | `found` | It has each task's priority, response time and spare time, and its `moves` can be handed to `admit_with_moves`. With `is_cut_short`, the rounds ran out along the way, so it may move more than it must. |
 | `impossible` | No allowed priorities would do. It has the verdict on the task as proposed. |
 | `cut_short` | The rounds ran out, so a plan may have been missed. It has the same verdict. |
-| `refused` | Its verdict is one of the last two rows above. |
+| `refused` | Its verdict is `invalid`, `duplicate_id`, `full`, `unknown_id` or `repeated_id`. |
 
 A task that's pinned, or whose priority is outside the range, keeps its own. A plan moves nobody if
 the newcomer fits as proposed, and only the newcomer if that's enough. No task could be a step nearer
@@ -80,7 +80,7 @@ task took 0.4 ms, and using up the default 20,000 rounds on a full set took 19 m
 up to 66 verdicts, so ask for one from a task that can wait. An admission with moves is one verdict.
 
 A plan takes at most 128 times the rounds of a verdict, however wide the range. Apart from its rounds,
-it looks for a task's blocker at most 25,000 times. A plan that moved all of a full set took 7 ms, and
+it looks for a task's blocker at most 25,100 times. A plan that moved all of a full set took 7 ms, and
 one that used up every round took 1.6 s.
 
 A task whose deadline is past its period takes 2 or more rounds for each job in its backlog. So the
@@ -125,13 +125,15 @@ new spare time, even if its period began before. No job is under way across the 
 ## What's proved
 These hold for all 64-bit times. "Late" is defined by the standard response-time test, which
 core/rules.stet states in exact arithmetic, for every job of a task.
-- No task in the admitted set can be late, after any admissions and removals. It follows, and is
+- No task in the admitted set can be late, after any admissions, moves and removals. It follows, and is
   proved too, that the set never needs more than the whole processor.
-- A refusal leaves the set untouched, and an admission only adds the newcomer.
+- A refusal leaves the set untouched. An admission only adds the newcomer, and makes every move that
+  it was given. Its verdict is right for the new priorities.
 - No call overflows, panics or allocates, as long as C keeps to the rules in headroom.h.
 - Every call ends. A whole verdict takes no more rounds than `new` was given, and a suggestion takes
-  at most 66 verdicts. A verdict reads a task at most 128 times for each round in the budget, and
-  275,000 times more. That counts reads through `Proposal.task_at`, and not machine instructions.
+  at most 66 verdicts. A plan keeps to the two bounds above. `check` and `admit` read a task at most
+  128 times for each round in the budget, and 275,000 times more. That counts reads through
+  `Proposal.task_at`, and not machine instructions.
 - A verdict is only `undecided` or `overloaded` once every round has been spent, and never if some
   round, even the last, has found a job late.
 - If no deadline is past its period, a proposal is always decided by a budget that has, for each
@@ -143,7 +145,7 @@ core/rules.stet states in exact arithmetic, for every job of a task.
   and every task that can preempt, with the right times, each shown as UINT64_MAX if it's larger.
 - `late` and `undecided` name the first task, in order of admission, that isn't found to be safe,
   and `overloaded` the first that's overloaded. A flaw that's named is real. It's reported ahead of a
-  repeated id, and that ahead of a full set.
+  taken id, that ahead of a full set, and that ahead of the first bad id in a list.
 - `overloaded` means that the named task and those that can preempt it need more than the whole
   processor. `undecided` means that this is true of no task in the set. An overload of up to 2 parts
   in 10^17 may go unseen. `load_ppm` is within 1 of the exact load, and is over a million in the
@@ -151,6 +153,13 @@ core/rules.stet states in exact arithmetic, for every job of a task.
 - A suggested period fits, and one that's a tick shorter is refused, or is below the one proposed.
   If none is suggested, the longest is refused. Unless that refusal is `undecided`, no shorter period
   fits either.
+- A plan fits, with exact figures. It moves no task that's pinned or outside the range, and keeps the
+  others in the range. On the unchanged set, `admit_with_moves` admits it with the same figures.
+- If a plan is `impossible`, no allowed priorities fit. A proposal that would be admitted, or called
+  overloaded, is never cut short.
+- Unless it's cut short, a plan moves nobody if the newcomer fits as proposed, and only the newcomer
+  if that's enough. Bringing any one task a step nearer its old priority wouldn't fit.
+- A lock's ceiling is the priority of the most urgent task that takes it, and none if nobody does.
 
 ## What's only tested
 - That the response-time test describes a real scheduler. The simulated kernel runs 15,000 random
@@ -163,7 +172,12 @@ core/rules.stet states in exact arithmetic, for every job of a task.
 - That ordinary sets are decided when a deadline is past its period, or the budget is smaller than
   the one above. 2,400 proposals to sets of up to 64 tasks get the textbook's verdicts within the
   default rounds.
-- The C interface, the example above, the stack that Stet reports, and that nothing but `memmove` is
-  needed to link.
+- That other plans are only cut short when the rounds run out, and ordinary ones aren't. Thousands of
+  small plans match a trial of every allowed priority, and none of 200 plans for 64 tasks is cut
+  short with the default rounds.
+- That a long list of pins or moves is refused quickly, and that an empty list of moves is an
+  ordinary admission.
+- The C interface, the example above, the stack that Stet reports, that no vectors wider than SSE's
+  are used, and that nothing but `memmove` is needed to link.
 
 The times above are measured by hosts/c/limits.c, and no test holds the library to them.

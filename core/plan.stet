@@ -40,6 +40,7 @@ pub spec fn Ranking.priorities(self) -> Priorities { arrays.map(@moves, move => 
 pub spec fn Plan.is_right_for(self, tasks: [Task], leeway: Leeway, as_proposed: Verdict) -> Bool {
   match self {
     :found(ranking) => ranking.is_right_for(tasks, leeway)
+      and as_proposed is not :overloaded(_)
       and (ranking.is_cut_short or ranking.moves_no_more_than_it_must(tasks, leeway))
     :impossible(verdict) => verdict == as_proposed and nothing_fits(tasks, leeway)
     :cut_short(verdict) => verdict == as_proposed and verdict is not :overloaded(_)
