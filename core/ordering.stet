@@ -57,12 +57,6 @@ proof fn interference_rises(
   last = count - 1
   interference_rises(tasks, fewer, more, at, window, gained, last)
   a_job_is_ready(after[last], window + tasks[last].jitter)
-  prove interference(before[..count], before[at], window)
-    == interference(before[..last], before[at], window)
-      + work_ahead(before[last], before[at], window + tasks[last].jitter)
-  prove interference(after[..count], after[at], window)
-    == interference(after[..last], after[at], window)
-      + work_ahead(after[last], after[at], window + tasks[last].jitter)
 }
 
 proof fn a_job_is_ready(task: Task, stretch: Int) {
@@ -86,7 +80,6 @@ proof fn demand_rises(
 
   claim demand(before, before[at], job, window) <= demand(after, after[at], job, window)
 
-  interference_rises(tasks, fewer, more, at, window, -1, tasks.size)
   prove every holder in 0..tasks.size {
     every lock in 0..max_locks {
       wait_for(before, before[at], before[holder], lock) + interference(before, before[at], window)
@@ -115,7 +108,6 @@ proof fn stays_late(tasks: [Task], fewer: Priorities, more: Priorities, at: Int)
       is_on_time(before, before[at], job.number, before[at].deadline)
     }
   } by {
-    prove is_on_time(after, after[at], job.number, after[at].deadline)
     prove every window in 1
         ..=(job.number - 1) * tasks[at].period - tasks[at].jitter + tasks[at].deadline {
       demand(before, before[at], job.number, window) <= demand(after, after[at], job.number, window)
@@ -301,10 +293,6 @@ pub proof fn stays_stopped(
   require before[raised] <= before[at], before[raised] <= after[raised]
   require every other in 0..tasks.size { other == raised or after[other] == before[other] }
   claim is_stopped(tasks, after, at)
-
-  prove every later: Priorities {
-    if rises_from(tasks, after, later, at) { rises_from(tasks, before, later, at) }
-  }
 }
 
 // A task that's above its own priority is on the floor, and one that's below it is stopped.
@@ -325,6 +313,7 @@ pub proof fn nobody_is_too_far(
 
   claim moves_no_further(tasks, planned)
 
+  // A step up makes someone late, and a step down goes below the floor of every plan.
   prove every nearer: Priorities {
     every at in 0..tasks.size {
       if is_step_nearer(tasks, planned, nearer, at) { not fits_at(tasks, nearer) }
@@ -359,7 +348,6 @@ proof fn shares_are_within_the_total(
 
   if count == 0 { return }
   shares_are_within_the_total(tasks, moved, task, at, span, count - 1)
-  prove share(tasks[count - 1], span) >= 0
 }
 
 // The tasks need as much of the processor in any order.

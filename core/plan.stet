@@ -197,6 +197,4 @@ proof fn moves_give_the_proposal(proposal: Proposal, all: [Move; max_tasks]) {
   claim is_good_list(tasks, ids_in(moves))
   claim with_moves(Proposal(proposal.admitted, proposal.newcomer), moves) == proposal
   claim arrays.map(all, move => move.priority) == proposal.priorities
-
-  prove every at, task in tasks { priority_after(task, moves) == proposal.priorities[at] }
 }
