@@ -1,7 +1,5 @@
 // Plans the priorities that make room for a newcomer.
 
-import arrays
-import hint
 import ./lists { first_bad_id, is_good_list, names_first_bad_id, refusal_of_id }
 import ./load { first_overloaded }
 import ./moves { Move, ids_in, judge_moves, priority_after, with_moves }
@@ -34,7 +32,15 @@ pub data Ranking {
   is_cut_short: Bool,
 }
 
-pub spec fn Ranking.priorities(self) -> Priorities { arrays.map(@moves, move => move.priority) }
+pub spec fn Ranking.priorities(self) -> Priorities { priorities_in(@moves) }
+
+spec fn priorities_in(moves: [Move; max_tasks]) -> Priorities {
+  claim every at in 0..max_tasks { result[at] == moves[at].priority }
+
+  var priorities = [i32(0); max_tasks]
+  for at, move in moves { priorities[at] = move.priority }
+  priorities
+}
 
 // What each answer says about a newcomer that can join, and a good list of pins.
 pub spec fn Plan.is_right_for(self, tasks: [Task], leeway: Leeway, as_proposed: Verdict) -> Bool {
@@ -109,7 +115,7 @@ pub fn make_plan(admitted: [Task], newcomer: Task, leeway: Leeway, max_rounds: u
   prove is_rankable(tasks)
 
   // No priorities can mend an overload, and a search might spend all its rounds to learn that.
-  if overloaded_task(proposal) is some(at) {
+  if first_overloaded(proposal) is some(at) {
     proof ordering.nothing_mends_an_overload(tasks, leeway, at)
     return :impossible(judge(admitted, newcomer, max_rounds))
   }
@@ -158,14 +164,6 @@ pub fn make_plan(admitted: [Task], newcomer: Task, leeway: Leeway, max_rounds: u
   :cut_short(judge(admitted, newcomer, max_rounds))
 }
 
-// This and `moves_in` aren't inlined, so that their frames don't add to the stack under a verdict.
-fn overloaded_task(proposal: Proposal) -> Int? {
-  proved require proposal.is_valid()
-
-  hint.no_inline()
-  first_overloaded(proposal)
-}
-
 fn moves_in(proposal: Proposal) -> [Move; max_tasks] {
   claim every at, task in proposal.originals() {
     result[at] == Move { task: task.id, priority: proposal.priorities[at] }
@@ -174,8 +172,6 @@ fn moves_in(proposal: Proposal) -> [Move; max_tasks] {
   claim every unused in proposal.size()..max_tasks {
     result[unused].priority == proposal.newcomer.priority
   }
-
-  hint.no_inline()
 
   // Filling these with zeros would need `memset`, which a kernel may not have.
   var moves = [Move { task: proposal.newcomer.id, priority: proposal.newcomer.priority }; max_tasks]
@@ -196,5 +192,5 @@ proof fn moves_give_the_proposal(proposal: Proposal, all: [Move; max_tasks]) {
 
   claim is_good_list(tasks, ids_in(moves))
   claim with_moves(Proposal(proposal.admitted, proposal.newcomer), moves) == proposal
-  claim arrays.map(all, move => move.priority) == proposal.priorities
+  claim priorities_in(all) == proposal.priorities
 }

@@ -6,7 +6,6 @@
 // there's a plan at all. Then it brings the tasks that are too low back toward their own
 // priorities.
 
-import hint
 import ./ordering { Group, is_floor, is_rankable, is_stopped }
 import ./proposal { Proposal }
 import ./ranking { Leeway, is_late_at, moves_no_further, nothing_fits }
@@ -36,9 +35,6 @@ pub fn search(edit proposal: Proposal, leeway: Leeway, edit budget: Budget) -> B
   claim if leeway.first_mover >= tasks.size { budget.has_guessed == old budget.has_guessed }
   claim try_window.calls.size == old budget.rounds_left - budget.rounds_left
   claim worst_response.calls.size <= max_looks
-
-  // Its frame would otherwise add to the stack under a plan's verdicts.
-  hint.no_inline()
 
   var movers = [false; max_tasks]
   for at in 0..proposal.size() {
@@ -94,9 +90,6 @@ fn look_at(proposal: Proposal, at: Int, edit budget: Budget) -> Outcome {
   claim budget.has_guessed == old budget.has_guessed
   claim try_window.calls.size == old budget.rounds_left - budget.rounds_left
   claim worst_response.calls.size == 1
-
-  // Each caller would otherwise keep room on the stack for a copy of the task.
-  hint.no_inline()
 
   rounds = u32(min(budget.rounds_left, budget.max_rounds))
   var unspent = rounds
@@ -154,14 +147,20 @@ fn lift(edit proposal: Proposal, movers: Group, leeway: Leeway, edit budget: Bud
 
     spec passed = level
     level = next + 1
-    for at in 0..proposal.size() {
+
+    // A plain loop over the group would be compiled to AVX2, whose registers a kernel may not save.
+    var unplaced = copy rising
+    while highest_of(proposal, unplaced) is some(at) {
+      decreases unplaced.count(is_unplaced => is_unplaced)
       invariant proposal.has_tasks_of(old proposal)
       invariant every other in 0..tasks.size {
-        proposal.priorities[other]
-          == if other < at and rising[other] { level } else { floor[other] }
+        (rising[other] or not unplaced[other])
+          and proposal.priorities[other]
+            == if rising[other] and not unplaced[other] { level } else { floor[other] }
       }
 
-      if rising[at] { place(edit proposal, at, level) }
+      unplaced[at] = false
+      proposal.priorities[at] = level
     }
 
     prove if not budget.has_guessed { is_floor(tasks, leeway, proposal.priorities) } by {
@@ -170,14 +169,6 @@ fn lift(edit proposal: Proposal, movers: Group, leeway: Leeway, edit budget: Bud
   }
 
   true
-}
-
-// Inlined, this would let `lift` be compiled to AVX2, whose registers a kernel may not save.
-fn place(edit proposal: Proposal, at: Int, priority: i32) {
-  proved require 0 <= at < proposal.size()
-
-  hint.no_inline()
-  proposal.priorities[at] = priority
 }
 
 // Drops from a group the tasks that needn't rise, and returns whether any are left.

@@ -1,6 +1,5 @@
 // Decides whether a proposal is safe.
 
-import hint
 import ./blocking { max_blocker_reads }
 import ./capacity { needs_at_most }
 import ./explanation { Explanation, explain }
@@ -159,9 +158,6 @@ pub fn analyze(proposal: Proposal, max_rounds: u32) -> Verdict {
   claim if is_ample(max_rounds, tasks) { not result.is_out_of_rounds() }
   claim result is :late(_) or no_round_passed_a_deadline()
   claim Proposal.task_at.calls.size <= max_reads(max_rounds)
-
-  // Its frame would otherwise add to the stack that a plan takes.
-  hint.no_inline()
 
   // Everyone is looked at, since a newcomer's locks can delay even the most urgent task.
   var items = [no_margin; max_tasks], rounds_left = max_rounds
