@@ -1,7 +1,14 @@
 # Notes
 
 ## Open questions
-None. The owner has settled the earlier ones as things stand.
+- **May a kernel have to wait before it asks for a longer period or a shorter run time?** The ticket
+  has it use new times from the task's next period. If it could ask at any moment, that would break
+  rules 1 and 5. A task that needs 50 in every 100 fits below one that takes 5 in every 10, or 50 in
+  every 100. But if that one goes from the first times to the second at tick 90, the job below it
+  ends at 145. So for just those changes, README.md has the kernel ease the task and let the old work
+  drain before it calls `readmit`. The library has no clock, and can't check that, as it can't for
+  `remove`. The other way is to judge the changeover too, which would refuse some times that fit, and
+  give other figures than the ticket asks for.
 
 ## Rules that must always hold
 1. No task is admitted if it, or anyone already admitted, could then miss a deadline.
@@ -17,6 +24,8 @@ None. The owner has settled the earlier ones as things stand.
 8. A plan fits, and moves no task that's pinned or outside the range. If it's said that no
    priorities would do, none would.
 9. Moves are all or none, and none is made if anyone could then miss a deadline.
+10. A task whose change of times is refused stays admitted, with its old times.
+11. A change of times alters nothing in the set but that task's period and run time.
 
 ## Other rules
 - A larger priority is more urgent. Tasks of one priority are each assumed to wait for the others.
@@ -27,9 +36,11 @@ None. The owner has settled the earlier ones as things stand.
   run time together are over its deadline, or it holds a lock for longer than it runs.
 - A flaw is reported ahead of a taken id, and that ahead of a full set. After those comes the
   first id in a list of pins or moves that's unknown, or that the list has already named.
-- Tasks are examined and listed in order of admission, with the newcomer last. A refusal names the
-  first that isn't found to be safe. But if the rounds run out and any task is overloaded, it names
-  the first of those.
+- A change of times is an admission, so the rules above cover it. An id that's nobody's is reported
+  ahead of a flaw, and a full set is no reason to refuse it.
+- Tasks are examined and listed in order of admission, with the newcomer last. A task whose times
+  change keeps its place. A refusal names the first that isn't found to be safe. But if the rounds
+  run out and any task is overloaded, it names the first of those.
 - The rounds are shared by all the tasks in one verdict. With 0 rounds, nothing is admitted.
 - An overload of up to 2 parts in 10^17 may be refused as undecided.
 - A suggestion is never faster than the proposed period, and treats an undecided period as refused.
