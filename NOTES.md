@@ -42,6 +42,8 @@
   change keeps its place. A refusal names the first that isn't found to be safe. But if the rounds
   run out and any task is overloaded, it names the first of those.
 - The rounds are shared by all the tasks in one verdict. With 0 rounds, nothing is admitted.
+- Asking for a task's own times takes a verdict too. A removal can leave a set that takes more rounds
+  than it did, and if they then run out, even that is undecided.
 - An overload of up to 2 parts in 10^17 may be refused as undecided.
 - A suggestion is never faster than the proposed period, and treats an undecided period as refused.
   So if the rounds run out, a shorter period may fit too, or one may fit though none is suggested.

@@ -45,6 +45,7 @@ int main(void) {
 | `new` | Makes an empty set, for up to 64 tasks and 32 locks. It takes 19 KB. |
 | `admit` | Gives a verdict, and adds the task if it fits. |
 | `admit_with_moves` | Does the same with a list of ids and new priorities, which may name the newcomer. It judges the whole result, and makes every move or none. |
+| `readmit` | Gives a verdict on an admitted task's new period and run time, and keeps them if they fit. The task keeps its place, and all else. See [when to change a task's times](#when-to-change-a-tasks-times). |
 | `check` | Gives the verdict that `admit` would, and adds nothing. |
 | `suggest_period` | Finds a period at which a task would fit, and may move its deadline too. It's the shortest, unless the rounds run out. |
 | `plan` | Finds priorities at which a task would fit, within a range and without moving any pinned task. It changes nothing. |
@@ -58,7 +59,7 @@ int main(void) {
 | `overloaded` | The rounds ran out, but the named task and those ahead of it need more than the whole processor. |
 | `undecided` | The rounds ran out. The task might have fitted. |
 | `invalid`, `duplicate_id`, `full` | The task has the flaw that's named, its id is taken, or the set is full. |
-| `unknown_id`, `repeated_id` | The named id is the first in a list that's nobody's, or that's there twice. |
+| `unknown_id`, `repeated_id` | The named id is the first in a list that's nobody's, or that's there twice. `readmit` gives `unknown_id` too. |
 
 | Plan | What it means |
 |-|-|
@@ -77,7 +78,8 @@ dist/c/headroom.h describes every field.
 A verdict takes at most the number of rounds that `new` was given, each of which is at most two
 passes over the tasks, plus a fixed amount of other work. On one x86-64 machine, admitting the 64th
 task took 0.4 ms, and using up the default 20,000 rounds on a full set took 19 ms. A suggestion takes
-up to 66 verdicts, so ask for one from a task that can wait. An admission with moves is one verdict.
+up to 66 verdicts, so ask for one from a task that can wait. An admission with moves is one verdict,
+and so is a change of times.
 
 A plan takes at most 128 times the rounds of a verdict, however wide the range. Apart from its rounds,
 it looks for a task's blocker at most 25,100 times. A plan that moved all of a full set took 7 ms, and
@@ -121,6 +123,29 @@ If an admission moves only the newcomer, it's an ordinary one. If it moves an ad
 A job that ends before the switch has the spare time that the previous admission gave it. The new
 figure may be larger, and doesn't hold for that job. A job that becomes ready after the switch has the
 new spare time, even if its period began before. No job is under way across the switch.
+
+### When to change a task's times
+`readmit` is an admission, so all that's said above of admissions holds for it. It tries the new times
+in the set itself, so let nothing read the set meanwhile, even through a pointer from `tasks`. If the
+verdict is `fits`, use the new times from the task's next period. Otherwise it still has its old ones.
+The task needn't stop, and no priority or ceiling changes.
+
+If the period is no longer than before, and the run time no shorter, there's nothing to wait for.
+
+**If the period grows or the run time shrinks, let the old work drain before you call:**
+1. From the task's next period, ease it to the longer of the two periods and the shorter of the two
+   run times. That's within what it was admitted with, so it needs no verdict.
+2. Wait until its jobs from earlier periods are done, even one that jitter is holding back, and then
+   until the processor is idle. The moment does come, as the eased task leaves room.
+3. Call `readmit`, then or later, and keep the task eased until it answers.
+
+A verdict counts no work from the old times, and the library can't see whether any is left. Say that a
+task needs 50 ticks in every 100, below one that takes 5 in every 10. It also fits if that one takes
+50 in every 100. But if the change is made at tick 90, its job meets 45 ticks of old work and 50 of
+new, and ends at 145. A change that only lightens a task has to wait too, or its figures wouldn't hold
+yet, and the next admission could take room that's still in use.
+
+With that wait, each job that ends after the call has the new spare time, and the others have the old.
 
 ## What's proved
 These hold for all 64-bit times. "Late" is defined by the standard response-time test, which

@@ -18,7 +18,7 @@ import ./core/rules {
 import ./core/slowing { at_period, is_slowed, slowing_is_safe }
 import ./core/suggestion { Search }
 import ./core/task { Task, max_locks, max_tasks }
-import ./core/verdict { Verdict, can_join, judge, max_reads }
+import ./core/verdict { Verdict, analyze, can_join, judge, max_reads }
 
 // A limit on rounds that most sets stay far below. README.md says which don't.
 export const default_max_rounds = 20_000
@@ -148,6 +148,27 @@ export fn TaskSet.admit_with_moves(edit self, task: Task, moves: [Move]) -> Verd
     @count += 1
     for at in 0..@count { @slots[at].priority = priority_after(@slots[at], moves) }
   }
+
+  verdict
+}
+
+// Admits a task again, in its place, with a new period and run time, if everyone then fits.
+// Otherwise the set is left as it was. The verdict counts no work from the old times, so before you
+// ask for a longer period or a shorter run time, let that work drain, as README.md describes.
+export fn TaskSet.readmit(edit self, id: u32, period: u64, run_time: u64) -> Verdict {
+  claim terminates
+  claim never allocates
+
+  at = @tasks().find_where(task => task.id == id) else return :unknown_id(id)
+  original = @slots[at]
+  changed = Task { ..original, period, run_time }
+  if changed.flaw() is some(flaw) { return :invalid(flaw) }
+
+  // The times are tried in place, since a copy of the set wouldn't fit on a kernel's stack. An
+  // analysis treats every task alike, so the last can stand as the newcomer.
+  @slots[at] = changed
+  verdict = analyze(Proposal(@slots[..@count - 1], @slots[@count - 1]), @max_rounds)
+  if verdict is not :fits(_) { @slots[at] = original }
 
   verdict
 }

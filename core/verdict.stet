@@ -22,7 +22,8 @@ pub type Verdict =
   | invalid(Flaw)
   | duplicate_id
   | full
-  // A list of pins or moves has this id, which is neither an admitted task's nor the newcomer's.
+  // A change of times, or a list of pins or moves, has this id, which is neither an admitted task's
+  // nor a newcomer's.
   | unknown_id(u32)
   // Such a list has this id more than once.
   | repeated_id(u32)
@@ -37,7 +38,7 @@ pub data Margin {
   spare_time: u64,
 }
 
-// The first `count` items are the tasks in order of admission, so the newcomer is last.
+// The first `count` items are the tasks in order of admission, so any newcomer is last.
 pub data Margins { count: Int, items: [Margin; max_tasks] }
 
 const no_margin = Margin { task: 0, response_time: 0, spare_time: 0 }
