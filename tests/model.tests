@@ -176,6 +176,54 @@ test "an admission with moves gets the model's verdict at the new priorities" (
   }
 }
 
+// New times for one of the admitted tasks.
+data Change { place: u8, run_time: Stretch, idle_time: Period }
+
+// The task with its new times, and the same deadline and holds, or none if those don't allow them.
+fn after_change(sketch: Sketch, change: Change) -> Sketch? {
+  holds: [Short; 2] = [min(sketch.holds[0], sketch.run_time), min(sketch.holds[1], sketch.run_time)]
+  slack = sketch.slack + sketch.run_time - change.run_time
+  if slack < 0 or holds.any(hold => hold > change.run_time) { return none }
+
+  Sketch { ..sketch, run_time: change.run_time, idle_time: change.idle_time, slack, holds }
+}
+
+test "a change of times gets the model's verdict, with the task in its old place" (
+  sketches: [Sketch; 5],
+  changes: [Change; 6],
+  is_scaled_up: Bool,
+) {
+  unit = if is_scaled_up { u64.max_value() / 47 } else { 1 }
+  var set = TaskSet.new(u32.max_value()), admitted = List<Sketch>()
+  for drawn in sketches {
+    // A shorter run time adds up to 3 to the slack, which has to stay a `Slack`.
+    sketch = Sketch { ..drawn, slack: min(drawn.slack, 37) }
+    if set.admit(task_from(sketch, admitted.size, unit)) is :fits(_) { admitted.push(sketch) }
+  }
+
+  for change in changes {
+    id = Int(change.place) % admitted.size
+    period = u64(change.run_time + change.idle_time) * unit
+    verdict = set.readmit(u32(id), period, u64(change.run_time) * unit)
+    if after_change(admitted[id], change) is some(changed) {
+      proposed = admitted[..id] + [changed] + admitted[id + 1..]
+      if model_responses(proposed) is some(responses) {
+        expect verdict is :fits(margins)
+          and margins.items[..margins.count].map(item => item.response_time)
+            == responses.map(ticks => ticks * unit)
+        admitted = proposed
+      } else {
+        are_late = List.filled_by(proposed.size, at => model_response(proposed, at) is none)
+        expect verdict is :late(why) and are_late.find(true) == Int(why.task)
+      }
+    } else {
+      expect verdict is :invalid(_)
+    }
+
+    expect set.tasks() == List.filled_by(admitted.size, at => task_from(admitted[at], at, unit))
+  }
+}
+
 // Every way to give the tasks priorities that keeps to the pins and the range.
 fn allowed_priorities(own: [Int], lowest: Int, highest: Int, pinned: [u32]) -> List<List<Int>> {
   var ways: List<List<Int>> = [[]]

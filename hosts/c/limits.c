@@ -31,6 +31,10 @@ static void time_a_full_set(void) {
     admit(&task);
     if (n == headroom_max_tasks - 1) print_time("Admitting the last task of a full set", start);
   }
+
+  clock_t start = clock();
+  CHECK(headroom_TaskSet_readmit(&set, 0, 2000, 30).kind == headroom_Verdict_fits);
+  print_time("Changing the times of a task in that set", start);
 }
 
 // Every round is used, each with two passes over a full set and divisions of more than 64 bits.
@@ -53,6 +57,12 @@ static void time_the_slowest_refusal(void) {
   print_time("Suggesting a period for that task", start);
   CHECK(slower.is_some);
   admit(&slower.value);
+
+  before = set;
+  start = clock();
+  headroom_Verdict verdict = headroom_TaskSet_readmit(&set, last.id, last.period, last.run_time);
+  print_time("Refusing to change it back to its own period", start);
+  CHECK(verdict.kind == headroom_Verdict_overloaded && memcmp(&before, &set, sizeof set) == 0);
 }
 
 static headroom_Plan plan_freely(const headroom_Task *task, headroom_U32Slice pinned) {
@@ -141,6 +151,21 @@ static headroom_Task hostile_task(void) {
   return task;
 }
 
+// Whatever else happens, a job may have to wait for one job of each task that's as urgent.
+static void check_least_responses(const headroom_Margins *margins) {
+  headroom_TaskSlice tasks = headroom_TaskSet_tasks(&set);
+  for (size_t at = 0; at < tasks.size; at++) {
+    unsigned __int128 least = tasks.data[at].jitter;
+    for (size_t other = 0; other < tasks.size; other++) {
+      if (tasks.data[other].priority >= tasks.data[at].priority) {
+        least += tasks.data[other].run_time;
+      }
+    }
+    uint64_t response = margins->items.data[at].response_time;
+    CHECK(least <= response && response <= tasks.data[at].deadline);
+  }
+}
+
 static void propose_hostile_numbers(void) {
   int seen[headroom_Verdict_full + 1] = {0};
   for (int n = 0; n < 200000; n++) {
@@ -155,20 +180,29 @@ static void propose_hostile_numbers(void) {
       continue;
     }
 
-    // Whatever else happens, a job may have to wait for one job of each task that's as urgent.
-    headroom_TaskSlice tasks = headroom_TaskSet_tasks(&set);
-    for (size_t at = 0; at < tasks.size; at++) {
-      unsigned __int128 least = tasks.data[at].jitter;
-      for (size_t other = 0; other < tasks.size; other++) {
-        if (tasks.data[other].priority >= tasks.data[at].priority) {
-          least += tasks.data[other].run_time;
-        }
-      }
-      uint64_t response = verdict.fits.items.data[at].response_time;
-      CHECK(least <= response && response <= tasks.data[at].deadline);
-    }
+    check_least_responses(&verdict.fits);
   }
   for (int kind = 0; kind < headroom_Verdict_full; kind++) CHECK(seen[kind] > 0);
+}
+
+static void readmit_with_hostile_numbers(void) {
+  int seen[headroom_Verdict_repeated_id + 1] = {0};
+  for (int n = 0; n < 200000; n++) {
+    if (n % 200 == 0) headroom_TaskSet_new(500, &set);
+    headroom_Task task = hostile_task();
+    headroom_TaskSet_admit(&set, &task);
+
+    before = set;
+    uint64_t period = hostile_number(), run_time = hostile_number();
+    headroom_Verdict verdict = headroom_TaskSet_readmit(&set, task.id, period, run_time);
+    seen[verdict.kind]++;
+    if (verdict.kind == headroom_Verdict_fits) check_least_responses(&verdict.fits);
+    else CHECK(memcmp(&before, &set, sizeof set) == 0);
+  }
+  for (int kind = 0; kind <= headroom_Verdict_repeated_id; kind++) {
+    bool can_be_given = kind <= headroom_Verdict_invalid || kind == headroom_Verdict_unknown_id;
+    CHECK((seen[kind] > 0) == can_be_given);
+  }
 }
 
 static int32_t hostile_priority(void) {
@@ -213,4 +247,5 @@ int main(void) {
   time_a_long_list();
   propose_hostile_numbers();
   plan_with_hostile_numbers();
+  readmit_with_hostile_numbers();
 }
