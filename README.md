@@ -78,8 +78,10 @@ dist/c/headroom.h describes every field.
 A verdict takes at most the number of rounds that `new` was given, each of which is at most two
 passes over the tasks, plus a fixed amount of other work. On one x86-64 machine, admitting the 64th
 task took 0.4 ms, and using up the default 20,000 rounds on a full set took 19 ms. A suggestion takes
-up to 66 verdicts, so ask for one from a task that can wait. An admission with moves is one verdict,
-and so is a change of times.
+up to 66 verdicts, so ask for one from a task that can wait. An admission with moves is one verdict.
+
+`readmit` is one verdict too, and so takes at most the rounds that `new` was given. On a full set, a
+change took 0.5 ms, and one that used up the default rounds took 13 ms.
 
 A plan takes at most 128 times the rounds of a verdict, however wide the range. Apart from its rounds,
 it looks for a task's blocker at most 25,100 times. A plan that moved all of a full set took 7 ms, and
@@ -150,14 +152,18 @@ With that wait, each job that ends after the call has the new spare time, and th
 ## What's proved
 These hold for all 64-bit times. "Late" is defined by the standard response-time test, which
 core/rules.stet states in exact arithmetic, for every job of a task.
-- No task in the admitted set can be late, after any admissions, moves and removals. It follows, and is
-  proved too, that the set never needs more than the whole processor.
+- No task in the admitted set can be late, after any admissions, moves, changes of times and removals.
+  That's for the set as it stands, and going from one set to the next is only tested. It follows, and
+  is proved too, that the set never needs more than the whole processor.
 - A refusal leaves the set untouched. An admission only adds the newcomer, and makes every move that
   it was given. Its verdict is right for the new priorities.
+- `readmit` names an unknown id, or else a flaw, or else gives a verdict that's right for the set with
+  the new times in place, however full it is. If they fit, the listed tasks change in those two times
+  and nothing else. A task's own times give the present figures, unless they're `undecided`.
 - No call overflows, panics or allocates, as long as C keeps to the rules in headroom.h.
 - Every call ends. A whole verdict takes no more rounds than `new` was given, and a suggestion takes
-  at most 66 verdicts. A plan keeps to the two bounds above. `check` and `admit` read a task at most
-  128 times for each round in the budget, and 275,000 times more. That counts reads through
+  at most 66 verdicts. A plan keeps to the two bounds above. `check`, `admit` and `readmit` read a task
+  at most 128 times for each round in the budget, and 275,000 times more. That counts reads through
   `Proposal.task_at`, and not machine instructions.
 - A verdict is only `undecided` or `overloaded` once every round has been spent, and never if some
   round, even the last, has found a job late.

@@ -5,7 +5,7 @@ must not panic
 
 import ./core/capacity { safe_tasks_fit_on_the_processor, share }
 import ./core/lemmas
-import ./core/lists { is_good_list, names_first_bad_id }
+import ./core/lists { is_good_list, is_known, names_first_bad_id }
 import ./core/moves { Move, after_moves, ids_in, judge_moves, priority_after }
 import ./core/plan { Plan, make_plan }
 import ./core/progress { is_ample }
@@ -13,7 +13,7 @@ import ./core/proposal { Proposal }
 import ./core/ranking { Leeway }
 import ./core/response { no_round_passed_a_deadline, try_window, worst_response }
 import ./core/rules {
-  has_unique_ids, is_sound, keeps_response_times, meets_all_deadlines, time_holding,
+  has_unique_ids, is_sound, keeps_response_times, meets_all_deadlines, time_holding, with_times,
 }
 import ./core/slowing { at_period, is_slowed, slowing_is_safe }
 import ./core/suggestion { Search }
@@ -156,6 +156,29 @@ export fn TaskSet.admit_with_moves(edit self, task: Task, moves: [Move]) -> Verd
 // Otherwise the set is left as it was. The verdict counts no work from the old times, so before you
 // ask for a longer period or a shorter run time, let that work drain, as README.md describes.
 export fn TaskSet.readmit(edit self, id: u32, period: u64, run_time: u64) -> Verdict {
+  spec before = (old self).tasks()
+  spec after = with_times(before, id, period, run_time)
+  claim if not is_known(before, id) {
+    result == :unknown_id(id)
+  } else if any task in after { not is_sound(task) } {
+    result is :invalid(flaw) and any task in after { task.id == id and flaw.is_in(task) }
+  } else {
+    (result is :fits(_) | :late(_) or result.is_out_of_rounds())
+      and result.is_right_for_all(after)
+      and result.names_the_first_task(after)
+  }
+
+  // Nothing changes but those two times, and a refusal never costs the task its old ones.
+  claim if result is :fits(_) { @tasks() == after } else { identical(self, old self) }
+
+  // It only gives up when it has to.
+  claim if result.is_out_of_rounds() { try_window.calls.size == old @max_rounds }
+  claim if is_ample(old @max_rounds, after) { not result.is_out_of_rounds() }
+  claim result is :late(_) or no_round_passed_a_deadline()
+
+  // It takes bounded time.
+  claim try_window.calls.size <= old @max_rounds
+  claim Proposal.task_at.calls.size <= max_reads(old @max_rounds)
   claim terminates
   claim never allocates
 
@@ -275,6 +298,24 @@ pub proof fn no_faster_task_fits(set: TaskSet, refused: Task, faster: Task) {
   claim set.check(faster) is not :fits(_)
 
   if set.check(faster) is :fits(_) { slowing_is_safe(set.tasks(), refused, faster) }
+}
+
+// Only a lack of rounds can refuse the times that a task already has.
+pub proof fn own_times_give_the_present_figures(set: TaskSet, at: Int) {
+  spec tasks = set.tasks()
+
+  require 0 <= at < tasks.size
+
+  claim verdict_on_own_times(set, tasks[at]) is :fits(_) | :undecided(_)
+  claim verdict_on_own_times(set, tasks[at]).is_right_for_all(tasks)
+
+  prove with_times(tasks, tasks[at].id, tasks[at].period, tasks[at].run_time) == tasks
+  prove tasks[..tasks.size - 1] + [tasks[tasks.size - 1]] == tasks
+}
+
+spec fn verdict_on_own_times(set: TaskSet, task: Task) -> Verdict {
+  var tried = copy set
+  tried.readmit(task.id, task.period, task.run_time)
 }
 
 // The admitted tasks never need more than the whole processor.

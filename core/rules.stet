@@ -122,6 +122,11 @@ pub spec fn at_priorities(tasks: [Task], priorities: [i32]) -> [Task] {
   })
 }
 
+// The tasks, with a new period and run time for the one that has this id.
+pub spec fn with_times(tasks: [Task], id: u32, period: u64, run_time: u64) -> [Task] {
+  tasks.map(task => if task.id == id { Task { ..task, period, run_time } } else { task })
+}
+
 // The largest of some numbers and 0.
 spec fn largest(numbers: [Int]) -> Int {
   claim result >= 0 and every number in numbers { number <= result }
