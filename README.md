@@ -200,6 +200,9 @@ core/rules.stet states in exact arithmetic, for every job of a task.
   hosts/c/changes.c makes over 60,000 admissions, 20,000 switches and 20,000 removals on the running
   simulated kernel, and no job takes longer than it was promised. It also makes ten mistakes in turn,
   with ties, ceilings, removals and the moment of a switch, and each time a deadline is missed.
+- That they hold while times change, too, if the kernel waits as it's told. It makes over 40,000 such
+  changes, among admissions, switches and removals. Five ways of cutting the wait short each miss a
+  deadline.
 - That ordinary sets are decided when a deadline is past its period, or the budget is smaller than
   the one above. 2,400 proposals to sets of up to 64 tasks get the textbook's verdicts within the
   default rounds.

@@ -1,5 +1,5 @@
-// Admits, moves and removes tasks while others are running, as README.md tells a kernel to, and
-// checks at every tick that each job keeps within the response time that README.md promises it.
+// Admits, moves, retimes and removes tasks while others are running, as README.md tells a kernel to,
+// and checks at every tick that each job keeps within the response time that README.md promises it.
 // Then it leaves out each piece of that advice in turn, to show that it's needed, and that these
 // runs can tell.
 #include <string.h>
@@ -20,6 +20,11 @@ typedef enum {
   STARTS_THE_PERIOD_BEFORE_THE_SWITCH,
   TAKES_CEILINGS_BEFORE_THE_SWITCH,
   SWITCHES_WITHOUT_CEILINGS,
+  TRADES_TIMES_AT_ONCE,
+  LIGHTENS_AT_ONCE,
+  WAITS_WITHOUT_EASING,
+  OVERLOOKS_A_HELD_BACK_JOB,
+  READMITS_BEFORE_IDLING,
   MISTAKES,
 } Mistake;
 
@@ -35,15 +40,30 @@ static const char *const mistake_names[MISTAKES] = {
   "Starting a period before the switch",
   "Taking the new ceilings before the switch",
   "Switching priorities but not ceilings",
+  "Raising or lowering both times with no wait",
+  "Readmitting a lighter task with no wait",
+  "Waiting to readmit without easing the task",
+  "Readmitting while jitter holds back an old job",
+  "Readmitting after the old jobs without idling",
 };
 
 typedef struct {
   int admissions, busy_admissions, put_off_starts, removals, exact_responses;
   int switches, put_off_switches, removals_before_a_switch, early_figures_broken;
+  int readmissions, busy_readmissions, refused_readmissions;
   int broken_promises, late_ticks, clashes;
 } Tally;
 
-// The part of a kernel that talks to the library. One task may be joining while another is leaving.
+// New times that the kernel has yet to ask for.
+typedef struct {
+  uint32_t id;
+  Times old_times, new_times;
+  int64_t wanted_at;
+  bool has_old_work;  // Whether work from the old times has still to drain.
+} Change;
+
+// The part of a kernel that talks to the library. One task may be joining while another is leaving,
+// and while one is changing its times.
 typedef struct {
   Mistake mistake;
   Kernel kernel;
@@ -56,6 +76,8 @@ typedef struct {
   int64_t admitted_at;
   size_t leaver;
   int64_t last_period_by;  // The leaver starts no period after this.
+  bool is_changing;
+  Change change;
 } Controller;
 
 static headroom_Task random_task(uint32_t id) {
@@ -141,7 +163,8 @@ static void propose_a_task(Controller *c, Tally *tally) {
   headroom_Verdict verdict = headroom_TaskSet_check(&c->set, &task);
   if (verdict.kind != headroom_Verdict_fits) {
     // Plans are slow, so the mistakes that have nothing to do with them go without.
-    if (c->mistake == NO_MISTAKE || c->mistake >= SWITCHES_WHILE_BUSY) make_room(c, task, tally);
+    bool is_about_plans = SWITCHES_WHILE_BUSY <= c->mistake && c->mistake < TRADES_TIMES_AT_ONCE;
+    if (c->mistake == NO_MISTAKE || is_about_plans) make_room(c, task, tally);
     return;
   }
 
@@ -186,6 +209,7 @@ static void switch_priorities(Controller *c, Tally *tally) {
 
 static void tell_the_library_to_remove(Controller *c, Tally *tally) {
   CHECK(headroom_TaskSet_remove(&c->set, c->kernel.tasks[c->leaver].id));
+  if (c->change.id == c->kernel.tasks[c->leaver].id) c->is_changing = false;
   c->owes_idle_time = true;
   tally->removals++;
   tally->removals_before_a_switch += c->owes_a_switch;
@@ -207,6 +231,71 @@ static void stop_the_leaver(Controller *c, Tally *tally) {
   kernel_stop(&c->kernel, c->leaver);
   if (c->mistake != KEEPS_OLD_CEILINGS && !c->is_joining) take_ceilings(c);
   c->is_leaving = false;
+}
+
+static size_t place_of(headroom_TaskSlice tasks, uint32_t id) {
+  size_t at = 0;
+  while (at < tasks.size && tasks.data[at].id != id) at++;
+  CHECK(at < tasks.size);
+  return at;
+}
+
+// Eases a task, if the times that it wants call for that.
+static void begin_a_change(Controller *c, size_t at, Times wanted) {
+  headroom_TaskSlice tasks = headroom_TaskSet_tasks(&c->set);
+  const headroom_Task *task = &tasks.data[place_of(tasks, c->kernel.tasks[at].id)];
+  bool is_slower = wanted.period > task->period, is_shorter = wanted.run_time < task->run_time;
+  bool asks_for_more = wanted.period < task->period || wanted.run_time > task->run_time;
+  bool skips_the_wait = c->mistake == (asks_for_more ? TRADES_TIMES_AT_ONCE : LIGHTENS_AT_ONCE);
+
+  c->is_changing = true;
+  c->change = (Change){.id = task->id, .old_times = {task->period, task->run_time},
+                       .new_times = wanted, .wanted_at = c->kernel.now,
+                       .has_old_work = (is_slower || is_shorter) && !skips_the_wait};
+  if (!c->change.has_old_work || c->mistake == WAITS_WITHOUT_EASING) return;
+
+  kernel_retime(&c->kernel, at, (Times){is_slower ? wanted.period : task->period,
+                                        is_shorter ? wanted.run_time : task->run_time});
+}
+
+// Each time may stay as it is, and some run times are flawed.
+static void choose_a_change(Controller *c) {
+  if (c->is_changing || c->kernel.count == 0) return;
+
+  size_t at = random_below(c->kernel.count);
+  Times wanted = {c->kernel.tasks[at].period, c->kernel.tasks[at].run_time};
+  if (random_below(4)) wanted.period = 6 + random_below(50);
+  if (random_below(4)) wanted.run_time = 1 + random_below(wanted.period / 2);
+  begin_a_change(c, at, wanted);
+}
+
+static size_t place_of_the_changer(const Controller *c) {
+  return place_of((headroom_TaskSlice){c->kernel.tasks, c->kernel.count}, c->change.id);
+}
+
+static bool has_drained(const Controller *c) {
+  const Job *oldest = &c->kernel.jobs[place_of_the_changer(c)];
+  bool are_old_jobs_done = oldest->period_start >= c->change.wanted_at;
+  return (are_old_jobs_done || c->mistake == OVERLOOKS_A_HELD_BACK_JOB) &&
+         (kernel_is_idle(&c->kernel) || c->mistake == READMITS_BEFORE_IDLING);
+}
+
+// Asks for the new times once that's allowed. A random kernel may take a few ticks more.
+static void pursue_the_change(Controller *c, Tally *tally) {
+  Change *change = &c->change;
+  if (has_drained(c)) change->has_old_work = false;
+  if (change->has_old_work || c->owes_a_switch || c->owes_idle_time) return;
+  if (c->kernel.is_random && random_below(3)) return;
+
+  headroom_Verdict verdict = headroom_TaskSet_readmit(&c->set, change->id, change->new_times.period,
+                                                      change->new_times.run_time);
+  bool fits = verdict.kind == headroom_Verdict_fits;
+  kernel_retime(&c->kernel, place_of_the_changer(c), fits ? change->new_times : change->old_times);
+  if (fits) c->promised = verdict.fits;
+  c->is_changing = false;
+  tally->readmissions += fits;
+  tally->busy_readmissions += fits && !kernel_is_idle(&c->kernel);
+  tally->refused_readmissions += !fits;
 }
 
 static const headroom_Margin *margin_of(const headroom_Margins *margins, uint32_t id) {
@@ -256,13 +345,15 @@ static void tick(Controller *c, Tally *tally) {
   if (c->is_leaving) stop_the_leaver(c, tally);
 }
 
-static void run_randomly(Mistake mistake, Tally *tally) {
+static void run_randomly(Mistake mistake, bool changes_times, Tally *tally) {
   static Controller c;
   boot(&c, mistake, true);
   c.kernel.victim = random_below(3);
   while (c.kernel.now < TICKS) {
     if (random_below(40) == 0) choose_a_leaver(&c, tally);
     if (random_below(4) == 0) propose_a_task(&c, tally);
+    if (changes_times && random_below(8) == 0) choose_a_change(&c);
+    if (c.is_changing) pursue_the_change(&c, tally);
     tick(&c, tally);
   }
 }
@@ -316,17 +407,44 @@ static void switch_during_a_backlog(Mistake mistake, Tally *tally) {
   CHECK(mistake != SWITCHES_WHILE_BUSY || tally->late_ticks > late_before);
 }
 
-static Tally tally_of(Mistake mistake) {
+// This is README.md's example. The second task fits beside the first one's old times, and beside its
+// new ones, but has no room for nine jobs of the old and one of the new.
+static void trade_times_during_a_job(Mistake mistake, Tally *tally) {
+  static Controller c;
+  static const headroom_Task tasks[] = {
+    {.id = 0, .priority = 2, .period = 10, .deadline = 100, .run_time = 5},
+    {.id = 1, .priority = 1, .period = 100, .deadline = 100, .run_time = 50},
+  };
+  boot(&c, mistake, false);
+  for (int n = 0; n < 2; n++) {
+    admit(&c, tasks[n], tally);
+    start_the_joiner(&c, tally);
+  }
+  while (c.kernel.now < 90) tick(&c, tally);
+
+  int late_before = tally->late_ticks;
+  begin_a_change(&c, 0, (Times){100, 50});
+  while (c.kernel.now < TICKS) {
+    if (c.is_changing) pursue_the_change(&c, tally);
+    tick(&c, tally);
+  }
+  CHECK(c.kernel.tasks[0].period == 100 && c.kernel.tasks[0].run_time == 50);
+  bool is_too_soon = mistake == TRADES_TIMES_AT_ONCE || mistake == READMITS_BEFORE_IDLING;
+  CHECK(!is_too_soon || tally->late_ticks > late_before);
+}
+
+static Tally tally_of(Mistake mistake, bool changes_times) {
   Tally tally = {0};
   join_during_two_holds(mistake, &tally);
   switch_during_a_backlog(mistake, &tally);
-  for (int run = 0; run < RUNS; run++) run_randomly(mistake, &tally);
+  if (changes_times) trade_times_during_a_job(mistake, &tally);
+  for (int run = 0; run < RUNS; run++) run_randomly(mistake, changes_times, &tally);
   printf("%-50s %5d ticks past a deadline\n", mistake_names[mistake], tally.late_ticks);
   return tally;
 }
 
-int main(void) {
-  Tally good = tally_of(NO_MISTAKE);
+static void check_advice_at_fixed_times(void) {
+  Tally good = tally_of(NO_MISTAKE, false);
   printf("  in %d admissions, %d of them to a busy processor, and %d removals\n", good.admissions,
          good.busy_admissions, good.removals);
   printf("  with %d switches of priorities, %d of which had to wait\n", good.switches,
@@ -339,7 +457,25 @@ int main(void) {
   // The new figures don't hold until the switch.
   CHECK(good.early_figures_broken > 0);
 
-  for (Mistake mistake = NO_MISTAKE + 1; mistake < MISTAKES; mistake++) {
-    CHECK(tally_of(mistake).late_ticks > 0);
+  for (Mistake mistake = NO_MISTAKE + 1; mistake < TRADES_TIMES_AT_ONCE; mistake++) {
+    CHECK(tally_of(mistake, false).late_ticks > 0);
   }
+}
+
+static void check_advice_on_changing_times(void) {
+  Tally good = tally_of(NO_MISTAKE, true);
+  printf("  in %d changes of times, %d of them on a busy processor, and %d that were refused\n",
+         good.readmissions, good.busy_readmissions, good.refused_readmissions);
+  CHECK(good.broken_promises == 0 && good.late_ticks == 0 && good.clashes == 0);
+  CHECK(good.busy_readmissions > RUNS && good.refused_readmissions > RUNS);
+  CHECK(good.exact_responses > RUNS && good.switches > RUNS && good.removals > RUNS);
+
+  for (Mistake mistake = TRADES_TIMES_AT_ONCE; mistake < MISTAKES; mistake++) {
+    CHECK(tally_of(mistake, true).late_ticks > 0);
+  }
+}
+
+int main(void) {
+  check_advice_at_fixed_times();
+  check_advice_on_changing_times();
 }

@@ -17,7 +17,14 @@ static int64_t random_between(int64_t low, int64_t high) {
 }
 
 static void begin_job(Kernel *kernel, size_t at, int64_t period_start) {
-  const headroom_Task *task = &kernel->tasks[at];
+  headroom_Task *task = &kernel->tasks[at];
+  for (size_t n = 0; n < kernel->retiming_count; n++) {
+    const Retiming *retiming = &kernel->retimings[n];
+    if (retiming->id != task->id || retiming->from > period_start) continue;
+    task->period = retiming->times.period;
+    task->run_time = retiming->times.run_time;
+  }
+
   Job *job = &kernel->jobs[at];
   job->period_start = period_start;
   job->ready_at = period_start + (kernel->is_random ? random_between(0, task->jitter) : 0);
@@ -53,6 +60,13 @@ void kernel_stop(Kernel *kernel, size_t at) {
   kernel->tasks[at] = kernel->tasks[last];
   kernel->jobs[at] = kernel->jobs[last];
   kernel->responses[at] = kernel->responses[last];
+}
+
+void kernel_retime(Kernel *kernel, size_t at, Times times) {
+  assert(kernel->retiming_count < MAX_RETIMINGS);
+  kernel->retimings[kernel->retiming_count++] = (Retiming){kernel->tasks[at].id, kernel->now, times};
+  int64_t period_start = kernel->jobs[at].period_start;
+  if (period_start >= kernel->now) begin_job(kernel, at, period_start);
 }
 
 bool kernel_has_a_lock_held(const Kernel *kernel) {

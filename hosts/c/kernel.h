@@ -14,16 +14,31 @@ typedef struct {
 } Job;
 
 typedef struct {
+  uint64_t period, run_time;
+} Times;
+
+// A task has these times in each period that starts at `from` or later.
+typedef struct {
+  uint32_t id;
+  int64_t from;
+  Times times;
+} Retiming;
+
+enum { MAX_RETIMINGS = 256 };
+
+typedef struct {
   bool is_random;
   size_t victim;  // This task loses every tie.
   bool can_holder_lose_ties;  // Otherwise it runs ahead of the tasks at its lock's ceiling.
   int64_t now;
   size_t count;
-  headroom_Task tasks[headroom_max_tasks];
+  headroom_Task tasks[headroom_max_tasks];  // Each has the times of its oldest unfinished job.
   Job jobs[headroom_max_tasks];
   int64_t responses[headroom_max_tasks];  // The longest so far, counting unfinished jobs.
   int32_t ceilings[headroom_max_locks];
   bool has_clashed;  // Whether a job has ever found a lock held, which the ceilings should prevent.
+  size_t retiming_count;
+  Retiming retimings[MAX_RETIMINGS];  // All that there have been, in order.
 } Kernel;
 
 // Returns a number from 0 to bound - 1. The sequence is the same in every run.
@@ -46,6 +61,9 @@ void kernel_start(Kernel *kernel, const headroom_Task *task, int64_t period_star
 
 // Drops a task that holds no lock, and moves the last one into its place. It lowers no ceiling.
 void kernel_stop(Kernel *kernel, size_t at);
+
+// Gives a task new times from its next period. The jobs of earlier periods keep theirs.
+void kernel_retime(Kernel *kernel, size_t at, Times times);
 
 // Has a task hold a lock for its next `time` ticks of work, once the lock is free. A random kernel
 // does this by itself.
