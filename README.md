@@ -17,7 +17,9 @@ That adds vibration logging to a busy motor controller, and begins:
           25 us of its own work
           40 us while the vibration log holds the ADC lock
 
-It ends with a plan that moves the speed loop to make room for a brake check.
+It then changes the log's times, and ends with a plan that moves the speed loop to make room for a
+brake check.
+
 `test/hosts.sh` builds and runs that and the other callers in hosts/c/, one of which is a simulated
 kernel.
 

@@ -59,7 +59,7 @@ static bool report(headroom_Verdict verdict) {
   case headroom_Verdict_invalid: printf("  Refused: it has flaw %d.\n", verdict.invalid); break;
   case headroom_Verdict_duplicate_id: puts("  Refused: its id is taken."); break;
   case headroom_Verdict_full: puts("  Refused: the set is full."); break;
-  default: puts("  Refused: a list has a bad id."); break;
+  default: puts("  Refused: an id is unknown or repeated."); break;
   }
   return verdict.kind == headroom_Verdict_fits;
 }
@@ -68,6 +68,12 @@ static bool propose(headroom_TaskSet *set, const headroom_Task *task) {
   printf("Add the %s every %" PRIu64 " us, holding the ADC lock for %" PRIu64 " us?\n",
          task_names[task->id], task->period, task->lock_times.data[ADC]);
   return report(headroom_TaskSet_admit(set, task));
+}
+
+static bool change_times(headroom_TaskSet *set, uint32_t id, uint64_t period, uint64_t run_time) {
+  printf("Run the %s for %" PRIu64 " us every %" PRIu64 " us instead?\n", task_names[id], run_time,
+         period);
+  return report(headroom_TaskSet_readmit(set, id, period, run_time));
 }
 
 // Asks for priorities that make room for a task, and admits it with them.
@@ -117,6 +123,13 @@ int main(void) {
   if (!slower.is_some) return 1;
   printf("The shortest period that fits is %" PRIu64 " us.\n", slower.value.period);
   if (!propose(&set, &slower.value)) return 1;
+
+  // The motor speeds up, so the log should run twice as often. A refusal leaves it as it was.
+  if (change_times(&set, VIBRATION_LOG, 800, 420)) return 0;
+
+  // A shorter run time is only asked for once the old work has drained.
+  puts("Ease the log to 200 us, and wait until its old jobs are done and the processor is idle.");
+  if (!change_times(&set, VIBRATION_LOG, 800, 200)) return 1;
 
   // Once the logging is over, a safety check is added. It's urgent, but is prioritized by its rate.
   puts("Remove the vibration log.");

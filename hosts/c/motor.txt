@@ -17,6 +17,21 @@ Add the vibration log every 1600 us, holding the ADC lock for 10 us?
     CAN bus        done within  880 us, with 1120 us to spare
     thermal model  done within 7750 us, with  250 us to spare
     vibration log  done within 1600 us, with    0 us to spare
+Run the vibration log for 420 us every 800 us instead?
+  Refused: the thermal model could be late. It may need 10400 us, and has 8000.
+     900 us of its own work
+    2000 us for 80 jobs of the current loop
+    1800 us for 9 jobs of the speed loop
+    1500 us for 5 jobs of the CAN bus
+    4200 us for 10 jobs of the vibration log
+Ease the log to 200 us, and wait until its old jobs are done and the processor is idle.
+Run the vibration log for 200 us every 800 us instead?
+  Admitted.
+    current loop   done within   35 us, with   15 us to spare
+    speed loop     done within  305 us, with  295 us to spare
+    CAN bus        done within  880 us, with 1120 us to spare
+    thermal model  done within 7600 us, with  400 us to spare
+    vibration log  done within 1330 us, with  270 us to spare
 Remove the vibration log.
 Add the brake check every 20000 us, holding the ADC lock for 5 us?
   Refused: the brake check could be late. It may need 1575 us, and has 300.
