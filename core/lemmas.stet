@@ -149,6 +149,7 @@ pub proof fn removal_is_safe(tasks: [Task], at: Int) {
       if responds_within(tasks, task, limit) { responds_within(rest, task, limit) }
     }
   } by {
+    // No window has more work in it than before.
     removal_delays_nobody(tasks, at, task, limit)
   }
 }

@@ -320,8 +320,10 @@ pub proof fn nobody_is_too_far(
     }
   } by {
     if planned[at] < tasks[at].priority {
+      // A task that was lowered has come back as far as it can.
       prove is_stopped(tasks, planned, at) and rises_from(tasks, planned, nearer, at)
     } else {
+      // A task that was raised would go below its floor.
       prove leeway.allows(tasks, nearer) and nearer[at] < floor[at]
     }
   }

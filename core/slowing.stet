@@ -80,6 +80,7 @@ pub proof fn slowing_is_safe(others: [Task], slow: Task, fast: Task) {
 
   // The others see fewer of its jobs, and the same locks.
   prove every task in others { responds_within(others + [slow], task, task.deadline) } by {
+    // Each of them is the same before and after.
     stays_safe(others, slow, fast, task, task)
   }
 }
