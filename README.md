@@ -152,44 +152,48 @@ yet, and the next admission could take room that's still in use.
 With that wait, each job that ends after the call has the new spare time, and the others have the old.
 
 ## What's proved
-These hold for all 64-bit times. "Late" is defined by the standard response-time test, which
-core/rules.stet states in exact arithmetic, for every job of a task.
+These hold for all 64-bit times. "Late" and "worst case" are defined by the standard response-time
+test, which core/rules.stet states in exact arithmetic, for every job of a task. That test is of a set
+as it stands. So it's only tested that nobody is late while a kernel goes from one set to the next,
+and the library can't check that the kernel waits as it's told.
 - No task in the admitted set can be late, after any admissions, moves, changes of times and removals.
-  That's for the set as it stands, and going from one set to the next is only tested. It follows, and
-  is proved too, that the set never needs more than the whole processor.
+  The set never needs more than the whole processor.
 - A refusal leaves the set untouched. An admission only adds the newcomer, and makes every move that
   it was given. Its verdict is right for the new priorities.
-- `readmit` names an unknown id, or else a flaw, or else gives a verdict that's right for the set with
-  the new times in place, however full it is. If they fit, the listed tasks change in those two times
-  and nothing else. A task's own times give the present figures, unless they're `undecided`.
+- `readmit` refuses an unknown id first, and then a flaw. Otherwise its verdict is right for the set
+  with the new times, even a full set. If they fit, only that task's period and run time change.
+  Asking for the times that a task already has gives the present figures, or `undecided`.
 - No call overflows, panics or allocates, as long as C keeps to the rules in headroom.h.
-- Every call ends. A whole verdict takes no more rounds than `new` was given, and a suggestion takes
-  at most 66 verdicts. A plan keeps to the two bounds above. `check`, `admit` and `readmit` read a task
-  at most 128 times for each round in the budget, and 275,000 times more. That counts reads through
-  `Proposal.task_at`, and not machine instructions.
+- Every call ends. A verdict takes no more rounds than its budget, which is what `new` was given. A
+  suggestion takes at most 66 verdicts. A plan takes at most 128 budgets, and works out at most 25,100
+  response times.
+- The analysis in `check`, `admit` and `readmit` reads a task at most 128 times for each round in the
+  budget, plus 275,000 times. That counts calls of `Proposal.task_at`, and not machine instructions.
 - A verdict is only `undecided` or `overloaded` once every round has been spent, and never if some
   round, even the last, has found a job late.
-- If no deadline is past its period, a proposal is always decided by a budget that has, for each
-  task, 2 rounds and 1 for each job that can preempt it in a stretch as long as its deadline. With
-  that budget, a valid task that can't make anyone late is admitted, if its id and a slot are free.
+- If no deadline is past its period, a large enough budget decides every verdict. For each task,
+  allow 2 rounds, and 1 more for each job that can preempt it in a stretch as long as its deadline.
+  Then a valid task that can't make anyone late is admitted, if its id and a slot are free.
 - Each response time is the exact worst case, and the spare time is the rest of the deadline. That's
   for the set as it then is: a later admission may take spare time away, and a removal never does.
 - A task that's called late or overloaded really can be late. An explanation names the worst blocker
   and every task that can preempt, with the right times, each shown as UINT64_MAX if it's larger.
-- `late` and `undecided` name the first task, in order of admission, that isn't found to be safe,
-  and `overloaded` the first that's overloaded. A flaw that's named is real. It's reported ahead of a
-  taken id, that ahead of a full set, and that ahead of the first bad id in a list.
+- `late` names the first task, in order of admission, that can be late, and `overloaded` the first
+  that's overloaded. Every task before the one that `undecided` names is safe. It's only tested that
+  the named one is where the rounds ran out.
+- A flaw that's named is real. A newcomer is refused for a flaw first, then for a taken id, then for a
+  full set, and then for the first bad id in a list.
 - `overloaded` means that the named task and those that can preempt it need more than the whole
   processor. `undecided` means that this is true of no task in the set. An overload of up to 2 parts
   in 10^17 may go unseen. `load_ppm` is within 1 of the exact load, and is over a million in the
   first case and not in the second.
-- A suggested period fits, and one that's a tick shorter is refused, or is below the one proposed.
-  If none is suggested, the longest is refused. Unless that refusal is `undecided`, no shorter period
-  fits either.
+- A suggested period fits. It's the shortest that does, from the proposed one up, unless the period a
+  tick shorter is `undecided`. If none is suggested, none fits, unless the longest is `undecided`.
 - A plan fits, with exact figures. It moves no task that's pinned or outside the range, and keeps the
   others in the range. On the unchanged set, `admit_with_moves` admits it with the same figures.
 - If a plan is `impossible`, no allowed priorities fit. A proposal that would be admitted, or called
-  overloaded, is never cut short.
+  overloaded, is never cut short. For the others, no budget is proved to be enough, not even the one
+  above.
 - Unless it's cut short, a plan moves nobody if the newcomer fits as proposed, and only the newcomer
   if that's enough. Bringing any one task a step nearer its old priority wouldn't fit.
 - A lock's ceiling is the priority of the most urgent task that takes it, and none if nobody does.
