@@ -5,7 +5,7 @@ set -eu
 stet build --lib c --freestanding headroom.stet -o dist/c
 cc -O2 -ffreestanding -c dist/c/headroom_rt.c -o dist/c/headroom_rt.o
 
-# Builds dist/NAME from hosts/c/NAME.c and any other files.
+# Builds dist/NAME from hosts/c/NAME.c and any other files or flags.
 build() {
   name=$1
   shift
@@ -25,6 +25,13 @@ dist/changes
 
 build limits hosts/c/kernel.c
 dist/limits
+
+# A kernel has no loader to look a name up, on the caller's stack, in the middle of a call.
+for flags in -O0 -O2 -Os; do
+  echo "The stack with $flags:"
+  build stack $flags -Wl,-z,now
+  dist/stack
+done
 
 # README.md's example has to build as it's printed, and give the answer in its comment.
 sed -n '/^```c$/,/^```$/p' README.md | grep -v '^```' > dist/readme.c
