@@ -26,10 +26,17 @@ dist/changes
 build limits hosts/c/kernel.c
 dist/limits
 
+# Gathers the stack that the header reports for each export's own frames.
+{
+  echo "#define EXPORTS $(grep -c '^export fn' headroom.stet)"
+  sed -n 's|^// TaskSet\.\([a-z_]*\) .* take about \([0-9]*\) bytes.*|#define own_stack_of_\1 \2|p' \
+    dist/c/headroom.h
+} > dist/c/stack_sizes.h
+
 # A kernel has no loader to look a name up, on the caller's stack, in the middle of a call.
-for flags in -O0 -O2 -Os; do
+for flags in -O0 -Og -O1 -O2 -O3 -Os '-O0 -ffreestanding -fstack-protector-all -mno-red-zone'; do
   echo "The stack with $flags:"
-  build stack $flags -Wl,-z,now
+  build stack hosts/c/kernel.c $flags -Wl,-z,now
   dist/stack
 done
 
