@@ -26,6 +26,7 @@
 9. Moves are all or none, and none is made if anyone could then miss a deadline.
 10. A task whose change of times is refused stays admitted, with its old times.
 11. A change of times alters nothing in the set but that task's period and run time.
+12. A kernel that leaves the stack that README.md asks for never overflows it in a call.
 
 ## Other rules
 - A larger priority is more urgent. Tasks of one priority are each assumed to wait for the others.

@@ -111,8 +111,25 @@ More rounds settle it.
   pointer into it, or they trap.
 - Ask for verdicts where they can be preempted: below every admitted task, or in a task whose run
   time covers them. A lock that guards the set needs a lock time that covers them too.
-- Leave 4 KB of stack for the library's own frames, and 1.6 KB for each verdict and 2.1 KB for each
-  plan that the caller holds. On x86-64, call it only where SSE registers may be used.
+- Leave [enough stack](#how-much-stack-to-leave). On x86-64, call the library only where SSE registers
+  may be used.
+
+### How much stack to leave
+| Call | Bytes |
+|-|-|
+| `plan` | 12,288 |
+| `check`, `admit`, `admit_with_moves`, `readmit` | 8,192 |
+| `suggest_period` | 6,144 |
+| `new`, `remove`, `tasks`, `ceiling` | 4,096 |
+
+Each figure covers the whole of a function that makes one call and keeps the answer in a local
+variable, whether or not it's optimized. For a function that makes several calls, add their figures
+up, since the compiler may set room aside for each. Then add its other variables, any answer that it
+passes on by value, its own callers, and any interrupt that runs on the same stack. In a program
+that's linked dynamically, link with `-z now`, or the loader may use that stack too.
+
+The figures are tested with gcc on x86-64. For another compiler or processor, run `test/hosts.sh`
+there, which prints what each call takes.
 
 ### When to switch priorities
 If an admission moves only the newcomer, it's an ordinary one. If it moves an admitted task:
@@ -217,7 +234,10 @@ and the library can't check that the kernel waits as it's told.
   short with the default rounds.
 - That a long list of pins or moves is refused quickly, and that an empty list of moves is an
   ordinary admission.
-- The C interface, the example above, the stack that Stet reports, that no vectors wider than SSE's
-  are used, and that nothing but `memmove` is needed to link.
+- The figures for the stack. hosts/c/stack.c measures every call on 1,000 random sets, from callers
+  that are built seven ways. Each figure also covers the deepest frames that Stet reports for its call,
+  with three copies of the answer.
+- The C interface, the example above, that no vectors wider than SSE's are used, and that nothing but
+  `memmove` is needed to link.
 
 The times above are measured by hosts/c/limits.c, and no test holds the library to them.

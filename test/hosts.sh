@@ -26,11 +26,13 @@ dist/changes
 build limits hosts/c/kernel.c
 dist/limits
 
-# Gathers the stack that the header reports for each export's own frames.
+# Gathers what the header reports for each export's own frames, and what README.md's table allows it.
 {
   echo "#define EXPORTS $(grep -c '^export fn' headroom.stet)"
   sed -n 's|^// TaskSet\.\([a-z_]*\) .* take about \([0-9]*\) bytes.*|#define own_stack_of_\1 \2|p' \
     dist/c/headroom.h
+  sed -n '/^### How much stack/,/^$/p' README.md | grep '`' | tr -d '`,|' |
+    awk '{ for (n = 1; n < NF; n++) print "#define stack_allowed_for_" $n, $NF }'
 } > dist/c/stack_sizes.h
 
 # A kernel has no loader to look a name up, on the caller's stack, in the middle of a call.

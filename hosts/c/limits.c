@@ -4,11 +4,6 @@
 #include "check.h"
 #include "kernel.h"
 
-// README.md tells a kernel how much stack to leave.
-_Static_assert(headroom_stet_own_stack <= 4096, "the library's frames have grown");
-_Static_assert(sizeof(headroom_Verdict) <= 1640, "a verdict has grown");
-_Static_assert(sizeof(headroom_Plan) <= 2100, "a plan has grown");
-
 static headroom_TaskSet set, before;
 
 static void print_time(const char *what, clock_t start) {

@@ -6,9 +6,6 @@
 #include "kernel.h"
 #include "stack_sizes.h"  // test/hosts.sh writes this.
 
-// What README.md asks for, in bytes.
-enum { LEAST_STACK = 4096, VERDICT_STACK = 5740, PLAN_STACK = 6200 };
-
 // The arguments of the next call.
 static headroom_TaskSet set;
 static headroom_Task task, changed;
@@ -53,20 +50,20 @@ typedef struct {
 
 // The answer can be in the wrapper's variable, a temporary and the caller's variable, all at once.
 #define BOUND(Answer, name) (own_stack_of_##name + 3 * sizeof(Answer) + 512)
-#define CALL(Answer, name, allowed) \
-  {#name, {declare_##name, assign_##name}, allowed, BOUND(Answer, name), 0}
+#define CALL(Answer, name) \
+  {#name, {declare_##name, assign_##name}, stack_allowed_for_##name, BOUND(Answer, name), 0}
 
 static Call calls[] = {
-  CALL(headroom_Plan, plan, PLAN_STACK),
-  CALL(headroom_TaskOrNone, suggest_period, LEAST_STACK),
-  CALL(headroom_Verdict, check, VERDICT_STACK),
-  CALL(headroom_Verdict, admit, VERDICT_STACK),
-  CALL(headroom_Verdict, admit_with_moves, VERDICT_STACK),
-  CALL(headroom_Verdict, readmit, VERDICT_STACK),
-  CALL(bool, remove, LEAST_STACK),
-  CALL(headroom_TaskSlice, tasks, LEAST_STACK),
-  CALL(headroom_I32OrNone, ceiling, LEAST_STACK),
-  CALL(char, new, LEAST_STACK),
+  CALL(headroom_Plan, plan),
+  CALL(headroom_TaskOrNone, suggest_period),
+  CALL(headroom_Verdict, check),
+  CALL(headroom_Verdict, admit),
+  CALL(headroom_Verdict, admit_with_moves),
+  CALL(headroom_Verdict, readmit),
+  CALL(bool, remove),
+  CALL(headroom_TaskSlice, tasks),
+  CALL(headroom_I32OrNone, ceiling),
+  CALL(char, new),
 };
 
 enum { CALLS = sizeof calls / sizeof *calls };
@@ -176,4 +173,5 @@ int main(void) {
     overflows += call->bound > call->allowed;
   }
   CHECK(overflows == 0);
+  return 0;
 }
