@@ -6,7 +6,7 @@
 #include "check.h"
 #include "kernel.h"
 
-enum { RUNS = 6000, TICKS = 300, LOCKS = 3, PRIORITIES = 6 };
+enum { RUNS = 6000, TICKS = 300, LOCKS = 3, PRIORITIES = 6, MAX_REQUESTS = 4 };
 
 typedef enum {
   NO_MISTAKE,
@@ -47,6 +47,9 @@ static const char *const mistake_names[MISTAKES] = {
   "Readmitting after the old jobs without idling",
 };
 
+// An admission becomes a MOVE when it's found to move an admitted task.
+typedef enum { ADMISSION, MOVE, CHANGE, REMOVAL } Kind;
+
 typedef struct {
   int admissions, busy_admissions, put_off_starts, removals, exact_responses;
   int switches, put_off_switches, removals_before_a_switch, early_figures_broken;
@@ -54,16 +57,20 @@ typedef struct {
   int broken_promises, late_ticks, clashes;
 } Tally;
 
-// New times that the kernel has yet to ask for.
-typedef struct {
-  uint32_t id;
-  Times old_times, new_times;
-  int64_t wanted_at;
-  bool has_old_work;  // Whether work from the old times has still to drain.
-} Change;
+// Each step is named for what a request is waiting for.
+typedef enum { TURN, OLD_JOBS, IDLE_MOMENT, CALL, SWITCH, NEW_TIMES, DONE } Step;
 
-// The part of a kernel that talks to the library. One task may be joining while another is leaving,
-// and while one is changing its times.
+typedef struct {
+  Kind kind;
+  Step step;
+  headroom_Task task;  // A removal only needs the id, and a change the id and the two times.
+  int64_t earliest_start;
+  size_t move_count;
+  headroom_Move moves[headroom_max_tasks];
+  int64_t began_at, called_at;
+} Request;
+
+// The part of a kernel that talks to the library.
 typedef struct {
   Mistake mistake;
   Kernel kernel;
@@ -71,13 +78,9 @@ typedef struct {
   headroom_Margins promised;
   headroom_Margins promised_at_switch;
   uint32_t next_id;
-  bool is_joining, owes_a_switch, is_leaving, owes_idle_time, was_busy;
-  headroom_Task joiner;
-  int64_t admitted_at;
-  size_t leaver;
-  int64_t last_period_by;  // The leaver starts no period after this.
-  bool is_changing;
-  Change change;
+  size_t request_count;
+  Request requests[MAX_REQUESTS];  // Those that aren't done, oldest first.
+  bool was_busy, owes_idle_time;
 } Controller;
 
 static headroom_Task random_task(uint32_t id) {
@@ -108,43 +111,236 @@ static void check_ceilings(Controller *c) {
   CHECK(memcmp(taken, c->kernel.ceilings, sizeof taken) == 0);
 }
 
-// Has the task that was just admitted wait to start.
-static void await_start(Controller *c, headroom_Task task, Tally *tally) {
-  c->is_joining = true;
-  c->joiner = task;
-  c->admitted_at = c->kernel.now;
-  tally->admissions++;
-  tally->busy_admissions += c->was_busy;
+// Returns the number of tasks if the id is nobody's.
+static size_t place_of(headroom_TaskSlice tasks, uint32_t id) {
+  size_t at = 0;
+  while (at < tasks.size && tasks.data[at].id != id) at++;
+  return at;
 }
 
-static void admit(Controller *c, headroom_Task task, Tally *tally) {
-  headroom_Verdict verdict = headroom_TaskSet_admit(&c->set, &task);
-  CHECK(verdict.kind == headroom_Verdict_fits);
-  c->promised = verdict.fits;
-  await_start(c, task, tally);
+static size_t place_in_kernel(const Controller *c, uint32_t id) {
+  return place_of((headroom_TaskSlice){c->kernel.tasks, c->kernel.count}, id);
 }
 
-// The moves name every task, in order of admission.
-static void admit_with_moves(Controller *c, headroom_Task task, headroom_MoveSlice moves,
-                             Tally *tally) {
+static const headroom_Task *admitted_task(const Controller *c, uint32_t id) {
   headroom_TaskSlice tasks = headroom_TaskSet_tasks(&c->set);
-  bool moves_others = false;
-  for (size_t at = 0; at < tasks.size; at++) {
-    moves_others |= moves.data[at].priority != tasks.data[at].priority;
+  size_t at = place_of(tasks, id);
+  return at < tasks.size ? &tasks.data[at] : NULL;
+}
+
+static bool owes_a_switch(const Controller *c, Kind kind) {
+  for (size_t at = 0; at < c->request_count; at++) {
+    if (c->requests[at].kind == kind && c->requests[at].step == SWITCH) return true;
+  }
+  return false;
+}
+
+static bool is_a_newcomer_waiting(const Controller *c) {
+  return owes_a_switch(c, ADMISSION) || owes_a_switch(c, MOVE);
+}
+
+// Requests overlap, unless they're about the same task.
+static bool has_its_turn(const Controller *c, const Request *request) {
+  for (const Request *earlier = c->requests; earlier < request; earlier++) {
+    if (earlier->task.id == request->task.id) return false;
+  }
+  return true;
+}
+
+// Stops a task that's leaving, or eases one if the times that it wants call for that.
+static Step wind_down(Controller *c, Request *request) {
+  request->began_at = c->kernel.now;
+  if (request->kind == ADMISSION || request->kind == MOVE) return CALL;
+
+  const headroom_Task *wanted = &request->task, *task = admitted_task(c, wanted->id);
+  if (!task) return DONE;
+
+  size_t at = place_in_kernel(c, task->id);
+  if (request->kind == REMOVAL) {
+    kernel_retime(&c->kernel, at, (Times){task->period, 0});
+    return c->mistake == REMOVES_BEFORE_THE_LAST_JOB ? CALL : OLD_JOBS;
   }
 
-  headroom_Verdict verdict = headroom_TaskSet_admit_with_moves(&c->set, &task, moves);
-  if (verdict.kind != headroom_Verdict_fits) return;
+  bool is_slower = wanted->period > task->period, is_shorter = wanted->run_time < task->run_time;
+  bool asks_for_more = wanted->period < task->period || wanted->run_time > task->run_time;
+  if (!is_slower && !is_shorter) return CALL;
+  if (c->mistake == (asks_for_more ? TRADES_TIMES_AT_ONCE : LIGHTENS_AT_ONCE)) return CALL;
 
-  c->owes_a_switch = moves_others;
-  *(moves_others ? &c->promised_at_switch : &c->promised) = verdict.fits;
-  task.priority = moves.data[tasks.size].priority;
-  await_start(c, task, tally);
-  if (moves_others && c->mistake == TAKES_CEILINGS_BEFORE_THE_SWITCH) take_ceilings(c);
+  Times eased = {is_slower ? wanted->period : task->period,
+                 is_shorter ? wanted->run_time : task->run_time};
+  if (c->mistake != WAITS_WITHOUT_EASING) kernel_retime(&c->kernel, at, eased);
+  return OLD_JOBS;
 }
 
+static bool are_old_jobs_done(const Controller *c, const Request *request) {
+  if (c->mistake == OVERLOOKS_A_HELD_BACK_JOB && request->kind == CHANGE) return true;
+
+  return c->kernel.jobs[place_in_kernel(c, request->task.id)].period_start >= request->began_at;
+}
+
+static void start_the_newcomer(Controller *c, const Request *request) {
+  Mistake backdates =
+    request->kind == MOVE ? STARTS_THE_PERIOD_BEFORE_THE_SWITCH : STARTS_THE_PERIOD_AT_ADMISSION;
+  int64_t start = c->mistake == backdates ? request->called_at : c->kernel.now;
+  kernel_start(&c->kernel, admitted_task(c, request->task.id), start);
+}
+
+static Step call_admit(Controller *c, Request *request, Tally *tally) {
+  for (size_t at = 0; at < request->move_count; at++) {
+    const headroom_Task *moved = admitted_task(c, request->moves[at].task);
+    if (moved && moved->priority != request->moves[at].priority) request->kind = MOVE;
+  }
+
+  const headroom_Task *task = &request->task;
+  headroom_MoveSlice moves = {request->moves, request->move_count};
+  headroom_Verdict verdict = moves.size ? headroom_TaskSet_admit_with_moves(&c->set, task, moves)
+                                        : headroom_TaskSet_admit(&c->set, task);
+  if (verdict.kind != headroom_Verdict_fits) return DONE;
+
+  *(request->kind == MOVE ? &c->promised_at_switch : &c->promised) = verdict.fits;
+  tally->admissions++;
+  tally->busy_admissions += c->was_busy;
+  if (request->kind == MOVE && c->mistake == TAKES_CEILINGS_BEFORE_THE_SWITCH) take_ceilings(c);
+  return SWITCH;
+}
+
+static Step call_readmit(Controller *c, const Request *request, Tally *tally) {
+  const headroom_Task *wanted = &request->task;
+  headroom_Verdict verdict =
+    headroom_TaskSet_readmit(&c->set, wanted->id, wanted->period, wanted->run_time);
+  bool fits = verdict.kind == headroom_Verdict_fits;
+  if (fits) c->promised = verdict.fits;
+  tally->readmissions += fits;
+  tally->busy_readmissions += fits && !kernel_is_idle(&c->kernel);
+  tally->refused_readmissions += !fits;
+  return NEW_TIMES;
+}
+
+static Step call_remove(Controller *c, const Request *request, Tally *tally) {
+  CHECK(headroom_TaskSet_remove(&c->set, request->task.id));
+  tally->removals++;
+  tally->removals_before_a_switch += owes_a_switch(c, MOVE);
+  c->owes_idle_time = true;
+  if (c->mistake != KEEPS_OLD_CEILINGS && !is_a_newcomer_waiting(c)) take_ceilings(c);
+  return DONE;
+}
+
+static bool may_call(const Controller *c, const Request *request) {
+  if (request->kind == REMOVAL) return true;
+  if (owes_a_switch(c, MOVE)) return false;
+
+  return !c->owes_idle_time || c->mistake == ADMITS_BEFORE_IDLING;
+}
+
+static Step call(Controller *c, Request *request, Tally *tally) {
+  request->called_at = c->kernel.now;
+  switch (request->kind) {
+  case CHANGE: return call_readmit(c, request, tally);
+  case REMOVAL: return call_remove(c, request, tally);
+  default: return call_admit(c, request, tally);
+  }
+}
+
+static bool may_switch(const Controller *c, const Request *request) {
+  if (c->kernel.now < request->earliest_start) return false;
+  if (request->kind == MOVE && c->mistake != SWITCHES_WHILE_BUSY) return kernel_is_idle(&c->kernel);
+  if (request->kind == ADMISSION) {
+    if (owes_a_switch(c, MOVE)) return false;
+    if (c->mistake == RAISES_A_CEILING_DURING_A_HOLD) return true;
+  }
+  return !kernel_has_a_lock_held(&c->kernel);
+}
+
+// Sets every priority and ceiling at once, and starts any newcomer.
+static Step make_the_switch(Controller *c, const Request *request, Tally *tally) {
+  for (size_t at = 0; at < c->kernel.count; at++) {
+    const headroom_Task *admitted = admitted_task(c, c->kernel.tasks[at].id);
+    if (admitted) c->kernel.tasks[at].priority = admitted->priority;
+  }
+
+  bool is_a_move = request->kind == MOVE, was_put_off = c->kernel.now > request->called_at;
+  kernel_raise_ceilings(&c->kernel, admitted_task(c, request->task.id));
+  start_the_newcomer(c, request);
+  if (c->mistake != (is_a_move ? SWITCHES_WITHOUT_CEILINGS : KEEPS_OLD_CEILINGS)) take_ceilings(c);
+  if (is_a_move) c->promised = c->promised_at_switch;
+  tally->switches += is_a_move;
+  tally->put_off_switches += is_a_move && was_put_off;
+  tally->put_off_starts += request->kind == ADMISSION && was_put_off;
+  return DONE;
+}
+
+// After a refusal, these are the task's old times.
+static Step use_the_admitted_times(Controller *c, const Request *request) {
+  const headroom_Task *task = admitted_task(c, request->task.id);
+  kernel_retime(&c->kernel, place_in_kernel(c, task->id), (Times){task->period, task->run_time});
+  return DONE;
+}
+
+// Takes a request's next step if that's allowed, and returns what it's then waiting for.
+static Step advance(Controller *c, Request *request, Tally *tally) {
+  switch (request->step) {
+  case TURN: return has_its_turn(c, request) ? wind_down(c, request) : TURN;
+  case OLD_JOBS:
+    if (!are_old_jobs_done(c, request)) return OLD_JOBS;
+    return request->kind == CHANGE && c->mistake != READMITS_BEFORE_IDLING ? IDLE_MOMENT : CALL;
+  case IDLE_MOMENT: return kernel_is_idle(&c->kernel) ? CALL : IDLE_MOMENT;
+  case CALL: return may_call(c, request) ? call(c, request, tally) : CALL;
+  case SWITCH: return may_switch(c, request) ? make_the_switch(c, request, tally) : SWITCH;
+  case NEW_TIMES: return use_the_admitted_times(c, request);
+  default: return DONE;
+  }
+}
+
+static void pursue_requests(Controller *c, Tally *tally) {
+  for (size_t at = 0; at < c->request_count;) {
+    Request *request = &c->requests[at];
+    Step before = request->step;
+    // A random kernel may take a few ticks more before it asks for new times.
+    bool dawdles = c->kernel.is_random && request->kind == CHANGE && before == CALL && random_below(3);
+    if (!dawdles) request->step = advance(c, request, tally);
+    if (request->step == before) at++;
+    if (request->step != DONE) continue;
+
+    c->request_count--;
+    memmove(request, request + 1, (c->request_count - at) * sizeof *request);
+  }
+}
+
+// The kernel forgets a task once it's out of the set, and has no job left.
+static void drop_removed_tasks(Controller *c) {
+  for (size_t at = c->kernel.count; at-- > 0;) {
+    bool has_stopped = c->kernel.tasks[at].run_time == 0;
+    if (has_stopped && !admitted_task(c, c->kernel.tasks[at].id)) kernel_stop(&c->kernel, at);
+  }
+}
+
+static Request *ask(Controller *c, Kind kind, headroom_Task task) {
+  CHECK(c->request_count < MAX_REQUESTS);
+  Request *request = &c->requests[c->request_count++];
+  *request = (Request){.kind = kind, .task = task};
+  return request;
+}
+
+static void ask_to_admit(Controller *c, headroom_Task task, int64_t earliest_start) {
+  ask(c, ADMISSION, task)->earliest_start = earliest_start;
+}
+
+static void ask_to_move(Controller *c, headroom_Task task, int64_t earliest_start,
+                        headroom_MoveSlice moves) {
+  Request *request = ask(c, ADMISSION, task);
+  request->earliest_start = earliest_start;
+  request->move_count = moves.size;
+  memcpy(request->moves, moves.data, moves.size * sizeof *moves.data);
+}
+
+static void ask_to_change(Controller *c, uint32_t id, Times wanted) {
+  ask(c, CHANGE, (headroom_Task){.id = id, .period = wanted.period, .run_time = wanted.run_time});
+}
+
+static void ask_to_remove(Controller *c, uint32_t id) { ask(c, REMOVAL, (headroom_Task){.id = id}); }
+
 // Follows a plan, or now and then changes one priority in it, as an engineer might.
-static void make_room(Controller *c, headroom_Task task, Tally *tally) {
+static void make_room(Controller *c, headroom_Task task) {
   headroom_U32Slice pinned = {&task.id, random_below(2)};
   headroom_Plan plan = headroom_TaskSet_plan(&c->set, &task, 0, PRIORITIES - 1, pinned);
   if (plan.kind != headroom_Plan_found) return;
@@ -153,149 +349,55 @@ static void make_room(Controller *c, headroom_Task task, Tally *tally) {
   size_t count = plan.found.margins.count;
   if (random_below(2)) task.deadline -= plan.found.margins.items.data[count - 1].spare_time;
   if (random_below(4) == 0) moves[random_below(count)].priority = random_below(PRIORITIES);
-  admit_with_moves(c, task, (headroom_MoveSlice){moves, count}, tally);
+  ask_to_move(c, task, 0, (headroom_MoveSlice){moves, count});
 }
 
-static void propose_a_task(Controller *c, Tally *tally) {
-  if (c->is_joining || (c->owes_idle_time && c->mistake != ADMITS_BEFORE_IDLING)) return;
-
+static void propose_a_task(Controller *c) {
   headroom_Task task = random_task(c->next_id++);
   headroom_Verdict verdict = headroom_TaskSet_check(&c->set, &task);
   if (verdict.kind != headroom_Verdict_fits) {
     // Plans are slow, so the mistakes that have nothing to do with them go without.
     bool is_about_plans = SWITCHES_WHILE_BUSY <= c->mistake && c->mistake < TRADES_TIMES_AT_ONCE;
-    if (c->mistake == NO_MISTAKE || is_about_plans) make_room(c, task, tally);
+    if (c->mistake == NO_MISTAKE || is_about_plans) make_room(c, task);
     return;
   }
 
   // Half of the newcomers get no spare time, so that any slip makes them late.
   if (random_below(2)) task.deadline -= verdict.fits.items.data[verdict.fits.count - 1].spare_time;
-  admit(c, task, tally);
+  ask_to_admit(c, task, 0);
 }
 
-static void start_the_joiner(Controller *c, Tally *tally) {
-  if (kernel_has_a_lock_held(&c->kernel) && c->mistake != RAISES_A_CEILING_DURING_A_HOLD) return;
-
-  int64_t start = c->mistake == STARTS_THE_PERIOD_AT_ADMISSION ? c->admitted_at : c->kernel.now;
-  kernel_start(&c->kernel, &c->joiner, start);
-  if (c->mistake != KEEPS_OLD_CEILINGS) take_ceilings(c);
-  c->is_joining = false;
-  tally->put_off_starts += c->kernel.now > c->admitted_at;
-}
-
-// Changes every priority and ceiling at once, and starts the joiner.
-static void switch_priorities(Controller *c, Tally *tally) {
-  if (c->mistake == SWITCHES_WHILE_BUSY ? kernel_has_a_lock_held(&c->kernel)
-                                        : !kernel_is_idle(&c->kernel)) {
-    return;
-  }
-
+// This may be a newcomer that has yet to start, or a task that's already leaving or changing.
+static const headroom_Task *any_admitted_task(const Controller *c) {
   headroom_TaskSlice tasks = headroom_TaskSet_tasks(&c->set);
-  for (size_t at = 0; at < c->kernel.count; at++) {
-    headroom_Task *running = &c->kernel.tasks[at];
-    for (size_t listed = 0; listed < tasks.size; listed++) {
-      if (tasks.data[listed].id == running->id) running->priority = tasks.data[listed].priority;
-    }
-  }
-
-  bool is_early = c->mistake == STARTS_THE_PERIOD_BEFORE_THE_SWITCH;
-  kernel_start(&c->kernel, &c->joiner, is_early ? c->admitted_at : c->kernel.now);
-  if (c->mistake != SWITCHES_WITHOUT_CEILINGS) take_ceilings(c);
-  c->promised = c->promised_at_switch;
-  c->is_joining = c->owes_a_switch = false;
-  tally->switches++;
-  tally->put_off_switches += c->kernel.now > c->admitted_at;
-}
-
-static void tell_the_library_to_remove(Controller *c, Tally *tally) {
-  CHECK(headroom_TaskSet_remove(&c->set, c->kernel.tasks[c->leaver].id));
-  if (c->change.id == c->kernel.tasks[c->leaver].id) c->is_changing = false;
-  c->owes_idle_time = true;
-  tally->removals++;
-  tally->removals_before_a_switch += c->owes_a_switch;
-}
-
-static void choose_a_leaver(Controller *c, Tally *tally) {
-  if (c->is_leaving || c->kernel.count < 2) return;
-
-  c->is_leaving = true;
-  c->leaver = random_below(c->kernel.count);
-  c->last_period_by = c->kernel.jobs[c->leaver].period_start;
-  if (c->mistake == REMOVES_BEFORE_THE_LAST_JOB) tell_the_library_to_remove(c, tally);
-}
-
-static void stop_the_leaver(Controller *c, Tally *tally) {
-  if (c->kernel.jobs[c->leaver].period_start <= c->last_period_by) return;
-
-  if (c->mistake != REMOVES_BEFORE_THE_LAST_JOB) tell_the_library_to_remove(c, tally);
-  kernel_stop(&c->kernel, c->leaver);
-  if (c->mistake != KEEPS_OLD_CEILINGS && !c->is_joining) take_ceilings(c);
-  c->is_leaving = false;
-}
-
-static size_t place_of(headroom_TaskSlice tasks, uint32_t id) {
-  size_t at = 0;
-  while (at < tasks.size && tasks.data[at].id != id) at++;
-  CHECK(at < tasks.size);
-  return at;
-}
-
-// Eases a task, if the times that it wants call for that.
-static void begin_a_change(Controller *c, size_t at, Times wanted) {
-  headroom_TaskSlice tasks = headroom_TaskSet_tasks(&c->set);
-  const headroom_Task *task = &tasks.data[place_of(tasks, c->kernel.tasks[at].id)];
-  bool is_slower = wanted.period > task->period, is_shorter = wanted.run_time < task->run_time;
-  bool asks_for_more = wanted.period < task->period || wanted.run_time > task->run_time;
-  bool skips_the_wait = c->mistake == (asks_for_more ? TRADES_TIMES_AT_ONCE : LIGHTENS_AT_ONCE);
-
-  c->is_changing = true;
-  c->change = (Change){.id = task->id, .old_times = {task->period, task->run_time},
-                       .new_times = wanted, .wanted_at = c->kernel.now,
-                       .has_old_work = (is_slower || is_shorter) && !skips_the_wait};
-  if (!c->change.has_old_work || c->mistake == WAITS_WITHOUT_EASING) return;
-
-  kernel_retime(&c->kernel, at, (Times){is_slower ? wanted.period : task->period,
-                                        is_shorter ? wanted.run_time : task->run_time});
+  return &tasks.data[random_below(tasks.size)];
 }
 
 // Each time may stay as it is, and some run times are flawed.
 static void choose_a_change(Controller *c) {
-  if (c->is_changing || c->kernel.count == 0) return;
-
-  size_t at = random_below(c->kernel.count);
-  Times wanted = {c->kernel.tasks[at].period, c->kernel.tasks[at].run_time};
+  const headroom_Task *task = any_admitted_task(c);
+  Times wanted = {task->period, task->run_time};
   if (random_below(4)) wanted.period = 6 + random_below(50);
   if (random_below(4)) wanted.run_time = 1 + random_below(wanted.period / 2);
-  begin_a_change(c, at, wanted);
+  ask_to_change(c, task->id, wanted);
 }
 
-static size_t place_of_the_changer(const Controller *c) {
-  return place_of((headroom_TaskSlice){c->kernel.tasks, c->kernel.count}, c->change.id);
+static bool has_asked(const Controller *c, Kind kind) {
+  for (size_t at = 0; at < c->request_count; at++) {
+    if (c->requests[at].kind == kind) return true;
+  }
+  return false;
 }
 
-static bool has_drained(const Controller *c) {
-  const Job *oldest = &c->kernel.jobs[place_of_the_changer(c)];
-  bool are_old_jobs_done = oldest->period_start >= c->change.wanted_at;
-  return (are_old_jobs_done || c->mistake == OVERLOOKS_A_HELD_BACK_JOB) &&
-         (kernel_is_idle(&c->kernel) || c->mistake == READMITS_BEFORE_IDLING);
-}
-
-// Asks for the new times once that's allowed. A random kernel may take a few ticks more.
-static void pursue_the_change(Controller *c, Tally *tally) {
-  Change *change = &c->change;
-  if (has_drained(c)) change->has_old_work = false;
-  if (change->has_old_work || c->owes_a_switch || c->owes_idle_time) return;
-  if (c->kernel.is_random && random_below(3)) return;
-
-  headroom_Verdict verdict = headroom_TaskSet_readmit(&c->set, change->id, change->new_times.period,
-                                                      change->new_times.run_time);
-  bool fits = verdict.kind == headroom_Verdict_fits;
-  kernel_retime(&c->kernel, place_of_the_changer(c), fits ? change->new_times : change->old_times);
-  if (fits) c->promised = verdict.fits;
-  c->is_changing = false;
-  tally->readmissions += fits;
-  tally->busy_readmissions += fits && !kernel_is_idle(&c->kernel);
-  tally->refused_readmissions += !fits;
+// One task may be joining while another is leaving, and while one is changing its times.
+static void ask_at_random(Controller *c, bool changes_times) {
+  size_t admitted = headroom_TaskSet_tasks(&c->set).size;
+  bool may_admit = !has_asked(c, ADMISSION) && may_call(c, &(Request){.kind = ADMISSION});
+  if (random_below(40) == 0 && admitted >= 2 && !has_asked(c, REMOVAL)) {
+    ask_to_remove(c, any_admitted_task(c)->id);
+  }
+  if (random_below(4) == 0 && may_admit) propose_a_task(c);
+  if (changes_times && random_below(8) == 0 && admitted && !has_asked(c, CHANGE)) choose_a_change(c);
 }
 
 static const headroom_Margin *margin_of(const headroom_Margins *margins, uint32_t id) {
@@ -320,7 +422,7 @@ static void check_promises(Controller *c, Tally *tally) {
     tally->exact_responses += age == promise->response_time;
     tally->broken_promises += age > promise->response_time;
     tally->late_ticks += age > task->deadline;
-    if (c->owes_a_switch && c->mistake == NO_MISTAKE) {
+    if (owes_a_switch(c, MOVE) && c->mistake == NO_MISTAKE) {
       const headroom_Margin *early = margin_of(&c->promised_at_switch, task->id);
       tally->early_figures_broken += age > early->response_time;
     }
@@ -329,20 +431,24 @@ static void check_promises(Controller *c, Tally *tally) {
 
 static void boot(Controller *c, Mistake mistake, bool is_random) {
   *c = (Controller){.mistake = mistake, .kernel.is_random = is_random};
+  c->kernel.locks_as_jobs_begin = !is_random;
   c->kernel.can_holder_lose_ties = mistake == LETS_A_HOLDER_LOSE_A_TIE;
   kernel_reset_ceilings(&c->kernel);
   headroom_TaskSet_new(headroom_default_max_rounds, &c->set);
 }
 
 static void tick(Controller *c, Tally *tally) {
-  if (c->owes_a_switch) switch_priorities(c, tally);
-  else if (c->is_joining) start_the_joiner(c, tally);
-  if (c->mistake == NO_MISTAKE && !c->is_joining) check_ceilings(c);
+  pursue_requests(c, tally);
+  drop_removed_tasks(c);
+  if (c->mistake == NO_MISTAKE && !is_a_newcomer_waiting(c)) check_ceilings(c);
   c->was_busy = kernel_tick(&c->kernel);
   if (!c->was_busy) c->owes_idle_time = false;
   check_promises(c, tally);
   tally->clashes += c->kernel.has_clashed;
-  if (c->is_leaving) stop_the_leaver(c, tally);
+}
+
+static void run_until(Controller *c, int64_t end, Tally *tally) {
+  while (c->kernel.now < end) tick(c, tally);
 }
 
 static void run_randomly(Mistake mistake, bool changes_times, Tally *tally) {
@@ -350,12 +456,20 @@ static void run_randomly(Mistake mistake, bool changes_times, Tally *tally) {
   boot(&c, mistake, true);
   c.kernel.victim = random_below(3);
   while (c.kernel.now < TICKS) {
-    if (random_below(40) == 0) choose_a_leaver(&c, tally);
-    if (random_below(4) == 0) propose_a_task(&c, tally);
-    if (changes_times && random_below(8) == 0) choose_a_change(&c);
-    if (c.is_changing) pursue_the_change(&c, tally);
+    ask_at_random(&c, changes_times);
     tick(&c, tally);
   }
+}
+
+static headroom_Task periodic(uint32_t id, int32_t priority, uint64_t period, uint64_t deadline,
+                              uint64_t run_time) {
+  return (headroom_Task){.id = id, .priority = priority, .period = period, .deadline = deadline,
+                         .run_time = run_time};
+}
+
+static headroom_Task holding(headroom_Task task, int lock, uint64_t time) {
+  task.lock_times.data[lock] = time;
+  return task;
 }
 
 // Random runs are too gentle to find this. A task that holds one lock is preempted by one that
@@ -363,21 +477,11 @@ static void run_randomly(Mistake mistake, bool changes_times, Tally *tally) {
 static void join_during_two_holds(Mistake mistake, Tally *tally) {
   static Controller c;
   boot(&c, mistake, false);
-  for (int n = 0; n < 2; n++) {
-    headroom_Task holder = {.id = n, .priority = n, .period = 100, .deadline = 100, .run_time = 11};
-    holder.lock_times.data[n] = 10;
-    admit(&c, holder, tally);
-    kernel_start(&c.kernel, &holder, n);  // Both start ahead of any hold, a tick apart.
-    c.is_joining = false;
-  }
-  for (int n = 0; n < 2; n++) {
-    tick(&c, tally);
-    kernel_take_lock(&c.kernel, n, n, 10);
-  }
+  for (int n = 0; n < 2; n++) ask_to_admit(&c, holding(periodic(n, n, 100, 100, 11), n, 10), n);
+  run_until(&c, 2, tally);
 
-  admit(&c, (headroom_Task){.id = 2, .priority = 2, .period = 100, .deadline = 11, .run_time = 1,
-                            .lock_times.data = {1, 1}}, tally);
-  while (c.kernel.now < TICKS) tick(&c, tally);
+  ask_to_admit(&c, holding(holding(periodic(2, 2, 100, 11, 1), 0, 1), 1, 1), 0);
+  run_until(&c, TICKS, tally);
   CHECK(c.kernel.count == 3);
 }
 
@@ -385,24 +489,17 @@ static void join_during_two_holds(Mistake mistake, Tally *tally) {
 // newcomer has time to wait for only one of its jobs.
 static void switch_during_a_backlog(Mistake mistake, Tally *tally) {
   static Controller c;
-  static const headroom_Task tasks[] = {
-    {.id = 0, .priority = 2, .period = 100, .deadline = 100, .run_time = 30},
-    {.id = 1, .priority = 1, .period = 10, .deadline = 40, .run_time = 3},
-    {.id = 2, .priority = 2, .period = 100, .deadline = 4, .run_time = 1},
-  };
   boot(&c, mistake, false);
-  for (int n = 0; n < 2; n++) {
-    admit(&c, tasks[n], tally);
-    start_the_joiner(&c, tally);
-  }
-  while (c.kernel.now < 29) tick(&c, tally);
+  ask_to_admit(&c, periodic(0, 2, 100, 100, 30), 0);
+  ask_to_admit(&c, periodic(1, 1, 10, 40, 3), 0);
+  run_until(&c, 29, tally);
 
   static const headroom_Move moves[] = {
     {.task = 0, .priority = 1}, {.task = 1, .priority = 3}, {.task = 2, .priority = 2},
   };
   int late_before = tally->late_ticks;
-  admit_with_moves(&c, tasks[2], (headroom_MoveSlice){moves, 3}, tally);
-  while (c.kernel.now < TICKS) tick(&c, tally);
+  ask_to_move(&c, periodic(2, 2, 100, 4, 1), 0, (headroom_MoveSlice){moves, 3});
+  run_until(&c, TICKS, tally);
   CHECK(c.kernel.count == 3);
   CHECK(mistake != SWITCHES_WHILE_BUSY || tally->late_ticks > late_before);
 }
@@ -411,40 +508,45 @@ static void switch_during_a_backlog(Mistake mistake, Tally *tally) {
 // new ones, but has no room for nine jobs of the old and one of the new.
 static void trade_times_during_a_job(Mistake mistake, Tally *tally) {
   static Controller c;
-  static const headroom_Task tasks[] = {
-    {.id = 0, .priority = 2, .period = 10, .deadline = 100, .run_time = 5},
-    {.id = 1, .priority = 1, .period = 100, .deadline = 100, .run_time = 50},
-  };
   boot(&c, mistake, false);
-  for (int n = 0; n < 2; n++) {
-    admit(&c, tasks[n], tally);
-    start_the_joiner(&c, tally);
-  }
-  while (c.kernel.now < 90) tick(&c, tally);
+  ask_to_admit(&c, periodic(0, 2, 10, 100, 5), 0);
+  ask_to_admit(&c, periodic(1, 1, 100, 100, 50), 0);
+  run_until(&c, 90, tally);
 
   int late_before = tally->late_ticks;
-  begin_a_change(&c, 0, (Times){100, 50});
-  while (c.kernel.now < TICKS) {
-    if (c.is_changing) pursue_the_change(&c, tally);
-    tick(&c, tally);
-  }
+  ask_to_change(&c, 0, (Times){100, 50});
+  run_until(&c, TICKS, tally);
   CHECK(c.kernel.tasks[0].period == 100 && c.kernel.tasks[0].run_time == 50);
   bool is_too_soon = mistake == TRADES_TIMES_AT_ONCE || mistake == READMITS_BEFORE_IDLING;
   CHECK(!is_too_soon || tally->late_ticks > late_before);
 }
 
-static Tally tally_of(Mistake mistake, bool changes_times) {
+static void run_the_examples(Mistake mistake, bool changes_times, Tally *tally) {
+  join_during_two_holds(mistake, tally);
+  switch_during_a_backlog(mistake, tally);
+  if (!changes_times) return;
+
+  trade_times_during_a_job(mistake, tally);
+}
+
+static Tally follow_the_advice(bool changes_times) {
   Tally tally = {0};
-  join_during_two_holds(mistake, &tally);
-  switch_during_a_backlog(mistake, &tally);
-  if (changes_times) trade_times_during_a_job(mistake, &tally);
-  for (int run = 0; run < RUNS; run++) run_randomly(mistake, changes_times, &tally);
-  printf("%-50s %5d ticks past a deadline\n", mistake_names[mistake], tally.late_ticks);
+  run_the_examples(NO_MISTAKE, changes_times, &tally);
+  for (int run = 0; run < RUNS; run++) run_randomly(NO_MISTAKE, changes_times, &tally);
+  printf("%-50s %5d ticks past a deadline\n", mistake_names[NO_MISTAKE], tally.late_ticks);
   return tally;
 }
 
+static void check_that_it_hurts(Mistake mistake, bool changes_times) {
+  Tally tally = {0};
+  run_the_examples(mistake, changes_times, &tally);
+  for (int run = 0; run < RUNS; run++) run_randomly(mistake, changes_times, &tally);
+  printf("%-50s %5d ticks past a deadline\n", mistake_names[mistake], tally.late_ticks);
+  CHECK(tally.late_ticks > 0);
+}
+
 static void check_advice_at_fixed_times(void) {
-  Tally good = tally_of(NO_MISTAKE, false);
+  Tally good = follow_the_advice(false);
   printf("  in %d admissions, %d of them to a busy processor, and %d removals\n", good.admissions,
          good.busy_admissions, good.removals);
   printf("  with %d switches of priorities, %d of which had to wait\n", good.switches,
@@ -458,12 +560,12 @@ static void check_advice_at_fixed_times(void) {
   CHECK(good.early_figures_broken > 0);
 
   for (Mistake mistake = NO_MISTAKE + 1; mistake < TRADES_TIMES_AT_ONCE; mistake++) {
-    CHECK(tally_of(mistake, false).late_ticks > 0);
+    check_that_it_hurts(mistake, false);
   }
 }
 
 static void check_advice_on_changing_times(void) {
-  Tally good = tally_of(NO_MISTAKE, true);
+  Tally good = follow_the_advice(true);
   printf("  in %d changes of times, %d of them on a busy processor, and %d that were refused\n",
          good.readmissions, good.busy_readmissions, good.refused_readmissions);
   CHECK(good.broken_promises == 0 && good.late_ticks == 0 && good.clashes == 0);
@@ -471,7 +573,7 @@ static void check_advice_on_changing_times(void) {
   CHECK(good.exact_responses > RUNS && good.switches > RUNS && good.removals > RUNS);
 
   for (Mistake mistake = TRADES_TIMES_AT_ONCE; mistake < MISTAKES; mistake++) {
-    CHECK(tally_of(mistake, true).late_ticks > 0);
+    check_that_it_hurts(mistake, true);
   }
 }
 

@@ -27,11 +27,15 @@ static void begin_job(Kernel *kernel, size_t at, int64_t period_start) {
 
   Job *job = &kernel->jobs[at];
   job->period_start = period_start;
+  if (task->run_time == 0) {
+    job->ready_at = INT64_MAX;
+    return;
+  }
   job->ready_at = period_start + (kernel->is_random ? random_between(0, task->jitter) : 0);
   job->work_left = kernel->is_random ? random_between(1, task->run_time) : (int64_t)task->run_time;
 }
 
-static void raise_ceilings(Kernel *kernel, const headroom_Task *task) {
+void kernel_raise_ceilings(Kernel *kernel, const headroom_Task *task) {
   for (int lock = 0; lock < headroom_max_locks; lock++) {
     if (task->lock_times.data[lock] && task->priority > kernel->ceilings[lock]) {
       kernel->ceilings[lock] = task->priority;
@@ -41,7 +45,7 @@ static void raise_ceilings(Kernel *kernel, const headroom_Task *task) {
 
 void kernel_reset_ceilings(Kernel *kernel) {
   for (int lock = 0; lock < headroom_max_locks; lock++) kernel->ceilings[lock] = INT32_MIN;
-  for (size_t at = 0; at < kernel->count; at++) raise_ceilings(kernel, &kernel->tasks[at]);
+  for (size_t at = 0; at < kernel->count; at++) kernel_raise_ceilings(kernel, &kernel->tasks[at]);
 }
 
 void kernel_start(Kernel *kernel, const headroom_Task *task, int64_t period_start) {
@@ -50,7 +54,6 @@ void kernel_start(Kernel *kernel, const headroom_Task *task, int64_t period_star
   kernel->tasks[at] = *task;
   kernel->jobs[at] = (Job){0};
   kernel->responses[at] = 0;
-  raise_ceilings(kernel, task);
   begin_job(kernel, at, period_start);
 }
 
@@ -65,7 +68,11 @@ void kernel_stop(Kernel *kernel, size_t at) {
 void kernel_retime(Kernel *kernel, size_t at, Times times) {
   assert(kernel->retiming_count < MAX_RETIMINGS);
   kernel->retimings[kernel->retiming_count++] = (Retiming){kernel->tasks[at].id, kernel->now, times};
+
+  // The periods of a task that was stopped have gone by without jobs.
+  const headroom_Task *task = &kernel->tasks[at];
   int64_t period_start = kernel->jobs[at].period_start;
+  while (task->run_time == 0 && period_start < kernel->now) period_start += (int64_t)task->period;
   if (period_start >= kernel->now) begin_job(kernel, at, period_start);
 }
 
@@ -84,13 +91,13 @@ bool kernel_is_idle(const Kernel *kernel) {
 }
 
 static void boot(Kernel *kernel, headroom_TaskSlice tasks) {
-  kernel_reset_ceilings(kernel);
   for (size_t at = 0; at < tasks.size; at++) {
     // Nothing runs before tick 0, so a period that starts before it has used all of its jitter.
     const headroom_Task *task = &tasks.data[at];
     int64_t phase = kernel->is_random ? (int64_t)random_below(task->period) : 0;
     kernel_start(kernel, task, phase - (int64_t)task->jitter);
   }
+  kernel_reset_ceilings(kernel);
 }
 
 // A job that holds a lock runs at that lock's ceiling.
@@ -140,11 +147,22 @@ static void maybe_take_locks(Kernel *kernel, size_t at) {
   }
 }
 
+static void take_every_lock(Kernel *kernel, size_t at) {
+  const Job *job = &kernel->jobs[at];
+  for (int lock = 0; !job->awaited_hold && lock < headroom_max_locks; lock++) {
+    int64_t time = kernel->tasks[at].lock_times.data[lock];
+    if (!time || job->hold_left[lock]) continue;
+    kernel_take_lock(kernel, at, lock, time < job->work_left ? time : job->work_left);
+  }
+}
+
 // Has a job take the locks for its next tick of work, and returns false if it has to wait for one.
 static bool take_locks(Kernel *kernel, size_t at) {
   const Job *job = &kernel->jobs[at];
   if (job->awaited_hold) kernel_take_lock(kernel, at, job->awaited_lock, job->awaited_hold);
   if (kernel->is_random) maybe_take_locks(kernel, at);
+  bool is_beginning = job->work_left == (int64_t)kernel->tasks[at].run_time;
+  if (kernel->locks_as_jobs_begin && is_beginning) take_every_lock(kernel, at);
   return !job->awaited_hold;
 }
 

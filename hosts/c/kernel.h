@@ -28,6 +28,7 @@ enum { MAX_RETIMINGS = 256 };
 
 typedef struct {
   bool is_random;
+  bool locks_as_jobs_begin;  // This is for a kernel that isn't random.
   size_t victim;  // This task loses every tie.
   bool can_holder_lose_ties;  // Otherwise it runs ahead of the tasks at its lock's ceiling.
   int64_t now;
@@ -56,13 +57,17 @@ int64_t kernel_run_against(headroom_TaskSlice tasks, size_t victim, int64_t tick
 // Gives each lock the ceiling of the most urgent task that takes it. A new kernel needs this.
 void kernel_reset_ceilings(Kernel *kernel);
 
-// Adds a task, and raises the ceilings of its locks at once.
+// Raises the ceilings of a task's locks to its priority.
+void kernel_raise_ceilings(Kernel *kernel, const headroom_Task *task);
+
+// Adds a task, whose first period may be still to come. It raises no ceiling.
 void kernel_start(Kernel *kernel, const headroom_Task *task, int64_t period_start);
 
 // Drops a task that holds no lock, and moves the last one into its place. It lowers no ceiling.
 void kernel_stop(Kernel *kernel, size_t at);
 
-// Gives a task new times from its next period. The jobs of earlier periods keep theirs.
+// Gives a task new times from its next period. The jobs of earlier periods keep theirs. With a run
+// time of 0, it has no more jobs until it's given other times.
 void kernel_retime(Kernel *kernel, size_t at, Times times);
 
 // Has a task hold a lock for its next `time` ticks of work, once the lock is free. A random kernel
