@@ -68,6 +68,7 @@ typedef struct {
   size_t move_count;
   headroom_Move moves[headroom_max_tasks];
   int64_t began_at, called_at;
+  bool has_nothing_to_wait_for;  // It raises no ceiling, or only asks for heavier times.
 } Request;
 
 // The part of a kernel that talks to the library.
@@ -81,6 +82,7 @@ typedef struct {
   size_t request_count;
   Request requests[MAX_REQUESTS];  // Those that aren't done, oldest first.
   bool was_busy, owes_idle_time;
+  uint64_t longest_responses[4];  // Of the tasks with the first few ids.
 } Controller;
 
 static headroom_Task random_task(uint32_t id) {
@@ -163,6 +165,7 @@ static Step wind_down(Controller *c, Request *request) {
 
   bool is_slower = wanted->period > task->period, is_shorter = wanted->run_time < task->run_time;
   bool asks_for_more = wanted->period < task->period || wanted->run_time > task->run_time;
+  request->has_nothing_to_wait_for = !is_slower && !is_shorter;
   if (!is_slower && !is_shorter) return CALL;
   if (c->mistake == (asks_for_more ? TRADES_TIMES_AT_ONCE : LIGHTENS_AT_ONCE)) return CALL;
 
@@ -185,6 +188,15 @@ static void start_the_newcomer(Controller *c, const Request *request) {
   kernel_start(&c->kernel, admitted_task(c, request->task.id), start);
 }
 
+static bool would_raise_a_ceiling(const Controller *c, const headroom_Task *task) {
+  for (int lock = 0; lock < headroom_max_locks; lock++) {
+    if (!task->lock_times.data[lock]) continue;
+    headroom_I32OrNone ceiling = headroom_TaskSet_ceiling(&c->set, lock);
+    if (!ceiling.is_some || ceiling.value < task->priority) return true;
+  }
+  return false;
+}
+
 static Step call_admit(Controller *c, Request *request, Tally *tally) {
   for (size_t at = 0; at < request->move_count; at++) {
     const headroom_Task *moved = admitted_task(c, request->moves[at].task);
@@ -192,11 +204,13 @@ static Step call_admit(Controller *c, Request *request, Tally *tally) {
   }
 
   const headroom_Task *task = &request->task;
+  bool raises_a_ceiling = request->move_count > 0 || would_raise_a_ceiling(c, task);
   headroom_MoveSlice moves = {request->moves, request->move_count};
   headroom_Verdict verdict = moves.size ? headroom_TaskSet_admit_with_moves(&c->set, task, moves)
                                         : headroom_TaskSet_admit(&c->set, task);
   if (verdict.kind != headroom_Verdict_fits) return DONE;
 
+  request->has_nothing_to_wait_for = !raises_a_ceiling;
   *(request->kind == MOVE ? &c->promised_at_switch : &c->promised) = verdict.fits;
   tally->admissions++;
   tally->busy_admissions += c->was_busy;
@@ -228,6 +242,7 @@ static Step call_remove(Controller *c, const Request *request, Tally *tally) {
 static bool may_call(const Controller *c, const Request *request) {
   if (request->kind == REMOVAL) return true;
   if (owes_a_switch(c, MOVE)) return false;
+  if (request->has_nothing_to_wait_for) return true;
 
   return !c->owes_idle_time || c->mistake == ADMITS_BEFORE_IDLING;
 }
@@ -246,13 +261,27 @@ static bool may_switch(const Controller *c, const Request *request) {
   if (request->kind == MOVE && c->mistake != SWITCHES_WHILE_BUSY) return kernel_is_idle(&c->kernel);
   if (request->kind == ADMISSION) {
     if (owes_a_switch(c, MOVE)) return false;
+    if (request->has_nothing_to_wait_for) return true;
     if (c->mistake == RAISES_A_CEILING_DURING_A_HOLD) return true;
   }
   return !kernel_has_a_lock_held(&c->kernel);
 }
 
+// Lowers the ceilings that a removal left up. Any that are to rise are another newcomer's.
+static Step start_without_a_switch(Controller *c, const Request *request) {
+  start_the_newcomer(c, request);
+  for (int lock = 0; c->mistake != KEEPS_OLD_CEILINGS && lock < headroom_max_locks; lock++) {
+    headroom_I32OrNone ceiling = headroom_TaskSet_ceiling(&c->set, lock);
+    int32_t wanted = ceiling.is_some ? ceiling.value : INT32_MIN;
+    if (wanted < c->kernel.ceilings[lock]) c->kernel.ceilings[lock] = wanted;
+  }
+  return DONE;
+}
+
 // Sets every priority and ceiling at once, and starts any newcomer.
 static Step make_the_switch(Controller *c, const Request *request, Tally *tally) {
+  if (request->has_nothing_to_wait_for) return start_without_a_switch(c, request);
+
   for (size_t at = 0; at < c->kernel.count; at++) {
     const headroom_Task *admitted = admitted_task(c, c->kernel.tasks[at].id);
     if (admitted) c->kernel.tasks[at].priority = admitted->priority;
@@ -419,6 +448,7 @@ static void check_promises(Controller *c, Tally *tally) {
       continue;
     }
 
+    if (task->id < 4 && age > c->longest_responses[task->id]) c->longest_responses[task->id] = age;
     tally->exact_responses += age == promise->response_time;
     tally->broken_promises += age > promise->response_time;
     tally->late_ticks += age > task->deadline;
@@ -521,12 +551,72 @@ static void trade_times_during_a_job(Mistake mistake, Tally *tally) {
   CHECK(!is_too_soon || tally->late_ticks > late_before);
 }
 
+static void check_promised(const Controller *c, int count, const uint64_t responses[]) {
+  CHECK(c->promised.count == count);
+  for (int at = 0; at < count; at++) CHECK(c->promised.items.data[at].response_time == responses[at]);
+}
+
+// Task 1 only has room for more work once task 2 has gone, and taken the lock's high ceiling with it.
+static void remove_while_a_newcomer_waits(Mistake mistake, Tally *tally) {
+  static Controller c;
+  boot(&c, mistake, false);
+  ask_to_admit(&c, holding(periodic(0, 1, 100, 100, 40), 0, 40), 0);
+  ask_to_admit(&c, periodic(1, 2, 100, 50, 5), 1);
+  ask_to_admit(&c, holding(periodic(2, 3, 100, 100, 1), 0, 1), 0);
+  run_until(&c, 50, tally);
+
+  ask_to_admit(&c, periodic(3, 0, 1000, 1000, 1), 200);
+  ask_to_remove(&c, 2);
+  run_until(&c, 60, tally);
+
+  ask_to_change(&c, 1, (Times){100, 30});
+  c.longest_responses[1] = 0;
+  run_until(&c, 2000, tally);
+  check_promised(&c, 3, (uint64_t[]){70, 30, 71});
+  CHECK(mistake != NO_MISTAKE || c.longest_responses[1] == 30);
+  CHECK(mistake != KEEPS_OLD_CEILINGS || c.longest_responses[1] == 69);
+}
+
+// A preempted task holds the lock. The first newcomer raises its ceiling, so the second doesn't.
+static void admit_two_newcomers(Mistake mistake, Tally *tally) {
+  static Controller c;
+  boot(&c, mistake, false);
+  ask_to_admit(&c, holding(periodic(0, 1, 1000, 1000, 10), 0, 10), 0);
+  ask_to_admit(&c, periodic(1, 2, 1000, 1000, 100), 1);
+  run_until(&c, 2, tally);
+
+  ask_to_admit(&c, holding(periodic(2, 5, 1000, 1000, 1), 0, 1), 0);
+  ask_to_admit(&c, holding(periodic(3, 4, 1000, 12, 1), 0, 1), 0);
+  run_until(&c, 3000, tally);
+  check_promised(&c, 4, (uint64_t[]){112, 112, 11, 12});
+  CHECK(mistake != NO_MISTAKE || (0 < c.longest_responses[3] && c.longest_responses[3] <= 12));
+}
+
+// The last task has no room for both the job of the one that left and the other's new run time.
+static void ask_for_more_after_a_removal(Mistake mistake, Tally *tally) {
+  static Controller c;
+  boot(&c, mistake, false);
+  ask_to_admit(&c, periodic(0, 3, 100, 100, 40), 0);
+  ask_to_admit(&c, periodic(1, 2, 50, 50, 5), 0);
+  ask_to_admit(&c, periodic(2, 1, 100, 100, 50), 0);
+  run_until(&c, 40, tally);
+
+  ask_to_remove(&c, 0);
+  ask_to_change(&c, 1, (Times){50, 25});
+  run_until(&c, TICKS, tally);
+  check_promised(&c, 2, (uint64_t[]){25, 100});
+  CHECK(mistake != NO_MISTAKE || c.longest_responses[2] == 100);
+}
+
 static void run_the_examples(Mistake mistake, bool changes_times, Tally *tally) {
   join_during_two_holds(mistake, tally);
   switch_during_a_backlog(mistake, tally);
+  admit_two_newcomers(mistake, tally);
   if (!changes_times) return;
 
   trade_times_during_a_job(mistake, tally);
+  remove_while_a_newcomer_waits(mistake, tally);
+  ask_for_more_after_a_removal(mistake, tally);
 }
 
 static Tally follow_the_advice(bool changes_times) {
