@@ -6,7 +6,7 @@
 #include "check.h"
 #include "kernel.h"
 
-enum { RUNS = 6000, TICKS = 300, LOCKS = 3, PRIORITIES = 6, MAX_REQUESTS = 4 };
+enum { RUNS = 6000, TICKS = 600, LOCKS = 3, PRIORITIES = 6, MAX_REQUESTS = 4 };
 
 typedef enum {
   NO_MISTAKE,
@@ -48,13 +48,15 @@ static const char *const mistake_names[MISTAKES] = {
 };
 
 // An admission becomes a MOVE when it's found to move an admitted task.
-typedef enum { ADMISSION, MOVE, CHANGE, REMOVAL } Kind;
+typedef enum { ADMISSION, MOVE, CHANGE, REMOVAL, KINDS } Kind;
 
 typedef struct {
   int admissions, busy_admissions, put_off_starts, removals, exact_responses;
   int switches, put_off_switches, removals_before_a_switch, early_figures_broken;
   int readmissions, busy_readmissions, refused_readmissions;
   int broken_promises, late_ticks, clashes;
+  int calls_before_a_start;  // While a newcomer has yet to begin its first period.
+  int orders[KINDS][KINDS][KINDS];  // Of three requests in a row that were granted.
 } Tally;
 
 // Each step is named for what a request is waiting for.
@@ -74,6 +76,7 @@ typedef struct {
 // The part of a kernel that talks to the library.
 typedef struct {
   Mistake mistake;
+  uint64_t slowness;  // It takes a step that's allowed in one of this many ticks.
   Kernel kernel;
   headroom_TaskSet set;
   headroom_Margins promised;
@@ -82,6 +85,7 @@ typedef struct {
   size_t request_count;
   Request requests[MAX_REQUESTS];  // Those that aren't done, oldest first.
   bool was_busy, owes_idle_time;
+  Kind last_kinds[2];
   uint64_t longest_responses[4];  // Of the tasks with the first few ids.
 } Controller;
 
@@ -197,6 +201,12 @@ static bool would_raise_a_ceiling(const Controller *c, const headroom_Task *task
   return false;
 }
 
+static void count_the_order(Controller *c, Kind kind, Tally *tally) {
+  tally->orders[c->last_kinds[0]][c->last_kinds[1]][kind]++;
+  c->last_kinds[0] = c->last_kinds[1];
+  c->last_kinds[1] = kind;
+}
+
 static Step call_admit(Controller *c, Request *request, Tally *tally) {
   for (size_t at = 0; at < request->move_count; at++) {
     const headroom_Task *moved = admitted_task(c, request->moves[at].task);
@@ -212,6 +222,7 @@ static Step call_admit(Controller *c, Request *request, Tally *tally) {
 
   request->has_nothing_to_wait_for = !raises_a_ceiling;
   *(request->kind == MOVE ? &c->promised_at_switch : &c->promised) = verdict.fits;
+  count_the_order(c, request->kind, tally);
   tally->admissions++;
   tally->busy_admissions += c->was_busy;
   if (request->kind == MOVE && c->mistake == TAKES_CEILINGS_BEFORE_THE_SWITCH) take_ceilings(c);
@@ -224,6 +235,7 @@ static Step call_readmit(Controller *c, const Request *request, Tally *tally) {
     headroom_TaskSet_readmit(&c->set, wanted->id, wanted->period, wanted->run_time);
   bool fits = verdict.kind == headroom_Verdict_fits;
   if (fits) c->promised = verdict.fits;
+  if (fits) count_the_order(c, CHANGE, tally);
   tally->readmissions += fits;
   tally->busy_readmissions += fits && !kernel_is_idle(&c->kernel);
   tally->refused_readmissions += !fits;
@@ -232,6 +244,7 @@ static Step call_readmit(Controller *c, const Request *request, Tally *tally) {
 
 static Step call_remove(Controller *c, const Request *request, Tally *tally) {
   CHECK(headroom_TaskSet_remove(&c->set, request->task.id));
+  count_the_order(c, REMOVAL, tally);
   tally->removals++;
   tally->removals_before_a_switch += owes_a_switch(c, MOVE);
   c->owes_idle_time = true;
@@ -249,6 +262,7 @@ static bool may_call(const Controller *c, const Request *request) {
 
 static Step call(Controller *c, Request *request, Tally *tally) {
   request->called_at = c->kernel.now;
+  tally->calls_before_a_start += is_a_newcomer_waiting(c);
   switch (request->kind) {
   case CHANGE: return call_readmit(c, request, tally);
   case REMOVAL: return call_remove(c, request, tally);
@@ -324,9 +338,7 @@ static void pursue_requests(Controller *c, Tally *tally) {
   for (size_t at = 0; at < c->request_count;) {
     Request *request = &c->requests[at];
     Step before = request->step;
-    // A random kernel may take a few ticks more before it asks for new times.
-    bool dawdles = c->kernel.is_random && request->kind == CHANGE && before == CALL && random_below(3);
-    if (!dawdles) request->step = advance(c, request, tally);
+    if (random_below(c->slowness) == 0) request->step = advance(c, request, tally);
     if (request->step == before) at++;
     if (request->step != DONE) continue;
 
@@ -369,7 +381,7 @@ static void ask_to_change(Controller *c, uint32_t id, Times wanted) {
 static void ask_to_remove(Controller *c, uint32_t id) { ask(c, REMOVAL, (headroom_Task){.id = id}); }
 
 // Follows a plan, or now and then changes one priority in it, as an engineer might.
-static void make_room(Controller *c, headroom_Task task) {
+static void make_room(Controller *c, headroom_Task task, int64_t earliest_start) {
   headroom_U32Slice pinned = {&task.id, random_below(2)};
   headroom_Plan plan = headroom_TaskSet_plan(&c->set, &task, 0, PRIORITIES - 1, pinned);
   if (plan.kind != headroom_Plan_found) return;
@@ -378,22 +390,23 @@ static void make_room(Controller *c, headroom_Task task) {
   size_t count = plan.found.margins.count;
   if (random_below(2)) task.deadline -= plan.found.margins.items.data[count - 1].spare_time;
   if (random_below(4) == 0) moves[random_below(count)].priority = random_below(PRIORITIES);
-  ask_to_move(c, task, 0, (headroom_MoveSlice){moves, count});
+  ask_to_move(c, task, earliest_start, (headroom_MoveSlice){moves, count});
 }
 
 static void propose_a_task(Controller *c) {
   headroom_Task task = random_task(c->next_id++);
+  int64_t earliest_start = random_below(4) ? 0 : c->kernel.now + random_below(200);
   headroom_Verdict verdict = headroom_TaskSet_check(&c->set, &task);
   if (verdict.kind != headroom_Verdict_fits) {
     // Plans are slow, so the mistakes that have nothing to do with them go without.
     bool is_about_plans = SWITCHES_WHILE_BUSY <= c->mistake && c->mistake < TRADES_TIMES_AT_ONCE;
-    if (c->mistake == NO_MISTAKE || is_about_plans) make_room(c, task);
+    if (c->mistake == NO_MISTAKE || is_about_plans) make_room(c, task, earliest_start);
     return;
   }
 
   // Half of the newcomers get no spare time, so that any slip makes them late.
   if (random_below(2)) task.deadline -= verdict.fits.items.data[verdict.fits.count - 1].spare_time;
-  ask_to_admit(c, task, 0);
+  ask_to_admit(c, task, earliest_start);
 }
 
 // This may be a newcomer that has yet to start, or a task that's already leaving or changing.
@@ -411,22 +424,14 @@ static void choose_a_change(Controller *c) {
   ask_to_change(c, task->id, wanted);
 }
 
-static bool has_asked(const Controller *c, Kind kind) {
-  for (size_t at = 0; at < c->request_count; at++) {
-    if (c->requests[at].kind == kind) return true;
-  }
-  return false;
-}
-
-// One task may be joining while another is leaving, and while one is changing its times.
 static void ask_at_random(Controller *c, bool changes_times) {
   size_t admitted = headroom_TaskSet_tasks(&c->set).size;
-  bool may_admit = !has_asked(c, ADMISSION) && may_call(c, &(Request){.kind = ADMISSION});
-  if (random_below(40) == 0 && admitted >= 2 && !has_asked(c, REMOVAL)) {
-    ask_to_remove(c, any_admitted_task(c)->id);
+  while (c->request_count < MAX_REQUESTS && random_below(3) == 0) {
+    uint64_t choice = random_below(16);
+    if (choice < 10) propose_a_task(c);
+    else if (choice == 10 && admitted >= 2) ask_to_remove(c, any_admitted_task(c)->id);
+    else if (changes_times && admitted >= 1) choose_a_change(c);
   }
-  if (random_below(4) == 0 && may_admit) propose_a_task(c);
-  if (changes_times && random_below(8) == 0 && admitted && !has_asked(c, CHANGE)) choose_a_change(c);
 }
 
 static const headroom_Margin *margin_of(const headroom_Margins *margins, uint32_t id) {
@@ -460,7 +465,7 @@ static void check_promises(Controller *c, Tally *tally) {
 }
 
 static void boot(Controller *c, Mistake mistake, bool is_random) {
-  *c = (Controller){.mistake = mistake, .kernel.is_random = is_random};
+  *c = (Controller){.mistake = mistake, .slowness = 1, .kernel.is_random = is_random};
   c->kernel.locks_as_jobs_begin = !is_random;
   c->kernel.can_holder_lose_ties = mistake == LETS_A_HOLDER_LOSE_A_TIE;
   kernel_reset_ceilings(&c->kernel);
@@ -481,14 +486,26 @@ static void run_until(Controller *c, int64_t end, Tally *tally) {
   while (c->kernel.now < end) tick(c, tally);
 }
 
+// Every wait has to end.
+static void finish_requests(Controller *c, Tally *tally) {
+  int64_t limit = c->kernel.now + 100000;
+  while (c->request_count > 0 && c->kernel.now < limit) tick(c, tally);
+  CHECK(c->request_count == 0);
+}
+
+// In half of the runs every job takes all of its time, and in half the kernel dawdles.
 static void run_randomly(Mistake mistake, bool changes_times, Tally *tally) {
   static Controller c;
-  boot(&c, mistake, true);
+  boot(&c, mistake, random_below(2));
   c.kernel.victim = random_below(3);
+  if (random_below(2)) c.slowness = 2 + random_below(10);
   while (c.kernel.now < TICKS) {
     ask_at_random(&c, changes_times);
     tick(&c, tally);
   }
+
+  // Jobs that found their locks held, which takes a mistake, may be deadlocked.
+  if (!c.kernel.has_clashed) finish_requests(&c, tally);
 }
 
 static headroom_Task periodic(uint32_t id, int32_t priority, uint64_t period, uint64_t deadline,
@@ -608,6 +625,49 @@ static void ask_for_more_after_a_removal(Mistake mistake, Tally *tally) {
   CHECK(mistake != NO_MISTAKE || c.longest_responses[2] == 100);
 }
 
+enum { WAYS_TO_ASK = 10 };
+
+// These are for the two tasks below. Some are refused, or change nothing.
+static void ask_in_one_way(Controller *c, int way) {
+  static const Times times[] = {{10, 5}, {10, 6}, {10, 4}, {11, 5}, {20, 10}, {10, 0}};
+  static const headroom_Move move = {.task = 1, .priority = 3};
+  switch (way) {
+  case 0: ask_to_remove(c, 0); break;
+  case 1: ask_to_remove(c, 2); break;
+  case 2: ask_to_admit(c, periodic(2, 0, 10, 100, 1), 0); break;
+  case 3: ask_to_move(c, periodic(2, 2, 10, 100, 5), 0, (headroom_MoveSlice){&move, 1}); break;
+  default: ask_to_change(c, 1, times[way - 4]); break;
+  }
+}
+
+// Two tasks need the whole processor, and jitter leaves them a backlog that never clears. So a wait
+// for an idle moment only ends if the request has made room. This tries any three requests in a row.
+static void ask_of_a_processor_that_is_never_idle(Tally *tally) {
+  static Controller full, c;
+  boot(&full, NO_MISTAKE, false);
+  for (int n = 0; n < 2; n++) {
+    headroom_Task task = periodic(n, 2 - n, 10, 100, 5);
+    task.jitter = 8;
+    ask_to_admit(&full, task, 0);
+  }
+  pursue_requests(&full, tally);
+  CHECK(full.kernel.count == 2);
+  for (int n = 0; n < 2; n++) full.kernel.jobs[n].ready_at = 8;
+  while (full.kernel.now < TICKS) {
+    tick(&full, tally);
+    CHECK(full.kernel.now <= 8 || !kernel_is_idle(&full.kernel));
+  }
+
+  for (int ways = 0; ways < WAYS_TO_ASK * WAYS_TO_ASK * WAYS_TO_ASK; ways++) {
+    c = full;
+    for (int n = 0, rest = ways; n < 3; n++, rest /= WAYS_TO_ASK) {
+      ask_in_one_way(&c, rest % WAYS_TO_ASK);
+    }
+    finish_requests(&c, tally);
+    run_until(&c, c.kernel.now + TICKS, tally);
+  }
+}
+
 static void run_the_examples(Mistake mistake, bool changes_times, Tally *tally) {
   join_during_two_holds(mistake, tally);
   switch_during_a_backlog(mistake, tally);
@@ -622,17 +682,26 @@ static void run_the_examples(Mistake mistake, bool changes_times, Tally *tally) 
 static Tally follow_the_advice(bool changes_times) {
   Tally tally = {0};
   run_the_examples(NO_MISTAKE, changes_times, &tally);
+  if (changes_times) ask_of_a_processor_that_is_never_idle(&tally);
   for (int run = 0; run < RUNS; run++) run_randomly(NO_MISTAKE, changes_times, &tally);
   printf("%-50s %5d ticks past a deadline\n", mistake_names[NO_MISTAKE], tally.late_ticks);
   return tally;
 }
 
+// A mistake has to miss a deadline. The random runs have to notice it too, without the examples.
 static void check_that_it_hurts(Mistake mistake, bool changes_times) {
-  Tally tally = {0};
-  run_the_examples(mistake, changes_times, &tally);
-  for (int run = 0; run < RUNS; run++) run_randomly(mistake, changes_times, &tally);
-  printf("%-50s %5d ticks past a deadline\n", mistake_names[mistake], tally.late_ticks);
-  CHECK(tally.late_ticks > 0);
+  Tally examples = {0}, drawn = {0};
+  run_the_examples(mistake, changes_times, &examples);
+  for (int runs = 1;; runs++) {
+    CHECK(runs <= RUNS);
+    run_randomly(mistake, changes_times, &drawn);
+    bool is_noticed = drawn.broken_promises > 0 || drawn.clashes > 0 ||
+                      mistake == RAISES_A_CEILING_DURING_A_HOLD;  // See join_during_two_holds.
+    if (is_noticed && examples.late_ticks + drawn.late_ticks > 0) {
+      printf("%-50s misses a deadline (%d runs)\n", mistake_names[mistake], runs);
+      return;
+    }
+  }
 }
 
 static void check_advice_at_fixed_times(void) {
@@ -645,6 +714,7 @@ static void check_advice_at_fixed_times(void) {
   CHECK(good.busy_admissions > RUNS && good.put_off_starts > RUNS / 10 && good.removals > RUNS);
   CHECK(good.exact_responses > RUNS);
   CHECK(good.put_off_switches > RUNS / 2 && good.removals_before_a_switch > RUNS / 10);
+  CHECK(good.calls_before_a_start > RUNS);
 
   // The new figures don't hold until the switch.
   CHECK(good.early_figures_broken > 0);
@@ -661,6 +731,9 @@ static void check_advice_on_changing_times(void) {
   CHECK(good.broken_promises == 0 && good.late_ticks == 0 && good.clashes == 0);
   CHECK(good.busy_readmissions > RUNS && good.refused_readmissions > RUNS);
   CHECK(good.exact_responses > RUNS && good.switches > RUNS && good.removals > RUNS);
+  for (int n = 0; n < KINDS * KINDS * KINDS; n++) {
+    CHECK(good.orders[n / KINDS / KINDS][n / KINDS % KINDS][n % KINDS] >= 100);
+  }
 
   for (Mistake mistake = TRADES_TIMES_AT_ONCE; mistake < MISTAKES; mistake++) {
     check_that_it_hurts(mistake, true);
