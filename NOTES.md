@@ -1,14 +1,7 @@
 # Notes
 
 ## Open questions
-- **May a kernel have to wait before it asks for a longer period or a shorter run time?** The ticket
-  has it use new times from the task's next period. If it could ask at any moment, that would break
-  rules 1 and 5. A task that needs 50 in every 100 fits below one that takes 5 in every 10, or 50 in
-  every 100. But if that one goes from the first times to the second at tick 90, the job below it
-  ends at 145. So for just those changes, README.md has the kernel ease the task and let the old work
-  drain before it calls `readmit`. The library has no clock, and can't check that, as it can't for
-  `remove`. The other way is to judge the changeover too, which would refuse some times that fit, and
-  give other figures than the ticket asks for.
+None.
 
 ## Rules that must always hold
 1. No task is admitted if it, or anyone already admitted, could then miss a deadline.
@@ -27,6 +20,9 @@
 10. A task whose change of times is refused stays admitted, with its old times.
 11. A change of times alters nothing in the set but that task's period and run time.
 12. A kernel that leaves the stack that README.md asks for never overflows it in a call.
+13. A kernel that does as README.md says keeps rule 5, in whatever order its requests come, and however
+    early or late it takes each step, within what README.md allows.
+14. README.md may have a kernel wait, or put off a call, but every such wait is sure to end.
 
 ## Other rules
 - A larger priority is more urgent. Tasks of one priority are each assumed to wait for the others.
@@ -54,6 +50,8 @@
   many tasks down below the newcomer, where another plan would move fewer. Pins prevent that.
 - Only an answer that says it was cut short may miss a plan, or move more than it must. A proposal
   that's overloaded is never cut short, and nor is an ordinary set with the default rounds.
+- A set in which a task can have a backlog of thousands of jobs isn't ordinary. With the default
+  rounds, its plan may be cut short, and a lighter change of times may be undecided.
 - A move may give any task any priority, since pins and the range belong to one plan. The priorities
   stay when the newcomer is removed.
 - Nobody takes a lock whose number isn't from 0 to 31, so it has no ceiling.

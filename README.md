@@ -47,12 +47,14 @@ int main(void) {
 | `new` | Makes an empty set, for up to 64 tasks and 32 locks. It takes 19 KB. |
 | `admit` | Gives a verdict, and adds the task if it fits. |
 | `admit_with_moves` | Does the same with a list of ids and new priorities, which may name the newcomer. It judges the whole result, and makes every move or none. |
-| `readmit` | Gives a verdict on an admitted task's new period and run time, and keeps them if they fit. The task keeps its place, and all else. See [when to change a task's times](#when-to-change-a-tasks-times). |
+| `readmit` | Gives a verdict on an admitted task's new period and run time, and keeps them if they fit. The task keeps its place, and all else. |
 | `check` | Gives the verdict that `admit` would, and adds nothing. |
 | `suggest_period` | Finds a period at which a task would fit, and may move its deadline too. It's the shortest, unless the rounds run out. |
 | `plan` | Finds priorities at which a task would fit, within a range and without moving any pinned task. It changes nothing. |
 | `remove`, `tasks` | Take a task out, and list those that are in. |
 | `ceiling` | Gives a lock's ceiling for the admitted set, or none if nobody takes it. |
+
+A running kernel has to time its changes as [How to change the set](#how-to-change-the-set) says.
 
 | Verdict | What it means |
 |-|-|
@@ -98,21 +100,59 @@ More rounds settle it.
 - Run the most urgent ready task, and each task's jobs in order.
 - Run a job that holds a lock at that lock's ceiling, and let it win every tie there, so don't slice
   its time with a task of that priority. Other ties may go either way.
-- Give each lock the ceiling that `ceiling` gives, and no higher. When an admission raises a ceiling,
-  apply that while no lock is held. Start the newcomer's first period only then, since the wait for
-  that moment isn't part of its response time.
+- Make every admission, move, change of times and removal by [the steps below](#how-to-change-the-set).
+  They say when to give each lock the ceiling that `ceiling` gives. Give it no other.
 - Keep holds nested, and let no job sleep or wait for anything but a lock.
 - Round run times, lock times and jitters up, and periods and deadlines down. Count context switches
   in run times, and admit interrupt handlers as tasks.
-- Call `remove` only when the task's last job is done, even one that jitter is holding back, and
-  lower its locks' ceilings then. If a newcomer is waiting to start, lower them when it does, since
-  `ceiling` counts it already. After a removal, let the processor go idle once before any admission.
-- Let nothing else use a set during an admission or a removal. Pass `admit` and `admit_with_moves` no
-  pointer into it, or they trap.
-- Ask for verdicts where they can be preempted: below every admitted task, or in a task whose run
-  time covers them. A lock that guards the set needs a lock time that covers them too.
+- Let nothing else use a set during `admit`, `admit_with_moves`, `readmit` or `remove`, even through a
+  pointer from `tasks`. Pass the first two no pointer into it, or they trap.
+- Make calls where they can be preempted: in a task whose run time covers them, or below every admitted
+  task. If the set may need the whole processor, use a task, since nothing below it need ever run. A
+  lock that guards the set needs a lock time that covers the calls too.
 - Leave [enough stack](#how-much-stack-to-leave). On x86-64, call the library only where SSE registers
   may be used.
+
+### How to change the set
+**Take one request at a time.** Put the next one off until this one has been through all four steps,
+even if the two seem unrelated. Requests may come in any order, and you may take any step late.
+
+1. **Take work away first.**
+   - To remove a task, start no more of its periods, and wait until its jobs are done.
+   - To give a task a longer period or a shorter run time than the set has, ease it: from its next
+     period, use the longer of the two periods and the shorter of the two run times. Wait until its
+     jobs from earlier periods are done, and after that until the processor is idle.
+
+   Either way, a job that jitter is holding back isn't done.
+2. **Make the call:** `admit`, `admit_with_moves`, `readmit` or `remove`. If a newcomer is refused, or
+   an id is nobody's, the request ends here.
+3. **If a task has joined or left, switch while the processor is idle.** Before any job runs, give
+   every task the priority that `tasks` lists, and every lock the ceiling that `ceiling` gives. Wait
+   for that moment even if none of them changes, and change them at no other time.
+4. **Add work last.** Let a newcomer begin its first period, now or at any later time. After `readmit`,
+   have the task use the set's times from its next period, which are its old ones if it was refused.
+
+The next request needn't wait for that period to begin. A newcomer that has yet to start is like any
+other task, whose next period is its first. So it may be moved, given new times or removed.
+
+The processor is *idle* when no admitted task has a job that's ready or under way. That includes the
+time before any task has started, and the instant at which the last job ends, even if another becomes
+ready just then. No job may wait for it, so have the scheduler look out for it. If a switch takes long
+enough to hold a job up, count that in its task's jitter.
+
+**Every wait ends.** Each job is done by its deadline. The set never needs more than the whole
+processor, and whenever you wait for it to be idle, some of that work is missing: a task has been eased
+or removed, or the newcomer hasn't started.
+
+**A verdict's spare times hold for every job that ends after the call.** But if admitted tasks move,
+they hold from the switch, and jobs that end before it keep their old ones. A refusal or a removal
+leaves the old ones in force.
+
+The waits are needed because a verdict is for the set as it stands. It counts no work that's left over
+from other tasks, times, priorities or ceilings, and only an idle processor is sure to have none. Say
+that a task needs 50 ticks in every 100, below one that takes 5 in every 10. It also fits if that one
+takes 50 in every 100. But if the change is made at tick 90 with no wait, its job meets 45 ticks of old
+work and 50 of new, and ends at 145.
 
 ### How much stack to leave
 | Call | Bytes |
@@ -130,43 +170,6 @@ that's linked dynamically, link with `-z now`, or the loader may use that stack 
 
 The figures are tested with gcc on x86-64. For another compiler or processor, run `test/hosts.sh`
 there, which prints what each call takes.
-
-### When to switch priorities
-If an admission moves only the newcomer, it's an ordinary one. If it moves an admitted task:
-1. Go on running at the old priorities and ceilings, and admit nothing else. `tasks` and `ceiling`
-   give the new ones already, so don't apply those yet.
-2. Wait until the processor is idle, so that no job is ready or under way. It isn't enough that no
-   lock is held, since work that built up at the old priorities can make a task late at the new ones.
-   The moment does come, as the old tasks leave room for the newcomer.
-3. Then, before any job runs, set every priority and every ceiling. Start the newcomer's first period
-   no earlier.
-
-A job that ends before the switch has the spare time that the previous admission gave it. The new
-figure may be larger, and doesn't hold for that job. A job that becomes ready after the switch has the
-new spare time, even if its period began before. No job is under way across the switch.
-
-### When to change a task's times
-`readmit` is an admission, so all that's said above of admissions holds for it. It tries the new times
-in the set itself, so let nothing read the set meanwhile, even through a pointer from `tasks`. If the
-verdict is `fits`, use the new times from the task's next period. Otherwise it still has its old ones.
-The task needn't stop, and no priority or ceiling changes.
-
-If the period is no longer than before, and the run time no shorter, there's nothing to wait for.
-
-**If the period grows or the run time shrinks, let the old work drain before you call:**
-1. From the task's next period, ease it to the longer of the two periods and the shorter of the two
-   run times. That's within what it was admitted with, so it needs no verdict.
-2. Wait until its jobs from earlier periods are done, even one that jitter is holding back, and then
-   until the processor is idle. The moment does come, as the eased task leaves room.
-3. Call `readmit`, then or later, and keep the task eased until it answers.
-
-A verdict counts no work from the old times, and the library can't see whether any is left. Say that a
-task needs 50 ticks in every 100, below one that takes 5 in every 10. It also fits if that one takes
-50 in every 100. But if the change is made at tick 90, its job meets 45 ticks of old work and 50 of
-new, and ends at 145. A change that only lightens a task has to wait too, or its figures wouldn't hold
-yet, and the next admission could take room that's still in use.
-
-With that wait, each job that ends after the call has the new spare time, and the others have the old.
 
 ## What's proved
 These hold for all 64-bit times. "Late" and "worst case" are defined by the standard response-time
@@ -219,13 +222,13 @@ and the library can't check that the kernel waits as it's told.
 - That the response-time test describes a real scheduler. The simulated kernel runs 15,000 random
   proposals. No run is worse than its prediction, the worst run meets it to the tick, and each task
   that's called late does miss its deadline. A separate tick-by-tick model agrees too.
-- That spare times hold while tasks come, go and move, if the kernel does as it's told above.
-  hosts/c/changes.c makes over 60,000 admissions, 20,000 switches and 20,000 removals on the running
-  simulated kernel, and no job takes longer than it was promised. It also makes ten mistakes in turn,
-  with ties, ceilings, removals and the moment of a switch, and each time a deadline is missed.
-- That they hold while times change, too, if the kernel waits as it's told. It makes over 40,000 such
-  changes, among admissions, switches and removals. Five ways of cutting the wait short each miss a
-  deadline.
+- That spare times hold while tasks come, go, move and change their times, if the kernel takes the four
+  steps. hosts/c/changes.c makes over 100,000 admissions, 30,000 of them with moves, 70,000 removals
+  and 100,000 changes of times on the running simulated kernel. They come in random order, with steps
+  taken early and late, and no job takes longer than it was promised. It also makes seventeen mistakes
+  in turn, with ties, ceilings and each of the waits, and each time a deadline is missed.
+- That every wait ends, in those runs, and for 1,000 series of requests on a processor that's so full
+  that it was never idle.
 - That ordinary sets are decided when a deadline is past its period, or the budget is smaller than
   the one above. 2,400 proposals to sets of up to 64 tasks get the textbook's verdicts within the
   default rounds.

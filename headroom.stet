@@ -93,7 +93,8 @@ export fn TaskSet.check(self, task: Task) -> Verdict {
 }
 
 // Admits a task if it fits. Otherwise the set is untouched. Copy a task that came from `tasks`
-// first, since a pointer into the set stops the call with a trap.
+// first, since a pointer into the set stops the call with a trap. README.md says when a running
+// kernel may call this, and when it may start the task.
 export fn TaskSet.admit(edit self, task: Task) -> Verdict {
   claim result == (old self).check(task)
   claim result.is_right_for((old self).tasks(), task)
@@ -120,7 +121,7 @@ export fn TaskSet.admit(edit self, task: Task) -> Verdict {
 
 // Admits a task and makes every move, if everyone fits at the new priorities. Otherwise the set is
 // untouched. A move may name the newcomer. As for `admit`, pass no pointer into the set. README.md
-// says when a running kernel may switch to the new priorities.
+// says when a running kernel may call this, and when it may switch to the new priorities.
 export fn TaskSet.admit_with_moves(edit self, task: Task, moves: [Move]) -> Verdict {
   spec before = (old self).tasks()
   spec tasks = before + [task]
@@ -153,8 +154,8 @@ export fn TaskSet.admit_with_moves(edit self, task: Task, moves: [Move]) -> Verd
 }
 
 // Admits a task again, in its place, with a new period and run time, if everyone then fits.
-// Otherwise the set is left as it was. The verdict counts no work from the old times, so before you
-// ask for a longer period or a shorter run time, let that work drain, as README.md describes.
+// Otherwise the set is left as it was. The verdict counts no work from the old times, or from a
+// task that was removed, so README.md says when a running kernel may call this.
 export fn TaskSet.readmit(edit self, id: u32, period: u64, run_time: u64) -> Verdict {
   spec before = (old self).tasks()
   spec after = with_times(before, id, period, run_time)
@@ -197,8 +198,8 @@ export fn TaskSet.readmit(edit self, id: u32, period: u64, run_time: u64) -> Ver
 }
 
 // Takes a task out of the set, and returns whether it was there. Call this only when its last job
-// is done. The work that it held up may still be waiting, so let the processor go idle once before
-// admitting any task.
+// is done. The work that it held up may still be waiting, so change nothing else until the
+// processor has been idle and the ceilings are lowered, as README.md describes.
 export fn TaskSet.remove(edit self, id: u32) -> Bool {
   spec before = (old self).tasks()
   claim if before.find_where(task => task.id == id) is some(at) {

@@ -16,6 +16,7 @@ typedef enum {
   REMOVES_BEFORE_THE_LAST_JOB,
   KEEPS_OLD_CEILINGS,
   ADMITS_BEFORE_IDLING,
+  STARTS_A_NEWCOMER_OUT_OF_TURN,
   SWITCHES_WHILE_BUSY,
   STARTS_THE_PERIOD_BEFORE_THE_SWITCH,
   TAKES_CEILINGS_BEFORE_THE_SWITCH,
@@ -25,6 +26,7 @@ typedef enum {
   WAITS_WITHOUT_EASING,
   OVERLOOKS_A_HELD_BACK_JOB,
   READMITS_BEFORE_IDLING,
+  READMITS_OUT_OF_TURN,
   MISTAKES,
 } Mistake;
 
@@ -36,6 +38,7 @@ static const char *const mistake_names[MISTAKES] = {
   "Removing a task before its last job is done",
   "Leaving ceilings up after a removal",
   "Admitting after a removal without idling",
+  "Starting a second newcomer while the first waits",
   "Switching priorities while busy, with no lock held",
   "Starting a period before the switch",
   "Taking the new ceilings before the switch",
@@ -45,6 +48,7 @@ static const char *const mistake_names[MISTAKES] = {
   "Waiting to readmit without easing the task",
   "Readmitting while jitter holds back an old job",
   "Readmitting after the old jobs without idling",
+  "Asking for more while a removal waits to switch",
 };
 
 // An admission becomes a MOVE when it's found to move an admitted task.
@@ -52,7 +56,7 @@ typedef enum { ADMISSION, MOVE, CHANGE, REMOVAL, KINDS } Kind;
 
 typedef struct {
   int admissions, busy_admissions, put_off_starts, removals, exact_responses;
-  int switches, put_off_switches, removals_before_a_switch, early_figures_broken;
+  int switches, put_off_switches, early_figures_broken;
   int readmissions, busy_readmissions, refused_readmissions;
   int broken_promises, late_ticks, clashes;
   int calls_before_a_start;  // While a newcomer has yet to begin its first period.
@@ -70,7 +74,6 @@ typedef struct {
   size_t move_count;
   headroom_Move moves[headroom_max_tasks];
   int64_t began_at, called_at;
-  bool has_nothing_to_wait_for;  // It raises no ceiling, or only asks for heavier times.
 } Request;
 
 // The part of a kernel that talks to the library.
@@ -84,7 +87,8 @@ typedef struct {
   uint32_t next_id;
   size_t request_count;
   Request requests[MAX_REQUESTS];  // Those that aren't done, oldest first.
-  bool was_busy, owes_idle_time;
+  bool was_busy;
+  int64_t latest_start;
   Kind last_kinds[2];
   uint64_t longest_responses[4];  // Of the tasks with the first few ids.
 } Controller;
@@ -134,23 +138,17 @@ static const headroom_Task *admitted_task(const Controller *c, uint32_t id) {
   return at < tasks.size ? &tasks.data[at] : NULL;
 }
 
-static bool owes_a_switch(const Controller *c, Kind kind) {
-  for (size_t at = 0; at < c->request_count; at++) {
-    if (c->requests[at].kind == kind && c->requests[at].step == SWITCH) return true;
-  }
-  return false;
-}
-
-static bool is_a_newcomer_waiting(const Controller *c) {
-  return owes_a_switch(c, ADMISSION) || owes_a_switch(c, MOVE);
-}
-
-// Requests overlap, unless they're about the same task.
 static bool has_its_turn(const Controller *c, const Request *request) {
-  for (const Request *earlier = c->requests; earlier < request; earlier++) {
-    if (earlier->task.id == request->task.id) return false;
+  const Request *first = &c->requests[0];
+  if (request == first) return true;
+  if (request != first + 1 || first->step != SWITCH) return false;
+
+  switch (c->mistake) {
+  case STARTS_A_NEWCOMER_OUT_OF_TURN:
+    return first->kind == ADMISSION && request->kind == ADMISSION && request->move_count == 0;
+  case READMITS_OUT_OF_TURN: return first->kind == REMOVAL && request->kind == CHANGE;
+  default: return false;
   }
-  return true;
 }
 
 // Stops a task that's leaving, or eases one if the times that it wants call for that.
@@ -169,7 +167,6 @@ static Step wind_down(Controller *c, Request *request) {
 
   bool is_slower = wanted->period > task->period, is_shorter = wanted->run_time < task->run_time;
   bool asks_for_more = wanted->period < task->period || wanted->run_time > task->run_time;
-  request->has_nothing_to_wait_for = !is_slower && !is_shorter;
   if (!is_slower && !is_shorter) return CALL;
   if (c->mistake == (asks_for_more ? TRADES_TIMES_AT_ONCE : LIGHTENS_AT_ONCE)) return CALL;
 
@@ -189,6 +186,8 @@ static void start_the_newcomer(Controller *c, const Request *request) {
   Mistake backdates =
     request->kind == MOVE ? STARTS_THE_PERIOD_BEFORE_THE_SWITCH : STARTS_THE_PERIOD_AT_ADMISSION;
   int64_t start = c->mistake == backdates ? request->called_at : c->kernel.now;
+  if (request->earliest_start > start) start = request->earliest_start;
+  if (start > c->latest_start) c->latest_start = start;
   kernel_start(&c->kernel, admitted_task(c, request->task.id), start);
 }
 
@@ -214,19 +213,23 @@ static Step call_admit(Controller *c, Request *request, Tally *tally) {
   }
 
   const headroom_Task *task = &request->task;
-  bool raises_a_ceiling = request->move_count > 0 || would_raise_a_ceiling(c, task);
+  bool skips_the_switch =
+    c->mistake == STARTS_A_NEWCOMER_OUT_OF_TURN && request->kind == ADMISSION &&
+    !would_raise_a_ceiling(c, task);
   headroom_MoveSlice moves = {request->moves, request->move_count};
   headroom_Verdict verdict = moves.size ? headroom_TaskSet_admit_with_moves(&c->set, task, moves)
                                         : headroom_TaskSet_admit(&c->set, task);
   if (verdict.kind != headroom_Verdict_fits) return DONE;
 
-  request->has_nothing_to_wait_for = !raises_a_ceiling;
   *(request->kind == MOVE ? &c->promised_at_switch : &c->promised) = verdict.fits;
   count_the_order(c, request->kind, tally);
   tally->admissions++;
   tally->busy_admissions += c->was_busy;
   if (request->kind == MOVE && c->mistake == TAKES_CEILINGS_BEFORE_THE_SWITCH) take_ceilings(c);
-  return SWITCH;
+  if (!skips_the_switch) return SWITCH;
+
+  start_the_newcomer(c, request);
+  return DONE;
 }
 
 static Step call_readmit(Controller *c, const Request *request, Tally *tally) {
@@ -246,23 +249,12 @@ static Step call_remove(Controller *c, const Request *request, Tally *tally) {
   CHECK(headroom_TaskSet_remove(&c->set, request->task.id));
   count_the_order(c, REMOVAL, tally);
   tally->removals++;
-  tally->removals_before_a_switch += owes_a_switch(c, MOVE);
-  c->owes_idle_time = true;
-  if (c->mistake != KEEPS_OLD_CEILINGS && !is_a_newcomer_waiting(c)) take_ceilings(c);
-  return DONE;
-}
-
-static bool may_call(const Controller *c, const Request *request) {
-  if (request->kind == REMOVAL) return true;
-  if (owes_a_switch(c, MOVE)) return false;
-  if (request->has_nothing_to_wait_for) return true;
-
-  return !c->owes_idle_time || c->mistake == ADMITS_BEFORE_IDLING;
+  return SWITCH;
 }
 
 static Step call(Controller *c, Request *request, Tally *tally) {
   request->called_at = c->kernel.now;
-  tally->calls_before_a_start += is_a_newcomer_waiting(c);
+  tally->calls_before_a_start += c->kernel.now < c->latest_start;
   switch (request->kind) {
   case CHANGE: return call_readmit(c, request, tally);
   case REMOVAL: return call_remove(c, request, tally);
@@ -271,39 +263,25 @@ static Step call(Controller *c, Request *request, Tally *tally) {
 }
 
 static bool may_switch(const Controller *c, const Request *request) {
-  if (c->kernel.now < request->earliest_start) return false;
-  if (request->kind == MOVE && c->mistake != SWITCHES_WHILE_BUSY) return kernel_is_idle(&c->kernel);
-  if (request->kind == ADMISSION) {
-    if (owes_a_switch(c, MOVE)) return false;
-    if (request->has_nothing_to_wait_for) return true;
-    if (c->mistake == RAISES_A_CEILING_DURING_A_HOLD) return true;
+  if (c->mistake == RAISES_A_CEILING_DURING_A_HOLD && request->kind == ADMISSION) return true;
+  if (c->mistake == (request->kind == MOVE ? SWITCHES_WHILE_BUSY : ADMITS_BEFORE_IDLING)) {
+    return !kernel_has_a_lock_held(&c->kernel);
   }
-  return !kernel_has_a_lock_held(&c->kernel);
-}
-
-// Lowers the ceilings that a removal left up. Any that are to rise are another newcomer's.
-static Step start_without_a_switch(Controller *c, const Request *request) {
-  start_the_newcomer(c, request);
-  for (int lock = 0; c->mistake != KEEPS_OLD_CEILINGS && lock < headroom_max_locks; lock++) {
-    headroom_I32OrNone ceiling = headroom_TaskSet_ceiling(&c->set, lock);
-    int32_t wanted = ceiling.is_some ? ceiling.value : INT32_MIN;
-    if (wanted < c->kernel.ceilings[lock]) c->kernel.ceilings[lock] = wanted;
-  }
-  return DONE;
+  return kernel_is_idle(&c->kernel);
 }
 
 // Sets every priority and ceiling at once, and starts any newcomer.
 static Step make_the_switch(Controller *c, const Request *request, Tally *tally) {
-  if (request->has_nothing_to_wait_for) return start_without_a_switch(c, request);
-
   for (size_t at = 0; at < c->kernel.count; at++) {
     const headroom_Task *admitted = admitted_task(c, c->kernel.tasks[at].id);
     if (admitted) c->kernel.tasks[at].priority = admitted->priority;
   }
 
   bool is_a_move = request->kind == MOVE, was_put_off = c->kernel.now > request->called_at;
-  kernel_raise_ceilings(&c->kernel, admitted_task(c, request->task.id));
-  start_the_newcomer(c, request);
+  if (request->kind != REMOVAL) {
+    kernel_raise_ceilings(&c->kernel, admitted_task(c, request->task.id));
+    start_the_newcomer(c, request);
+  }
   if (c->mistake != (is_a_move ? SWITCHES_WITHOUT_CEILINGS : KEEPS_OLD_CEILINGS)) take_ceilings(c);
   if (is_a_move) c->promised = c->promised_at_switch;
   tally->switches += is_a_move;
@@ -327,7 +305,7 @@ static Step advance(Controller *c, Request *request, Tally *tally) {
     if (!are_old_jobs_done(c, request)) return OLD_JOBS;
     return request->kind == CHANGE && c->mistake != READMITS_BEFORE_IDLING ? IDLE_MOMENT : CALL;
   case IDLE_MOMENT: return kernel_is_idle(&c->kernel) ? CALL : IDLE_MOMENT;
-  case CALL: return may_call(c, request) ? call(c, request, tally) : CALL;
+  case CALL: return call(c, request, tally);
   case SWITCH: return may_switch(c, request) ? make_the_switch(c, request, tally) : SWITCH;
   case NEW_TIMES: return use_the_admitted_times(c, request);
   default: return DONE;
@@ -353,6 +331,13 @@ static void drop_removed_tasks(Controller *c) {
     bool has_stopped = c->kernel.tasks[at].run_time == 0;
     if (has_stopped && !admitted_task(c, c->kernel.tasks[at].id)) kernel_stop(&c->kernel, at);
   }
+}
+
+static bool owes_a_switch(const Controller *c, Kind kind) {
+  for (size_t at = 0; at < c->request_count; at++) {
+    if (c->requests[at].kind == kind && c->requests[at].step == SWITCH) return true;
+  }
+  return false;
 }
 
 static Request *ask(Controller *c, Kind kind, headroom_Task task) {
@@ -475,9 +460,10 @@ static void boot(Controller *c, Mistake mistake, bool is_random) {
 static void tick(Controller *c, Tally *tally) {
   pursue_requests(c, tally);
   drop_removed_tasks(c);
-  if (c->mistake == NO_MISTAKE && !is_a_newcomer_waiting(c)) check_ceilings(c);
+  if (c->mistake == NO_MISTAKE && (c->request_count == 0 || c->requests[0].step != SWITCH)) {
+    check_ceilings(c);
+  }
   c->was_busy = kernel_tick(&c->kernel);
-  if (!c->was_busy) c->owes_idle_time = false;
   check_promises(c, tally);
   tally->clashes += c->kernel.has_clashed;
 }
@@ -607,6 +593,7 @@ static void admit_two_newcomers(Mistake mistake, Tally *tally) {
   run_until(&c, 3000, tally);
   check_promised(&c, 4, (uint64_t[]){112, 112, 11, 12});
   CHECK(mistake != NO_MISTAKE || (0 < c.longest_responses[3] && c.longest_responses[3] <= 12));
+  CHECK(mistake != STARTS_A_NEWCOMER_OUT_OF_TURN || c.longest_responses[3] == 109);
 }
 
 // The last task has no room for both the job of the one that left and the other's new run time.
@@ -623,6 +610,7 @@ static void ask_for_more_after_a_removal(Mistake mistake, Tally *tally) {
   run_until(&c, TICKS, tally);
   check_promised(&c, 2, (uint64_t[]){25, 100});
   CHECK(mistake != NO_MISTAKE || c.longest_responses[2] == 100);
+  CHECK(mistake != READMITS_OUT_OF_TURN || c.longest_responses[2] == 145);
 }
 
 enum { WAYS_TO_ASK = 10 };
@@ -713,8 +701,7 @@ static void check_advice_at_fixed_times(void) {
   CHECK(good.broken_promises == 0 && good.late_ticks == 0 && good.clashes == 0);
   CHECK(good.busy_admissions > RUNS && good.put_off_starts > RUNS / 10 && good.removals > RUNS);
   CHECK(good.exact_responses > RUNS);
-  CHECK(good.put_off_switches > RUNS / 2 && good.removals_before_a_switch > RUNS / 10);
-  CHECK(good.calls_before_a_start > RUNS);
+  CHECK(good.put_off_switches > RUNS / 2 && good.calls_before_a_start > RUNS);
 
   // The new figures don't hold until the switch.
   CHECK(good.early_figures_broken > 0);

@@ -67,7 +67,10 @@ static bool report(headroom_Verdict verdict) {
 static bool propose(headroom_TaskSet *set, const headroom_Task *task) {
   printf("Add the %s every %" PRIu64 " us, holding the ADC lock for %" PRIu64 " us?\n",
          task_names[task->id], task->period, task->lock_times.data[ADC]);
-  return report(headroom_TaskSet_admit(set, task));
+  if (!report(headroom_TaskSet_admit(set, task))) return false;
+
+  puts("When the processor is next idle, set the ceilings, and then start it.");
+  return true;
 }
 
 static bool change_times(headroom_TaskSet *set, uint32_t id, uint64_t period, uint64_t run_time) {
@@ -132,8 +135,9 @@ int main(void) {
   if (!change_times(&set, VIBRATION_LOG, 800, 200)) return 1;
 
   // Once the logging is over, a safety check is added. It's urgent, but is prioritized by its rate.
-  puts("Remove the vibration log.");
+  puts("Stop the vibration log, and remove it once its jobs are done.");
   if (!headroom_TaskSet_remove(&set, VIBRATION_LOG)) return 1;
+  puts("When the processor is next idle, set the ceilings, and only then take the next request.");
   headroom_Task brake_check = {
     .id = BRAKE_CHECK, .priority = 5, .period = 20000, .deadline = 300, .run_time = 100,
     .lock_times.data = {[ADC] = 5, [SPI] = 20},

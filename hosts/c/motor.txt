@@ -17,6 +17,7 @@ Add the vibration log every 1600 us, holding the ADC lock for 10 us?
     CAN bus        done within  880 us, with 1120 us to spare
     thermal model  done within 7750 us, with  250 us to spare
     vibration log  done within 1600 us, with    0 us to spare
+When the processor is next idle, set the ceilings, and then start it.
 Run the vibration log for 420 us every 800 us instead?
   Refused: the thermal model could be late. It may need 10400 us, and has 8000.
      900 us of its own work
@@ -32,7 +33,8 @@ Run the vibration log for 200 us every 800 us instead?
     CAN bus        done within  880 us, with 1120 us to spare
     thermal model  done within 7600 us, with  400 us to spare
     vibration log  done within 1330 us, with  270 us to spare
-Remove the vibration log.
+Stop the vibration log, and remove it once its jobs are done.
+When the processor is next idle, set the ceilings, and only then take the next request.
 Add the brake check every 20000 us, holding the ADC lock for 5 us?
   Refused: the brake check could be late. It may need 1575 us, and has 300.
      100 us of its own work
