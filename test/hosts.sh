@@ -42,11 +42,20 @@ for flags in -O0 -Og -O1 -O2 -O3 -Os '-O0 -ffreestanding -fstack-protector-all -
   dist/stack
 done
 
+# Prints the C code under one of README.md's headings.
+code_under() {
+  sed -n "/^$1\$/,/^##/p" README.md | sed -n '/^```c$/,/^```$/p' | sed '/^```/d'
+}
+
 # README.md's example has to build as it's printed, and give the answer in its comment.
-sed -n '/^```c$/,/^```$/p' README.md | grep -v '^```' > dist/readme.c
+code_under '## Call it' > dist/readme.c
 cc -O2 -Wall -Wextra -Werror -iquote dist/c dist/readme.c \
   dist/c/headroom_rt.o dist/c/libheadroom.a -o dist/readme
 test "$(dist/readme)" = "450 ticks to spare"
+
+code_under '### Trying new times for an admitted task' > dist/c/readme_trials.h
+build trials hosts/c/kernel.c
+dist/trials
 
 # A kernel has no C library, so a new need of one would stop it from linking.
 needs=$(nm -u dist/c/headroom_rt.o dist/c/libheadroom.a | awk '$1 == "U" { print $2 }')
