@@ -48,9 +48,9 @@ int main(void) {
 | `admit` | Gives a verdict, and adds the task if it fits. |
 | `admit_with_moves` | Does the same with a list of ids and new priorities, which may name the newcomer. It judges the whole result, and makes every move or none. |
 | `readmit` | Gives a verdict on an admitted task's new period and run time, and keeps them if they fit. The task keeps its place, and all else. |
-| `check` | Gives the verdict that `admit` would, and adds nothing. |
-| `suggest_period` | Finds a period at which a task would fit, and may move its deadline too. It's the shortest, unless the rounds run out. |
-| `plan` | Finds priorities at which a task would fit, within a range and without moving any pinned task. It changes nothing. |
+| `check` | Gives the verdict that `admit` would for a newcomer, and adds nothing. |
+| `suggest_period` | Finds a period at which a newcomer would fit, and may move its deadline too. It's the shortest, unless the rounds run out. For an admitted task, [see below](#trying-new-times-for-an-admitted-task). |
+| `plan` | Finds priorities at which a newcomer would fit, within a range and without moving any pinned task. It changes nothing. |
 | `remove`, `tasks` | Take a task out, and list those that are in. |
 | `ceiling` | Gives a lock's ceiling for the admitted set, or none if nobody takes it. |
 
@@ -77,6 +77,54 @@ the newcomer fits as proposed, and only the newcomer if that's enough. No task c
 its old priority, though another plan might move fewer tasks.
 
 dist/c/headroom.h describes every field.
+
+### Trying new times for an admitted task
+`check` and `suggest_period` are only for newcomers, and so is `plan`. For an admitted task, `check`
+says that its id is taken, and `suggest_period` gives none, even if some period would do. Ask a copy of
+the set instead. A set owns no memory, so a plain copy is a set of its own, with the same rounds.
+
+```c
+#include "headroom.h"
+
+// This is too large for a kernel's stack. Let only one caller use it at a time.
+static headroom_TaskSet trial;
+
+// Gives the verdict that `readmit` would.
+headroom_Verdict try_times(const headroom_TaskSet *set, uint32_t id, uint64_t period,
+                           uint64_t run_time) {
+  trial = *set;
+  return headroom_TaskSet_readmit(&trial, id, period, run_time);
+}
+
+// Gives the task with the shortest period, from `period` up, that `readmit` would take with this run
+// time. It gives none if no period would do, or if the id is nobody's.
+headroom_TaskOrNone shortest_period(const headroom_TaskSet *set, uint32_t id, uint64_t period,
+                                    uint64_t run_time) {
+  headroom_TaskSlice tasks = headroom_TaskSet_tasks(set);
+  for (size_t at = 0; at < tasks.size; at++) {
+    if (tasks.data[at].id != id) continue;
+
+    headroom_Task task = tasks.data[at];
+    task.period = period;
+    task.run_time = run_time;
+    trial = *set;
+    headroom_TaskSet_remove(&trial, id);  // Now it's a newcomer to the copy.
+    return headroom_TaskSet_suggest_period(&trial, &task, false);  // `readmit` moves no deadline.
+  }
+  return (headroom_TaskOrNone){.is_some = false};
+}
+```
+
+Neither changes the admitted set, so the task needn't be eased, and there's no idle moment to wait for.
+As with any suggestion, a period that fits may be missed if the rounds run out.
+
+On the motor controller, before the log joins, `try_times(&set, 1, 400, 200)` says that task 3 could be
+late: it may need 8600, and has 8000. `shortest_period(&set, 1, 400, 200)` finds 416, and trying that
+gives response times of 25, 295, 1680 and 7875. Task 1 still has period 1000.
+
+A trial promises nothing to the running tasks. To make the change, take
+[the usual steps](#how-to-change-the-set) with the real set. Trying first saves easing a task for times
+that would be refused.
 
 ### How long it takes
 A verdict takes at most the number of rounds that `new` was given, each of which is at most two
@@ -207,8 +255,9 @@ and the library can't check that the kernel waits as it's told.
   processor. `undecided` means that this is true of no task in the set. An overload of up to 2 parts
   in 10^17 may go unseen. `load_ppm` is within 1 of the exact load, and is over a million in the
   first case and not in the second.
-- A suggested period fits. It's the shortest that does, from the proposed one up, unless the period a
-  tick shorter is `undecided`. If none is suggested, none fits, unless the longest is `undecided`.
+- A period that's suggested for a newcomer fits. It's the shortest that does, from the proposed one up,
+  unless the period a tick shorter is `undecided`. If none is suggested, `admit` would take none, unless
+  the longest is `undecided`.
 - A plan fits, with exact figures. It moves no task that's pinned or outside the range, and keeps the
   others in the range. On the unchanged set, `admit_with_moves` admits it with the same figures.
 - If a plan is `impossible`, no allowed priorities fit. A proposal that would be admitted, or called
@@ -237,10 +286,12 @@ and the library can't check that the kernel waits as it's told.
   short with the default rounds.
 - That a long list of pins or moves is refused quickly, and that an empty list of moves is an
   ordinary admission.
+- That C can copy a set, and that `try_times` and `shortest_period`, as they're printed above, agree
+  with `readmit`. hosts/c/trials.c compares them on 5,000 random sets.
 - The figures for the stack. hosts/c/stack.c measures every call on 1,000 random sets, from callers
   that are built seven ways. Each figure also covers the deepest frames that Stet reports for its call,
   with three copies of the answer.
-- The C interface, the example above, that no vectors wider than SSE's are used, and that nothing but
+- The C interface, the first example, that no vectors wider than SSE's are used, and that nothing but
   `memmove` is needed to link.
 
 The times above are measured by hosts/c/limits.c, and no test holds the library to them.

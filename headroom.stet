@@ -23,7 +23,8 @@ import ./core/verdict { Verdict, analyze, can_join, judge, max_reads }
 // A limit on rounds that most sets stay far below. README.md says which don't.
 export const default_max_rounds = 20_000
 
-// The admitted tasks. It owns no memory, so the kernel can keep it anywhere and needn't free it.
+// The admitted tasks. It owns no memory, so the kernel can keep it anywhere, may copy it, and
+// needn't free it.
 pub type TaskSet { slots: [Task; max_tasks], count: Int, max_rounds: u32 }
   where 0 <= count <= max_tasks
   claim every task in @slots[..@count] { is_sound(task) }
@@ -73,7 +74,8 @@ export fn TaskSet.ceiling(self, lock: Int) -> i32? {
   highest
 }
 
-// Says whether a task would fit, without admitting it.
+// Says whether a newcomer would fit, without admitting it. An admitted task's id is taken, so to
+// try new times for one, call `readmit` on a copy of the set.
 export fn TaskSet.check(self, task: Task) -> Verdict {
   claim result.is_right_for(@tasks(), task)
   claim result.names_the_first_task(@tasks() + [task])
@@ -228,10 +230,11 @@ export fn TaskSet.remove(edit self, id: u32) -> Bool {
   true
 }
 
-// Returns the task with a period at which it would fit, which is its own if it fits already, or
+// Returns a newcomer with a period at which it would fit, which is its own if it fits already, or
 // none if the longest period is refused. It's the shortest that fits, unless the period a tick
 // below it is undecided. With `moves_deadline`, its deadline grows by as many ticks as its period,
-// up to UINT64_MAX. This admits nothing, and takes as long as up to 66 verdicts.
+// up to UINT64_MAX. This admits nothing, and takes as long as up to 66 verdicts. For an admitted
+// task it gives none, so first remove that from a copy of the set, as README.md shows.
 export fn TaskSet.suggest_period(self, task: Task, moves_deadline: Bool) -> Task? {
   claim if @check(task) is :fits(_) { result == task }
   claim if result is some(slower) {
@@ -260,7 +263,7 @@ export fn TaskSet.suggest_period(self, task: Task, moves_deadline: Bool) -> Task
   }.fastest_fit()
 }
 
-// Looks for priorities at which a task and everyone else would fit, and changes nothing. A task
+// Looks for priorities at which a newcomer and everyone else would fit, and changes nothing. A task
 // keeps its own priority if its id is pinned, or if that priority isn't from `lowest` to `highest`.
 // The others stay in that range, and move no further than they must. This takes as many rounds as
 // up to 128 verdicts.

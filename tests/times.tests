@@ -80,6 +80,14 @@ test "a task that was removed can't be changed, and nor can a vacant slot" {
   expect refusal_of(set_of([]), 0, 100, 25) == :unknown_id(0)
 }
 
+test "a check and a suggestion are only for newcomers" {
+  faster = Task { ..motor[1], period: 400 }
+  var set = set_of(motor)
+  expect set.check(faster) == :duplicate_id
+  expect set.suggest_period(faster, each(false, true)) is none
+  expect set.remove(1) and set.suggest_period(faster, false) == Task { ..faster, period: 416 }
+}
+
 test "a changed task is refused for the same flaws as a newcomer" {
   set = set_of(motor)
   expect refusal_of(set, 2, 0, 300) == :invalid(:zero_period)
