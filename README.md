@@ -185,8 +185,9 @@ other task, whose next period is its first. So it may be moved, given new times 
 
 The processor is *idle* when no admitted task has a job that's ready or under way. That includes the
 time before any task has started, and the instant at which the last job ends, even if another becomes
-ready just then. No job may wait for it, so have the scheduler look out for it. If a switch takes long
-enough to hold a job up, count that in its task's jitter.
+ready just then. No job may wait for it, so have the scheduler look out for it. Read `tasks` and
+`ceiling` beforehand, to keep the switch short. If it can still hold a job up, count that in its task's
+jitter.
 
 **Every wait ends.** Each job is done by its deadline. The set never needs more than the whole
 processor, and whenever you wait for it to be idle, some of that work is missing: a task has been eased
