@@ -193,9 +193,9 @@ jitter.
 processor, and whenever you wait for it to be idle, some of that work is missing: a task has been eased
 or removed, or the newcomer hasn't started.
 
-**A verdict's spare times hold for every job that ends after the call.** But if admitted tasks move,
-they hold from the switch, and jobs that end before it keep their old ones. A refusal or a removal
-leaves the old ones in force.
+**Each job has the spare time from the latest `fits` that step 2 gave before the job ended.** But a
+verdict that moves admitted tasks only counts from its switch, so jobs that end before that keep their
+old spare times. A refusal or a removal leaves the old ones in force.
 
 The waits are needed because a verdict is for the set as it stands. It counts no work that's left over
 from other tasks, times, priorities or ceilings, and only an idle processor is sure to have none. Say
