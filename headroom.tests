@@ -1,17 +1,6 @@
 import ./core/helpers { holding, longest, periodic }
 import ./core/task { max_locks }
-
-fn set_of(tasks: [Task], max_rounds: u32 = default_max_rounds) -> TaskSet {
-  var set = TaskSet.new(max_rounds)
-  for task in tasks { expect set.admit(task) is :fits(_) }
-  set
-}
-
-// Lists each task's id, response time and spare time.
-fn margins_in(verdict: Verdict) -> List<(u32, u64, u64)> {
-  :fits(margins) = verdict else return []
-  margins.items[..margins.count].map(item => (item.task, item.response_time, item.spare_time))
-}
+import ./tests/sets { margins_in, set_of }
 
 // Proposes a task, and expects the set to be left as it was.
 fn refusal_of(set: TaskSet, task: Task) -> Verdict {

@@ -1,11 +1,7 @@
-import ./helpers { holding, longest, periodic }
+import ./helpers { holding, longest, periodic, preemptions_of }
 
 fn explanation_of(task: Task, others: [Task], job: i128 = 1) -> Explanation {
   explain(Proposal(others, task), task, job)
-}
-
-fn preemptions_of(why: Explanation) -> List<(u32, u64, u64)> {
-  why.preemptions.items[..why.preemptions.count].map(item => (item.task, item.jobs, item.time))
 }
 
 test "each delay is named, and tasks that cause none are left out" {

@@ -1,3 +1,4 @@
+import ./explanation { Explanation }
 import ./task { Task }
 
 pub const longest = u64.max_value()
@@ -11,4 +12,9 @@ pub fn holding(task: Task, lock: Int, time: u64) -> Task {
   var holder = copy task
   holder.lock_times[lock] = time
   holder
+}
+
+// Lists each preempting task's id, jobs and time.
+pub fn preemptions_of(why: Explanation) -> List<(u32, u64, u64)> {
+  why.preemptions.items[..why.preemptions.count].map(item => (item.task, item.jobs, item.time))
 }

@@ -1,4 +1,5 @@
-const longest = u64.max_value()
+import ./helpers { longest }
+
 const sound = Task { id: 1, priority: 1, period: 10, deadline: 8, run_time: 5, jitter: 3 }
 
 expect sound.flaw() is none

@@ -5,21 +5,16 @@ import ../core/helpers { periodic }
 import ../core/plan { Ranking }
 import ../core/task { Task, max_locks, max_tasks }
 import ../headroom { TaskSet, default_max_rounds }
+import ./sets { set_of }
 
 // Each of these takes two rounds, one to find its window and one to see that it's wide enough.
 fn rung(at: Int) -> Task { periodic(u32(at), i32(-at), 1000, 10) }
 
-fn set_of(tasks: [Task], max_rounds: Int) -> TaskSet {
-  var set = TaskSet.new(u32(max_rounds))
-  for task in tasks { expect set.admit(task) is :fits(_) }
-  set
-}
-
 test "a set of any size fits with just enough rounds, and is undecided with one fewer" {
   last = each(0..max_tasks)
   others = List.filled_by(last, rung)
-  expect set_of(others, max_rounds: 2 * last + 2).check(rung(last)) is :fits(_)
-  expect set_of(others, max_rounds: 2 * last + 1).check(rung(last)) is :undecided(why)
+  expect set_of(others, max_rounds: u32(2 * last + 2)).check(rung(last)) is :fits(_)
+  expect set_of(others, max_rounds: u32(2 * last + 1)).check(rung(last)) is :undecided(why)
     and why.task == last
 }
 
@@ -27,14 +22,14 @@ test "a late task is explained wherever it is in a full set" {
   victim = each(0..max_tasks - 1)
   var others = List.filled_by(max_tasks - 1, rung)
   others[victim].deadline = u64(10 * victim + 10)
-  expect set_of(others, default_max_rounds).check(periodic(99, 1, 1000, 1)) is :late(why)
+  expect set_of(others).check(periodic(99, 1, 1000, 1)) is :late(why)
     and (why.task, why.time_needed) == (u32(victim), others[victim].deadline + 1)
     and why.preemptions.count == victim + 1
 }
 
 test "a newcomer that's found late in the very last round is called late" {
   last = each(1..max_tasks)
-  set = set_of(List.filled_by(last, rung), max_rounds: 2 * last + 1)
+  set = set_of(List.filled_by(last, rung), max_rounds: u32(2 * last + 1))
   expect set.check(Task { ..rung(last), deadline: 10 }) is :late(why) and why.task == last
 }
 

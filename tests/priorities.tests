@@ -4,8 +4,9 @@ import ../core/helpers { holding, longest, periodic }
 import ../core/moves { Move }
 import ../core/plan { Plan }
 import ../core/task { Task, max_tasks }
-import ../core/verdict { Margins, Verdict }
-import ../headroom { TaskSet, default_max_rounds }
+import ../core/verdict { Verdict }
+import ../headroom { TaskSet }
+import ./sets { margins_in, motor, set_of }
 
 const pair = [
   holding(periodic(1, 3, 100, 30), 0, 5),
@@ -16,17 +17,6 @@ const third = holding(Task { ..periodic(3, 1, 200, 25), deadline: 70 }, 0, 5)
 
 // These make room for `third` beside the pair.
 const good_moves = [Move { task: 1, priority: 1 }, Move { task: 3, priority: 2 }]
-
-fn set_of(tasks: [Task], max_rounds: u32 = default_max_rounds) -> TaskSet {
-  var set = TaskSet.new(max_rounds)
-  for task in tasks { expect set.admit(task) is :fits(_) }
-  set
-}
-
-// Lists each task's id, response time and spare time.
-fn figures_in(margins: Margins) -> List<(u32, u64, u64)> {
-  margins.items[..margins.count].map(item => (item.task, item.response_time, item.spare_time))
-}
 
 fn priorities_in(set: TaskSet) -> List<(u32, i32)> {
   set.tasks().map(task => (task.id, task.priority))
@@ -45,8 +35,8 @@ fn moves_of(ids: [u32]) -> List<Move> { ids.map(id => Move { task: id, priority:
 test "moves are made with the admission, change the ceilings, and outlast the newcomer" {
   var set = set_of(pair)
   expect set.ceiling(0) == 3 and set.ceiling(1) is none
-  expect set.admit_with_moves(third, good_moves) is :fits(margins)
-    and figures_in(margins) == [(1, 75, 25), (2, 50, 10), (3, 50, 20)]
+  expect margins_in(set.admit_with_moves(third, good_moves))
+    == [(1, 75, 25), (2, 50, 10), (3, 50, 20)]
   expect priorities_in(set) == [(1, 1), (2, 2), (3, 2)] and set.ceiling(0) == 2
   expect set.remove(3) and priorities_in(set) == [(1, 1), (2, 2)] and set.ceiling(0) == 1
 }
@@ -95,13 +85,6 @@ test "a flaw, a taken id and a full set are reported ahead of a bad list of move
   expect refusal_of(set_of(pair), Task { ..third, id: 2 }, moves) == :duplicate_id
   expect refusal_of(full_set(), third, moves) == :full
 }
-
-const motor = [
-  holding(Task { ..periodic(0, 50, 100, 25), deadline: 50 }, 0, 3),
-  Task { ..periodic(1, 40, 1000, 200), deadline: 600, jitter: 20 },
-  holding(Task { ..periodic(2, 30, 2000, 300), jitter: 100 }, 1, 40),
-  holding(Task { ..periodic(3, 10, 10_000, 900), deadline: 8000 }, 1, 80),
-]
 
 const least = i32.min_value()
 const most = i32.max_value()

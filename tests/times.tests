@@ -1,28 +1,10 @@
 // Works through examples of changing a task's period and run time, mostly on a motor controller.
 
-import ../core/helpers { holding, longest, periodic }
+import ../core/helpers { longest, periodic, preemptions_of }
 import ../core/task { Task, max_tasks }
 import ../core/verdict { Verdict }
-import ../headroom { TaskSet, default_max_rounds }
-
-const motor = [
-  holding(Task { ..periodic(0, 50, 100, 25), deadline: 50 }, 0, 3),
-  Task { ..periodic(1, 40, 1000, 200), deadline: 600, jitter: 20 },
-  holding(Task { ..periodic(2, 30, 2000, 300), jitter: 100 }, 1, 40),
-  holding(Task { ..periodic(3, 10, 10_000, 900), deadline: 8000 }, 1, 80),
-]
-
-fn set_of(tasks: [Task], max_rounds: u32 = default_max_rounds) -> TaskSet {
-  var set = TaskSet.new(max_rounds)
-  for task in tasks { expect set.admit(task) is :fits(_) }
-  set
-}
-
-// Lists each task's id, response time and spare time.
-fn margins_in(verdict: Verdict) -> List<(u32, u64, u64)> {
-  :fits(margins) = verdict else return []
-  margins.items[..margins.count].map(item => (item.task, item.response_time, item.spare_time))
-}
+import ../headroom { TaskSet }
+import ./sets { margins_in, motor, set_of }
 
 // Asks for new times, and expects the set to be left as it was.
 fn refusal_of(set: TaskSet, id: u32, period: u64, run_time: u64) -> Verdict {
@@ -54,9 +36,7 @@ test "a change that would make someone else late is explained at the new times" 
   expect refusal_of(set_of(motor), 1, 400, 200) is :late(why)
     and (why.task, why.time_needed, why.time_available, why.own_time) == (3, 8600, 8000, 900)
     and why.blocker is none
-    and why.preemptions.items[..why.preemptions.count].map(
-      item => (item.task, item.jobs, item.time)
-    ) == [(0, 80, 2000), (1, 21, 4200), (2, 5, 1500)]
+    and preemptions_of(why) == [(0, 80, 2000), (1, 21, 4200), (2, 5, 1500)]
 }
 
 test "a changed task is examined in its place, ahead of a later one that would be late too" {
