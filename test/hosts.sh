@@ -17,13 +17,13 @@ build motor
 dist/motor > dist/motor.txt
 diff hosts/c/motor.txt dist/motor.txt
 
-build predictions hosts/c/kernel.c
+build predictions hosts/c/kernel.c hosts/c/random.c
 dist/predictions
 
-build changes hosts/c/kernel.c
+build changes hosts/c/kernel.c hosts/c/random.c
 dist/changes
 
-build limits hosts/c/kernel.c
+build limits hosts/c/random.c
 dist/limits
 
 # Gathers what the header reports for each export's own frames, and what README.md's table allows it.
@@ -38,7 +38,7 @@ dist/limits
 # A kernel has no loader to look a name up, on the caller's stack, in the middle of a call.
 for flags in -O0 -Og -O1 -O2 -O3 -Os '-O0 -ffreestanding -fstack-protector-all -mno-red-zone'; do
   echo "The stack with $flags:"
-  build stack hosts/c/kernel.c $flags -Wl,-z,now
+  build stack hosts/c/random.c $flags -Wl,-z,now
   dist/stack
 done
 
@@ -54,7 +54,7 @@ cc -O2 -Wall -Wextra -Werror -iquote dist/c dist/readme.c \
 test "$(dist/readme)" = "450 ticks to spare"
 
 code_under '### Trying new times for an admitted task' > dist/c/readme_trials.h
-build trials hosts/c/kernel.c
+build trials hosts/c/random.c
 dist/trials
 
 # A kernel has no C library, so a new need of one would stop it from linking.

@@ -5,6 +5,7 @@
 #include <string.h>
 #include "check.h"
 #include "kernel.h"
+#include "random.h"
 
 enum { RUNS = 6000, TICKS = 600, LOCKS = 3, PRIORITIES = 6, MAX_REQUESTS = 4 };
 

@@ -1,11 +1,6 @@
 #include "kernel.h"
 #include <assert.h>
-
-uint64_t random_below(uint64_t bound) {
-  static uint64_t state = 1;
-  state = state * 6364136223846793005u + 1442695040888963407u;
-  return (state >> 33) % bound;
-}
+#include "random.h"
 
 // The ends of a range are where the bad cases are, so they come up most often.
 static int64_t random_between(int64_t low, int64_t high) {

@@ -42,9 +42,6 @@ typedef struct {
   Retiming retimings[MAX_RETIMINGS];  // All that there have been, in order.
 } Kernel;
 
-// Returns a number from 0 to bound - 1. The sequence is the same in every run.
-uint64_t random_below(uint64_t bound);
-
 // Runs the tasks with random ties, phases, jitters, run times and nested locks, all within what
 // they declare. Stores the longest response of each task, counting jobs that are still waiting.
 void kernel_run_randomly(headroom_TaskSlice tasks, int64_t ticks, int64_t responses[]);

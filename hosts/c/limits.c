@@ -2,7 +2,8 @@
 #include <string.h>
 #include <time.h>
 #include "check.h"
-#include "kernel.h"
+#include "headroom.h"
+#include "random.h"
 
 static headroom_TaskSet set, before;
 

@@ -3,6 +3,7 @@
 #include <string.h>
 #include "check.h"
 #include "kernel.h"
+#include "random.h"
 
 enum { SETS = 1500, PROPOSALS_PER_SET = 10, TICKS = 1500 };
 

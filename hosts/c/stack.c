@@ -3,7 +3,8 @@
 #include <string.h>
 #include <ucontext.h>
 #include "check.h"
-#include "kernel.h"
+#include "headroom.h"
+#include "random.h"
 #include "stack_sizes.h"  // test/hosts.sh writes this.
 
 // The arguments of the next call.

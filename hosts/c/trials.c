@@ -1,7 +1,8 @@
 // Checks the functions that README.md gives for trying new times for an admitted task.
 #include <string.h>
 #include "check.h"
-#include "kernel.h"
+#include "headroom.h"
+#include "random.h"
 #include "readme_trials.h"  // test/hosts.sh cuts this out of README.md.
 
 static headroom_TaskSet set, before;
