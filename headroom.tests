@@ -1,6 +1,6 @@
 import ./core/helpers { holding, longest, periodic }
 import ./core/task { max_locks }
-import ./tests/sets { margins_in, set_of }
+import ./tests/sets { full_ladder, margins_in, set_of }
 
 // Proposes a task, and expects the set to be left as it was.
 fn refusal_of(set: TaskSet, task: Task) -> Verdict {
@@ -54,6 +54,20 @@ test "a flawed task and a repeated id are refused" {
   expect refusal_of(set, Task { ..slow, id: fast.id }) == :duplicate_id
 }
 
+test "a task with several flaws is refused for the first" {
+  set = set_of([])
+  var task = holding(Task { ..periodic(1, 1, 0, 0), deadline: 5, jitter: 9 }, 0, 7)
+  expect set.check(task) == :invalid(:zero_period)
+  task.period = 4
+  expect set.check(task) == :invalid(:zero_run_time)
+  task.run_time = 6
+  expect set.check(task) == :invalid(:run_time_over_period)
+  task.period = 6
+  expect set.check(task) == :invalid(:jitter_and_run_time_over_deadline)
+  task.deadline = 15
+  expect set.check(task) == :invalid(:lock_time_over_run_time)
+}
+
 test "a set holds as many tasks as it says, and no more" {
   var set = TaskSet.new(default_max_rounds)
   for n in 0..max_tasks {
@@ -99,6 +113,13 @@ test "an overload is called one, even if the rounds run out on a task that's saf
   set = set_of([patient, periodic(2, 1, 1_000_000, 300_000)])
   expect refusal_of(set, periodic(3, 3, 999_983, 499_991)) is :overloaded(why)
     and (why.task, why.job, why.load_ppm) == (2, 1, 1_300_000)
+}
+
+test "an overload shows in its load, though the job that's shown has time to spare" {
+  patient = Task { ..periodic(2, 1, 100, 31), deadline: 1_000_000 }
+  expect refusal_of(set_of([periodic(1, 2, 100, 70)]), patient) is :overloaded(why)
+    and (why.task, why.load_ppm) == (2, 1_010_000)
+    and (why.job, why.time_needed, why.time_available) == (6594, 1_365_924, 1_659_300)
 }
 
 test "removing a task makes room, and keeps the others in order" {
@@ -152,6 +173,25 @@ test "a deadline is only relaxed if the kernel allows it" {
 test "no period is suggested if a lock or an id is the trouble" {
   set = set_of([holding(fast, 0, 1)])
   expect set.suggest_period(each(holding(slow, 0, 5), fast), moves_deadline: true) is none
+}
+
+test "a suggestion mends a flaw in the period, but not one in the run time" {
+  set = set_of([periodic(1, 2, 100, 70)])
+  mended = periodic(2, 1, 100, 30)
+  flawed = Task { ..mended, period: each(0, 20) }
+  expect set.check(flawed) is :invalid(_)
+  expect set.suggest_period(flawed, moves_deadline: false) == mended
+  expect set.suggest_period(Task { ..flawed, run_time: 0 }, moves_deadline: false) is none
+}
+
+test "no period is suggested for a full set, until a task has left" {
+  var set = full_ladder()
+  task = Task { ..periodic(64, 0, 10, 10), deadline: 1000 }
+  expect set.suggest_period(task, moves_deadline: false) is none
+
+  slower = Task { ..task, period: 28 }
+  expect set.remove(0) and set.suggest_period(task, moves_deadline: false) == slower
+  expect margins_in(set.check(slower)).last() == (64, 640, 360)
 }
 
 test "the search reaches the longest period that there is" {

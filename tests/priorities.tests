@@ -1,6 +1,7 @@
 // Works through examples of moves and plans, on a pair of tasks and on a motor controller.
 
-import ../core/helpers { holding, longest, periodic }
+import ../core/blocking { Blocker }
+import ../core/helpers { holding, longest, periodic, preemptions_of }
 import ../core/moves { Move }
 import ../core/plan { Plan }
 import ../core/task { Task, max_tasks }
@@ -39,6 +40,17 @@ test "moves are made with the admission, change the ceilings, and outlast the ne
     == [(1, 75, 25), (2, 50, 10), (3, 50, 20)]
   expect priorities_in(set) == [(1, 1), (2, 2), (3, 2)] and set.ceiling(0) == 2
   expect set.remove(3) and priorities_in(set) == [(1, 1), (2, 2)] and set.ceiling(0) == 1
+}
+
+test "a change of times is judged at the priorities that moves left, and keeps them" {
+  var set = set_of(pair)
+  expect set.admit_with_moves(third, good_moves) is :fits(_)
+  expect set.readmit(2, 200, 31) is :late(why)
+    and (why.task, why.time_needed, why.time_available) == (2, 61, 60)
+    and why.blocker == Blocker { task: 1, lock: 0, time: 5 }
+    and preemptions_of(why) == [(3, 1, 25)]
+  expect margins_in(set.readmit(2, 200, 30)).map(margin => margin.1) == [85, 60, 60]
+  expect priorities_in(set) == [(1, 1), (2, 2), (3, 2)] and set.ceiling(0) == 2
 }
 
 test "stale moves are judged afresh, and none is made" {
@@ -160,6 +172,12 @@ test "a pinned task keeps its priority, even if it's the newcomer" {
 test "a task outside the range keeps its priority, and nobody leaves the range" {
   (lowest, highest) = each((1, 2), (2, 3), (3, 1))
   expect is_impossible_for_third(set_of(pair).plan(third, i32(lowest), i32(highest), []))
+}
+
+test "a newcomer above the range keeps its priority, and the others move beneath it" {
+  set = set_of([periodic(1, 8, 100, 30), Task { ..periodic(2, 7, 200, 20), deadline: 55 }])
+  urgent = Task { ..periodic(3, 20, 100, 10), deadline: 35 }
+  expect columns_of(set.plan(urgent, 3, 9, [])) == ([6, 7, 20], [60, 30, 10], [40, 25, 25])
 }
 
 test "a bad list of pins is refused, after a flaw, a taken id and a full set" {

@@ -1,7 +1,7 @@
 // Helpers for the tests of whole sets. Those that need no set are in core/helpers.tests.
 
 import ../core/helpers { holding, periodic }
-import ../core/task { Task }
+import ../core/task { Task, max_tasks }
 import ../core/verdict { Verdict }
 import ../headroom { TaskSet, default_max_rounds }
 
@@ -18,6 +18,11 @@ pub fn set_of(tasks: [Task], max_rounds: u32 = default_max_rounds) -> TaskSet {
   var set = TaskSet.new(max_rounds)
   for task in tasks { expect set.admit(task) is :fits(_) }
   set
+}
+
+// A full set, in which each task is less urgent than the one before it.
+pub fn full_ladder() -> TaskSet {
+  set_of(List.filled_by(max_tasks, id => periodic(u32(id), i32(max_tasks - id), 1000, 10)))
 }
 
 // Lists each task's id, response time and spare time, or nothing for a refusal.

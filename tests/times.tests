@@ -1,10 +1,10 @@
 // Works through examples of changing a task's period and run time, mostly on a motor controller.
 
 import ../core/helpers { longest, periodic, preemptions_of }
-import ../core/task { Task, max_tasks }
+import ../core/task { Task }
 import ../core/verdict { Verdict }
 import ../headroom { TaskSet }
-import ./sets { margins_in, motor, set_of }
+import ./sets { full_ladder, margins_in, motor, set_of }
 
 // Asks for new times, and expects the set to be left as it was.
 fn refusal_of(set: TaskSet, id: u32, period: u64, run_time: u64) -> Verdict {
@@ -78,7 +78,7 @@ test "a changed task is refused for the same flaws as a newcomer" {
 }
 
 test "a task in a full set can be changed" {
-  var set = set_of(List.filled_by(max_tasks, id => periodic(u32(id), i32(64 - id), 1000, 10)))
+  var set = full_ladder()
   expect refusal_of(set, 0, 1000, 371) is :late(why)
     and (why.task, why.time_needed, why.time_available) == (63, 1001, 1000)
 
