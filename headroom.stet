@@ -77,7 +77,7 @@ export fn TaskSet.ceiling(self, lock: Int) -> i32? {
 // Says whether a newcomer would fit, without admitting it. An admitted task's id is taken, so to
 // try new times for one, call `readmit` on a copy of the set.
 export fn TaskSet.check(self, task: Task) -> Verdict {
-  claim result.is_right_for(@tasks(), task)
+  claim result.is_right_for_newcomer(@tasks(), task)
   claim result.names_the_first_task(@tasks() + [task])
 
   // It only gives up when it has to.
@@ -99,7 +99,7 @@ export fn TaskSet.check(self, task: Task) -> Verdict {
 // kernel may call this, and when it may start the task.
 export fn TaskSet.admit(edit self, task: Task) -> Verdict {
   claim result == (old self).check(task)
-  claim result.is_right_for((old self).tasks(), task)
+  claim result.is_right_for_newcomer((old self).tasks(), task)
   claim if result is :fits(_) {
     @tasks() == (old self).tasks() + [task]
   } else {
@@ -134,7 +134,7 @@ export fn TaskSet.admit_with_moves(edit self, task: Task, moves: [Move]) -> Verd
   } else if not is_good_list(tasks, ids_in(moves)) {
     names_first_bad_id(result, tasks, ids_in(moves))
   } else {
-    result.is_right_for_all(moved) and result.names_the_first_task(moved)
+    result.is_right_for(moved) and result.names_the_first_task(moved)
   }
 
   // The moves are all or none.
@@ -166,9 +166,7 @@ export fn TaskSet.readmit(edit self, id: u32, period: u64, run_time: u64) -> Ver
   } else if any task in after { not is_sound(task) } {
     result is :invalid(flaw) and any task in after { task.id == id and flaw.is_in(task) }
   } else {
-    (result is :fits(_) | :late(_) or result.is_out_of_rounds())
-      and result.is_right_for_all(after)
-      and result.names_the_first_task(after)
+    result.is_right_for(after) and result.names_the_first_task(after)
   }
 
   // Nothing changes but those two times, and a refusal never costs the task its old ones.
@@ -311,10 +309,9 @@ pub proof fn own_times_give_the_present_figures(set: TaskSet, at: Int) {
   require 0 <= at < tasks.size
 
   claim verdict_on_own_times(set, tasks[at]) is :fits(_) | :undecided(_)
-  claim verdict_on_own_times(set, tasks[at]).is_right_for_all(tasks)
+  claim verdict_on_own_times(set, tasks[at]).is_right_for(tasks)
 
   prove with_times(tasks, tasks[at].id, tasks[at].period, tasks[at].run_time) == tasks
-  prove tasks[..tasks.size - 1] + [tasks[tasks.size - 1]] == tasks
 }
 
 spec fn verdict_on_own_times(set: TaskSet, task: Task) -> Verdict {

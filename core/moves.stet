@@ -39,7 +39,7 @@ pub fn judge_moves(admitted: [Task], newcomer: Task, moves: [Move], max_rounds: 
   } else if not is_good_list(tasks, ids_in(moves)) {
     names_first_bad_id(result, tasks, ids_in(moves))
   } else {
-    result.is_right_for_all(moved)
+    result.is_right_for(moved)
       and result.names_the_first_task(moved)
       and result == analyze(with_moves(Proposal(admitted, newcomer), moves), max_rounds)
   }

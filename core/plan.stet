@@ -57,7 +57,7 @@ pub spec fn Plan.is_right_for(self, tasks: [Task], leeway: Leeway, as_proposed: 
 spec fn Ranking.is_right_for(self, tasks: [Task], leeway: Leeway) -> Bool {
   leeway.allows(tasks, @priorities())
     and (every at, task in tasks { @moves[at].task == task.id })
-    and Verdict.fits(@margins).is_right_for_all(at_priorities(tasks, @priorities()))
+    and Verdict.fits(@margins).is_right_for(at_priorities(tasks, @priorities()))
 }
 
 // Whether the first few tasks have their own priorities.

@@ -45,40 +45,42 @@ const no_margin = Margin { task: 0, response_time: 0, spare_time: 0 }
 
 pub spec fn Verdict.is_out_of_rounds(self) -> Bool { self is :overloaded(_) | :undecided(_) }
 
-// What each answer says about a proposal.
-pub spec fn Verdict.is_right_for(self, admitted: [Task], newcomer: Task) -> Bool {
-  tasks = admitted + [newcomer]
-  is_id_taken = any task in admitted { task.id == newcomer.id }
-  may_join = is_sound(newcomer) and not is_id_taken and admitted.size < max_tasks
+// What the analysis of some tasks says about them. It treats them all alike, and never gives one of
+// the refusals that come before an analysis.
+pub spec fn Verdict.is_right_for(self, tasks: [Task]) -> Bool {
   match self {
-    :fits(margins) => may_join
-      and meets_all_deadlines(tasks)
-      and margins.count == tasks.size
+    :fits(margins) => meets_all_deadlines(tasks)
+      and margins.count == tasks.size <= max_tasks
       and every at, task in tasks { margins.items[at].is_right_for(tasks, task) }
-    :late(why) => may_join
+    :late(why) => (why.time_needed > why.time_available or why.time_needed == u64.max_value())
       and any task in tasks {
         why.is_right_for(tasks, task) and not is_on_time(tasks, task, why.job, task.deadline)
       }
-      and (why.time_needed > why.time_available or why.time_needed == u64.max_value())
-    :overloaded(why) => may_join and why.load_ppm > 1_000_000 and any task in tasks {
+    :overloaded(why) => why.load_ppm > 1_000_000 and any task in tasks {
       why.is_right_for(tasks, task)
         and not needs_at_most(tasks, task, 1, 1)
         and not responds_within(tasks, task, task.deadline)
     }
-    :undecided(why) => may_join
-      and why.load_ppm <= 1_000_000
+    :undecided(why) => why.load_ppm <= 1_000_000
       and any task in tasks { why.is_right_for(tasks, task) }
       and every task in tasks { has_room(tasks, task) }
+    :invalid(_) | :duplicate_id | :full | :unknown_id(_) | :repeated_id(_) => false
+  }
+}
+
+// A newcomer is refused for a flaw, then for a taken id, and then for a full set. Otherwise it's
+// analyzed along with the admitted tasks.
+pub spec fn Verdict.is_right_for_newcomer(self, admitted: [Task], newcomer: Task) -> Bool {
+  is_id_taken = any task in admitted { task.id == newcomer.id }
+  may_join = is_sound(newcomer) and not is_id_taken and admitted.size < max_tasks
+  match self {
+    :fits(_) | :late(_) | :overloaded(_) | :undecided(_) =>
+      may_join and @is_right_for(admitted + [newcomer])
     :invalid(flaw) => not is_sound(newcomer) and flaw.is_in(newcomer)
     :duplicate_id => is_sound(newcomer) and is_id_taken
     :full => is_sound(newcomer) and not is_id_taken and admitted.size == max_tasks
     :unknown_id(_) | :repeated_id(_) => false
   }
-}
-
-// The same, for a list that ends with the newcomer.
-pub spec fn Verdict.is_right_for_all(self, tasks: [Task]) -> Bool {
-  tasks.last() is some(newcomer) and @is_right_for(tasks[..tasks.size - 1], newcomer)
 }
 
 // A refusal names the first task, in order of admission, that isn't found to be safe. An overload
@@ -122,7 +124,7 @@ pub fn can_join(admitted: [Task], newcomer: Task) -> Bool {
 pub fn judge(admitted: [Task], newcomer: Task, max_rounds: u32) -> Verdict {
   spec tasks = admitted + [newcomer]
   proved require admitted.size <= max_tasks, every task in admitted { is_sound(task) }
-  claim result.is_right_for(admitted, newcomer) and result.names_the_first_task(tasks)
+  claim result.is_right_for_newcomer(admitted, newcomer) and result.names_the_first_task(tasks)
   claim if can_join(admitted, newcomer) {
     result == analyze(Proposal(admitted, newcomer), max_rounds)
   }
@@ -141,12 +143,11 @@ pub fn judge(admitted: [Task], newcomer: Task, max_rounds: u32) -> Verdict {
   analyze(Proposal(admitted, newcomer), max_rounds)
 }
 
-// Judges a newcomer that has no flaw and a free id, at the proposed priorities.
+// Judges tasks that have no flaws, at the proposed priorities.
 pub fn analyze(proposal: Proposal, max_rounds: u32) -> Verdict {
   spec tasks = proposal.tasks()
   proved require proposal.is_valid()
-  proved require every task in proposal.admitted { task.id != proposal.newcomer.id }
-  claim result.is_right_for_all(tasks)
+  claim result.is_right_for(tasks)
   claim result.names_the_first_task(tasks)
   claim if result is :overloaded(_) { first_overloaded(proposal) is not none }
   claim worst_response.calls.size <= max_tasks
@@ -192,11 +193,10 @@ pub fn analyze(proposal: Proposal, max_rounds: u32) -> Verdict {
 inline fn give_up(proposal: Proposal, at: Int, job: i128) -> Verdict {
   spec tasks = proposal.tasks()
   proved require proposal.is_valid(), 0 <= at < tasks.size, 1 <= job <= max_job
-  proved require every task in proposal.admitted { task.id != proposal.newcomer.id }
   proved require every task in tasks[..at] { responds_within(tasks, task, task.deadline) }
   claim result.is_out_of_rounds()
   claim if result is :overloaded(_) { first_overloaded(proposal) is not none }
-  claim result.is_right_for_all(tasks)
+  claim result.is_right_for(tasks)
   claim result.names_the_first_task(tasks)
 
   // There's a pass for each task's load, and a few for the explanation.
