@@ -18,7 +18,7 @@ import ./core/rules {
 import ./core/slowing { at_period, is_slowed, slowing_is_safe }
 import ./core/suggestion { Search }
 import ./core/task { Task, max_locks, max_tasks }
-import ./core/verdict { Verdict, analyze, can_join, judge, max_reads }
+import ./core/verdict { Verdict, analyze, judge, max_reads, may_join }
 
 // A limit on rounds that most sets stay far below. README.md says which don't.
 export const default_max_rounds = 20_000
@@ -129,7 +129,7 @@ export fn TaskSet.admit_with_moves(edit self, task: Task, moves: [Move]) -> Verd
   spec tasks = before + [task]
   spec moved = after_moves(tasks, moves)
   claim result == judge_moves(before, task, moves, old @max_rounds)
-  claim if not can_join(before, task) {
+  claim if not may_join(before, task) {
     result == (old self).check(task)
   } else if not is_good_list(tasks, ids_in(moves)) {
     names_first_bad_id(result, tasks, ids_in(moves))
@@ -267,7 +267,7 @@ export fn TaskSet.suggest_period(self, task: Task, moves_deadline: Bool) -> Task
 // up to 128 verdicts.
 export fn TaskSet.plan(self, task: Task, lowest: i32, highest: i32, pinned: [u32]) -> Plan {
   spec tasks = @tasks() + [task]
-  claim if not can_join(@tasks(), task) {
+  claim if not may_join(@tasks(), task) {
     result == :refused(@check(task))
   } else if not is_good_list(tasks, pinned) {
     result is :refused(verdict) and names_first_bad_id(verdict, tasks, pinned)

@@ -5,7 +5,7 @@ import ./proposal { Proposal }
 import ./response { try_window }
 import ./rules { is_sound }
 import ./task { Task, max_tasks }
-import ./verdict { Verdict, analyze, can_join, judge }
+import ./verdict { Verdict, analyze, judge, may_join, refusal_to_join }
 
 // A new priority for a task.
 pub data Move {
@@ -34,7 +34,7 @@ pub fn judge_moves(admitted: [Task], newcomer: Task, moves: [Move], max_rounds: 
   spec tasks = admitted + [newcomer]
   spec moved = after_moves(tasks, moves)
   proved require admitted.size <= max_tasks, every task in admitted { is_sound(task) }
-  claim if not can_join(admitted, newcomer) {
+  claim if not may_join(admitted, newcomer) {
     result == judge(admitted, newcomer, max_rounds) and result is not :fits(_)
   } else if not is_good_list(tasks, ids_in(moves)) {
     names_first_bad_id(result, tasks, ids_in(moves))
@@ -47,7 +47,7 @@ pub fn judge_moves(admitted: [Task], newcomer: Task, moves: [Move], max_rounds: 
   claim try_window.calls.size <= max_rounds
   claim if result.is_out_of_rounds() { try_window.calls.size == max_rounds }
 
-  if not can_join(admitted, newcomer) { return judge(admitted, newcomer, max_rounds) }
+  if refusal_to_join(admitted, newcomer) is some(refusal) { return refusal }
 
   proposal = Proposal(admitted, newcomer)
   if first_bad_id(proposal, moves, move => move.task) is some(id) {

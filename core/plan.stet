@@ -10,7 +10,7 @@ import ./response { try_window, worst_response }
 import ./rules { at_priorities, has_unique_ids, is_sound, meets_all_deadlines }
 import ./search { Budget, max_looks, search }
 import ./task { Task, max_tasks }
-import ./verdict { Margins, Verdict, analyze, can_join, judge }
+import ./verdict { Margins, Verdict, analyze, judge, may_join, refusal_to_join }
 
 // The answer to a request for a plan. Each verdict here is a refusal.
 pub type Plan =
@@ -83,7 +83,7 @@ pub fn make_plan(admitted: [Task], newcomer: Task, leeway: Leeway, max_rounds: u
   spec as_proposed = judge(admitted, newcomer, max_rounds)
   proved require admitted.size <= max_tasks, every task in admitted { is_sound(task) }
   proved require has_unique_ids(admitted), leeway.first_mover == 0
-  claim if not can_join(admitted, newcomer) {
+  claim if not may_join(admitted, newcomer) {
     result == :refused(as_proposed)
   } else if not is_good_list(tasks, leeway.pinned) {
     result is :refused(verdict) and names_first_bad_id(verdict, tasks, leeway.pinned)
@@ -103,7 +103,7 @@ pub fn make_plan(admitted: [Task], newcomer: Task, leeway: Leeway, max_rounds: u
   claim try_window.calls.size <= 128 * max_rounds
   claim worst_response.calls.size <= 25_100
 
-  if not can_join(admitted, newcomer) { return :refused(judge(admitted, newcomer, max_rounds)) }
+  if refusal_to_join(admitted, newcomer) is some(refusal) { return :refused(refusal) }
 
   var proposal = Proposal(admitted, newcomer)
   spec proposed = proposal

@@ -68,14 +68,21 @@ pub spec fn Verdict.is_right_for(self, tasks: [Task]) -> Bool {
   }
 }
 
+// Whether a newcomer has no flaw, a free id and a free slot. The claims judge `refusal_to_join` by
+// this, so neither may call the other.
+pub spec fn may_join(admitted: [Task], newcomer: Task) -> Bool {
+  is_sound(newcomer)
+    and admitted.size < max_tasks
+    and every task in admitted { task.id != newcomer.id }
+}
+
 // A newcomer is refused for a flaw, then for a taken id, and then for a full set. Otherwise it's
 // analyzed along with the admitted tasks.
 pub spec fn Verdict.is_right_for_newcomer(self, admitted: [Task], newcomer: Task) -> Bool {
   is_id_taken = any task in admitted { task.id == newcomer.id }
-  may_join = is_sound(newcomer) and not is_id_taken and admitted.size < max_tasks
   match self {
     :fits(_) | :late(_) | :overloaded(_) | :undecided(_) =>
-      may_join and @is_right_for(admitted + [newcomer])
+      may_join(admitted, newcomer) and @is_right_for(admitted + [newcomer])
     :invalid(flaw) => not is_sound(newcomer) and flaw.is_in(newcomer)
     :duplicate_id => is_sound(newcomer) and is_id_taken
     :full => is_sound(newcomer) and not is_id_taken and admitted.size == max_tasks
@@ -108,16 +115,17 @@ pub spec fn Margin.is_right_for(self, tasks: [Task], task: Task) -> Bool {
 // a fixed number for finding everyone's blocker and load, and explaining a refusal.
 pub spec fn max_reads(max_rounds: Int) -> Int { 128 * max_rounds + 275_000 }
 
-// Whether a newcomer has no flaw, a free id and a free slot.
-pub fn can_join(admitted: [Task], newcomer: Task) -> Bool {
-  claim result
-    == (is_sound(newcomer)
-      and admitted.size < max_tasks
-      and every task in admitted { task.id != newcomer.id })
+// The verdict on a newcomer that can't join at any priorities, or none if it's worth analyzing.
+// Inlining it makes a suggestion a little faster.
+pub inline fn refusal_to_join(admitted: [Task], newcomer: Task) -> Verdict? {
+  proved require admitted.size <= max_tasks
+  claim (result is none) == may_join(admitted, newcomer)
 
-  newcomer.flaw() is none
-    and admitted.size < max_tasks
-    and admitted.all(task => task.id != newcomer.id)
+  if newcomer.flaw() is some(flaw) { return :invalid(flaw) }
+  if admitted.any(task => task.id == newcomer.id) { return :duplicate_id }
+  if admitted.size == max_tasks { return :full }
+
+  none
 }
 
 // Judges a newcomer, with everyone at their own priority.
@@ -125,7 +133,7 @@ pub fn judge(admitted: [Task], newcomer: Task, max_rounds: u32) -> Verdict {
   spec tasks = admitted + [newcomer]
   proved require admitted.size <= max_tasks, every task in admitted { is_sound(task) }
   claim result.is_right_for_newcomer(admitted, newcomer) and result.names_the_first_task(tasks)
-  claim if can_join(admitted, newcomer) {
+  claim if may_join(admitted, newcomer) {
     result == analyze(Proposal(admitted, newcomer), max_rounds)
   }
 
@@ -136,9 +144,7 @@ pub fn judge(admitted: [Task], newcomer: Task, max_rounds: u32) -> Verdict {
   claim result is :late(_) or no_round_passed_a_deadline()
   claim Proposal.task_at.calls.size <= max_reads(max_rounds)
 
-  if newcomer.flaw() is some(flaw) { return :invalid(flaw) }
-  if admitted.any(task => task.id == newcomer.id) { return :duplicate_id }
-  if admitted.size == max_tasks { return :full }
+  if refusal_to_join(admitted, newcomer) is some(refusal) { return refusal }
 
   analyze(Proposal(admitted, newcomer), max_rounds)
 }
