@@ -111,9 +111,20 @@ pub spec fn Margin.is_right_for(self, tasks: [Task], task: Task) -> Bool {
     and @response_time + @spare_time == task.deadline
 }
 
-// The most times that a verdict reads a task. That's two passes over a full set for each round, and
-// a fixed number for finding everyone's blocker and load, and explaining a refusal.
-pub spec fn max_reads(max_rounds: Int) -> Int { 128 * max_rounds + 275_000 }
+// Each task is read once to analyze it, and then there's the search for its blocker.
+const reads_per_task = 1 + max_blocker_reads
+
+// Giving up takes a pass for each task's load. Its explanation takes a few more, and a search for
+// a blocker.
+const reads_to_give_up = (max_tasks + 4) * (max_tasks + 1) + max_blocker_reads
+
+// The most times that a verdict reads a task. A round is up to two passes over a full set.
+pub spec fn max_reads(max_rounds: Int) -> Int {
+  // README.md gives this figure, which rounds up a fixed part of 274,884.
+  claim result <= 128 * max_rounds + 275_000
+
+  2 * max_tasks * max_rounds + reads_per_task * max_tasks + reads_to_give_up
+}
 
 // The verdict on a newcomer that can't join at any priorities, or none if it's worth analyzing.
 // Inlining it makes a suggestion a little faster.
@@ -179,7 +190,7 @@ pub fn analyze(proposal: Proposal, max_rounds: u32) -> Verdict {
     invariant worst_response.calls.size == at
     invariant try_window.calls.size == max_rounds - rounds_left
     invariant Proposal.task_at.calls.size
-      <= 128 * (max_rounds - rounds_left) + (max_blocker_reads + 1) * at
+      <= 2 * max_tasks * (max_rounds - rounds_left) + reads_per_task * at
 
     task = proposal.moved_task_at(at)
     match worst_response(proposal, task, edit rounds_left) {
@@ -204,9 +215,7 @@ inline fn give_up(proposal: Proposal, at: Int, job: i128) -> Verdict {
   claim if result is :overloaded(_) { first_overloaded(proposal) is not none }
   claim result.is_right_for(tasks)
   claim result.names_the_first_task(tasks)
-
-  // There's a pass for each task's load, and a few for the explanation.
-  claim Proposal.task_at.calls.size <= max_blocker_reads + (max_tasks + 4) * (max_tasks + 1)
+  claim Proposal.task_at.calls.size <= reads_to_give_up
 
   starved = first_overloaded(proposal)
   named = starved else at
