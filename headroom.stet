@@ -7,7 +7,7 @@ import ./core/capacity { safe_tasks_fit_on_the_processor, share }
 import ./core/lemmas
 import ./core/lists { is_good_list, is_known, names_first_bad_id }
 import ./core/moves { Move, after_moves, ids_in, judge_moves, priority_after }
-import ./core/plan { Plan, make_plan }
+import ./core/plan { Plan, make_plan, max_plan_looks }
 import ./core/progress { is_ample }
 import ./core/proposal { Proposal }
 import ./core/ranking { Leeway }
@@ -285,8 +285,9 @@ export fn TaskSet.plan(self, task: Task, lowest: i32, highest: i32, pinned: [u32
     judge_moves(@tasks(), task, ranking.moves[..tasks.size], @max_rounds) == :fits(ranking.margins)
   }
 
-  // It takes bounded time, whatever the range.
-  claim try_window.calls.size <= 128 * @max_rounds and worst_response.calls.size <= 25_100
+  // It takes bounded time, whatever the range. README.md rounds `max_plan_looks` up to 25,100.
+  claim try_window.calls.size <= 128 * @max_rounds
+  claim worst_response.calls.size <= max_plan_looks <= 25_100
   claim terminates
   claim never allocates
 

@@ -74,10 +74,39 @@ spec fn Ranking.moves_no_more_than_it_must(self, tasks: [Task], leeway: Leeway) 
       or nothing_fits(tasks, Leeway { ..leeway, first_mover: newcomer }))
 }
 
-// A plan's searches share as many rounds as this many verdicts may take. It also takes up to 4
-// verdicts.
-const search_verdicts = 124
+// A plan is looked for in stages, each of which lets more tasks move than the one before.
+type Stage = nobody_moves | newcomer_moves | anyone_moves
 
+// The part of a plan's leeway that a stage may use.
+fn Stage.narrow(self, leeway: Leeway, newcomer_at: Size) -> Leeway {
+  first_mover = match self {
+    :nobody_moves => newcomer_at + 1
+    :newcomer_moves => newcomer_at
+    :anyone_moves => 0
+  }
+
+  Leeway { ..leeway, first_mover }
+}
+
+// What comes of one stage.
+type Finding =
+  | found(Ranking)
+  // No priorities that the stage allows would do.
+  | ruled_out
+  // The rounds ran out, so some might.
+  | in_doubt
+
+// Each stage takes up to one verdict, and a refusal takes one more.
+const plan_verdicts = Stage.all.size + 1
+
+// A whole plan may take as many rounds as 128 verdicts. The searches share what's left of those.
+const search_verdicts = 128 - plan_verdicts
+
+// The most response times that a plan works out. Each stage has a search, and each verdict looks at
+// every task once, which comes to 3 * 8,256 + 4 * 64 = 25,024.
+pub const max_plan_looks = Stage.all.size * max_looks + plan_verdicts * max_tasks
+
+// Turns away the requests that no search could help, and searches for the rest.
 pub fn make_plan(admitted: [Task], newcomer: Task, leeway: Leeway, max_rounds: u32) -> Plan {
   spec tasks = admitted + [newcomer]
   spec as_proposed = judge(admitted, newcomer, max_rounds)
@@ -101,12 +130,11 @@ pub fn make_plan(admitted: [Task], newcomer: Task, leeway: Leeway, max_rounds: u
   }
 
   claim try_window.calls.size <= 128 * max_rounds
-  claim worst_response.calls.size <= 25_100
+  claim worst_response.calls.size <= max_plan_looks
 
   if refusal_to_join(admitted, newcomer) is some(refusal) { return :refused(refusal) }
 
   var proposal = Proposal(admitted, newcomer)
-  spec proposed = proposal
   prove leeway.pinned.map(id => id) == leeway.pinned
   if first_bad_id(proposal, leeway.pinned, id => id) is some(id) {
     return :refused(refusal_of_id(proposal, id))
@@ -120,48 +148,106 @@ pub fn make_plan(admitted: [Task], newcomer: Task, leeway: Leeway, max_rounds: u
     return :impossible(judge(admitted, newcomer, max_rounds))
   }
 
-  // First nobody may move, then only the newcomer, and then anyone.
-  var rounds_left = search_verdicts * Int(max_rounds), is_cut_short = false, is_ruled_out = false
-  for stage, first_mover in [admitted.size + 1, admitted.size, 0] {
+  plan_in_stages(edit proposal, leeway, max_rounds)
+}
+
+// Gives the plan from the first stage that finds one. It's inlined to save stack.
+inline fn plan_in_stages(edit proposal: Proposal, leeway: Leeway, max_rounds: u32) -> Plan {
+  spec proposed = old proposal
+  spec tasks = proposed.originals()
+  spec as_proposed = judge(proposed.admitted, proposed.newcomer, max_rounds)
+  proved require proposal == Proposal(proposal.admitted, proposal.newcomer)
+  proved require is_rankable(proposal.originals()), first_overloaded(proposal) is none
+  proved require leeway.first_mover == 0
+  claim result.is_right_for(tasks, leeway, as_proposed)
+  claim if as_proposed is :fits(_) { result is :found(ranking) and not ranking.is_cut_short }
+  claim if result is :found(ranking) {
+    judge_moves(proposed.admitted, proposed.newcomer, ranking.moves[..tasks.size], max_rounds)
+      == :fits(ranking.margins)
+  }
+
+  claim try_window.calls.size <= 128 * max_rounds
+  claim worst_response.calls.size <= max_plan_looks
+
+  var rounds_left: Size = search_verdicts * Int(max_rounds), has_doubt = false
+  for done, stage in Stage.all {
     invariant proposal.has_tasks_of(proposed)
-    invariant if stage >= 1 {
-      as_proposed is not :fits(_) and (is_cut_short or not meets_all_deadlines(tasks))
+    invariant if done <= Int(Stage.nobody_moves) {
+      not has_doubt
+    } else {
+      as_proposed is not :fits(_) and (has_doubt or not meets_all_deadlines(tasks))
     }
 
-    invariant if stage >= 2 {
-      is_cut_short or nothing_fits(tasks, Leeway { ..leeway, first_mover: admitted.size })
+    invariant if done > Int(Stage.newcomer_moves) {
+      has_doubt or nothing_fits(tasks, Stage.newcomer_moves.narrow(leeway, tasks.size - 1))
     }
 
-    invariant if stage == 3 and is_ruled_out { nothing_fits(tasks, leeway) }
-    invariant if stage == 0 { not is_cut_short }
-    invariant 0 <= rounds_left <= search_verdicts * max_rounds
-    invariant try_window.calls.size <= (search_verdicts + stage) * max_rounds - rounds_left
-    invariant worst_response.calls.size <= (max_looks + max_tasks) * stage
+    invariant try_window.calls.size <= (search_verdicts + done) * max_rounds - rounds_left
+    invariant worst_response.calls.size <= (max_looks + max_tasks) * done
 
+    narrowed = stage.narrow(leeway, proposal.size() - 1)
     var budget = Budget { rounds_left, max_rounds }
-    has_candidate = search(edit proposal, Leeway { ..leeway, first_mover }, edit budget)
-    prove if stage == 0 and has_candidate { proposal == proposed }
-    prove if stage == 0 and not has_candidate { not meets_all_deadlines(tasks) } by {
-      prove Leeway { ..leeway, first_mover }.allows(tasks, proposed.priorities)
-      prove not fits_at(tasks, proposed.priorities)
-    }
-
-    if has_candidate and analyze(proposal, max_rounds) is :fits(margins) {
-      proof moves_give_the_proposal(proposal, moves_in(proposal))
-      return :found(Ranking {
-        moves: moves_in(proposal),
-        margins,
-        is_cut_short: is_cut_short or budget.has_guessed,
-      })
+    match try_stage(edit proposal, narrowed, edit budget) {
+      :found(ranking) => {
+        // A stage that was left in doubt might have had a plan that moves less than this one.
+        return :found(Ranking { ..ranking, is_cut_short: ranking.is_cut_short or has_doubt })
+      }
+      :ruled_out if stage == :anyone_moves => {
+        // This stage allows all that the others did, so it settles their doubts too.
+        return :impossible(judge(proposal.admitted, proposal.newcomer, max_rounds))
+      }
+      :ruled_out => {}
+      :in_doubt => has_doubt = true
     }
 
     rounds_left = budget.rounds_left
-    is_ruled_out = not has_candidate and not budget.has_guessed
-    if not is_ruled_out { is_cut_short = true }
   }
 
-  if is_ruled_out { return :impossible(judge(admitted, newcomer, max_rounds)) }
-  :cut_short(judge(admitted, newcomer, max_rounds))
+  :cut_short(judge(proposal.admitted, proposal.newcomer, max_rounds))
+}
+
+// Searches within a stage's leeway, and takes a verdict on the priorities that it comes to.
+fn try_stage(edit proposal: Proposal, leeway: Leeway, edit budget: Budget) -> Finding {
+  spec proposed = Proposal((old proposal).admitted, (old proposal).newcomer)
+  spec tasks = proposed.originals()
+  spec max_rounds = old budget.max_rounds
+  proved require is_rankable(proposal.originals()), not budget.has_guessed
+  proved require proposal.has_tasks_of(Proposal(proposal.admitted, proposal.newcomer))
+  claim proposal.has_tasks_of(proposed)
+  claim match result {
+    :found(ranking) => ranking.is_right_for(tasks, leeway)
+      and (ranking.is_cut_short or moves_no_further(tasks, ranking.priorities()))
+      and judge_moves(proposed.admitted, proposed.newcomer, ranking.moves[..tasks.size], max_rounds)
+        == :fits(ranking.margins)
+    :ruled_out => nothing_fits(tasks, leeway)
+    :in_doubt => true
+  }
+
+  // If nobody may move, it comes down to the verdict on the task as it was proposed.
+  claim if leeway.first_mover >= tasks.size {
+    match result {
+      :found(ranking) => not ranking.is_cut_short
+      :ruled_out => not meets_all_deadlines(tasks)
+      :in_doubt => analyze(proposed, max_rounds) is not :fits(_)
+    }
+  }
+
+  claim try_window.calls.size <= old budget.rounds_left - budget.rounds_left + max_rounds
+  claim worst_response.calls.size <= max_looks + max_tasks
+
+  if not search(edit proposal, leeway, edit budget) {
+    prove if leeway.first_mover >= tasks.size { not meets_all_deadlines(tasks) } by {
+      prove leeway.allows(tasks, proposed.priorities)
+      prove not fits_at(tasks, proposed.priorities)
+    }
+
+    return if budget.has_guessed { :in_doubt } else { :ruled_out }
+  }
+
+  prove if leeway.first_mover >= tasks.size { proposal == proposed }
+  :fits(margins) = analyze(proposal, budget.max_rounds) else return :in_doubt
+  proof moves_give_the_proposal(proposal, moves_in(proposal))
+  :found(Ranking { moves: moves_in(proposal), margins, is_cut_short: budget.has_guessed })
 }
 
 fn moves_in(proposal: Proposal) -> [Move; max_tasks] {
