@@ -3,20 +3,20 @@
 // A panic would stop the kernel.
 must not panic
 
-import ./core/capacity { safe_tasks_fit_on_the_processor, share }
-import ./core/lemmas
 import ./core/lists { is_good_list, is_known, names_first_bad_id }
+import ./core/load_lemmas { safe_tasks_fit_on_the_processor, share }
 import ./core/moves { Move, after_moves, ids_in, judge_moves, priority_after }
+import ./core/period_lemmas { at_period, is_slowed, slowing_is_safe }
+import ./core/period_search { PeriodSearch }
 import ./core/plan { Plan, make_plan, max_plan_looks }
-import ./core/progress { is_ample }
+import ./core/plan_rules { Leeway }
 import ./core/proposal { Proposal }
-import ./core/ranking { Leeway }
+import ./core/removal_lemmas { removal_is_safe }
 import ./core/response { no_round_passed_a_deadline, try_window, worst_response }
+import ./core/round_lemmas { is_ample }
 import ./core/rules {
   has_unique_ids, is_sound, keeps_response_times, meets_all_deadlines, time_holding, with_times,
 }
-import ./core/slowing { at_period, is_slowed, slowing_is_safe }
-import ./core/suggestion { Search }
 import ./core/task { Task, max_locks, max_tasks }
 import ./core/verdict { Verdict, analyze, judge, max_reads, may_join }
 
@@ -224,7 +224,7 @@ export fn TaskSet.remove(edit self, id: u32) -> Bool {
 
   @count -= 1
   prove @slots[..@count] == before.without(found)
-  proof lemmas.removal_is_safe(before, found)
+  proof removal_is_safe(before, found)
   true
 }
 
@@ -253,7 +253,7 @@ export fn TaskSet.suggest_period(self, task: Task, moves_deadline: Bool) -> Task
   claim terminates
   claim never allocates
 
-  Search {
+  PeriodSearch {
     admitted: @tasks(),
     newcomer: task,
     moves_deadline,

@@ -1,7 +1,7 @@
 // Measures how much of the processor a task and those that run ahead of it need in the long run.
 // If that's more than all of it, some job will be late, though finding which may take for ever.
 
-import ./capacity { load, needs_at_most, one_span_bounds_load, overload_is_late, share }
+import ./load_lemmas { load, needs_at_most, one_span_bounds_load, overload_is_late, share }
 import ./proposal { Proposal }
 import ./response { runs_ahead_of }
 import ./rules { is_sound, responds_within }

@@ -3,12 +3,12 @@
 import ./lists { first_bad_id, is_good_list, names_first_bad_id, refusal_of_id }
 import ./load { first_overloaded }
 import ./moves { Move, ids_in, judge_moves, priority_after, with_moves }
-import ./ordering { is_rankable }
+import ./plan_rules { Leeway, Priorities, fits_at, moves_no_further, nothing_fits }
+import ./priority_lemmas { is_rankable, nothing_mends_an_overload }
+import ./priority_search { Budget, max_looks, search }
 import ./proposal { Proposal }
-import ./ranking { Leeway, Priorities, fits_at, moves_no_further, nothing_fits }
 import ./response { try_window, worst_response }
 import ./rules { at_priorities, has_unique_ids, is_sound, meets_all_deadlines }
-import ./search { Budget, max_looks, search }
 import ./task { Task, max_tasks }
 import ./verdict { Margins, Verdict, analyze, judge, may_join, refusal_to_join }
 
@@ -144,7 +144,7 @@ pub fn make_plan(admitted: [Task], newcomer: Task, leeway: Leeway, max_rounds: u
 
   // No priorities can mend an overload, and a search might spend all its rounds to learn that.
   if first_overloaded(proposal) is some(at) {
-    proof ordering.nothing_mends_an_overload(tasks, leeway, at)
+    proof nothing_mends_an_overload(tasks, leeway, at)
     return :impossible(judge(admitted, newcomer, max_rounds))
   }
 

@@ -6,9 +6,11 @@
 // of the kernel's 64-bit times can overflow.
 
 import ./blocking { max_blocker_reads, time_blocked_by, worst_blocker }
-import ./lemmas
-import ./progress { a_round_is_left, rounds_for, rounds_to_reach, widening_pays_for_its_round }
 import ./proposal { Proposal }
+import ./response_lemmas {
+  first_jobs_are_worst, interference_grows, one_job_refutes, steady_work, widening_skips_nothing,
+}
+import ./round_lemmas { a_round_is_left, rounds_for, rounds_to_reach, widening_pays_for_its_round }
 import ./rules {
   can_preempt, demand, interference, is_done_by, is_on_time, is_sound, is_worst_response,
   most_periods, responds_within,
@@ -99,15 +101,14 @@ pub fn period_start(task: Task, job: i128) -> i128 {
 fn keeps_pace(proposal: Proposal, task: Task, jobs: i128) -> Bool {
   proved require proposal.is_valid(), 1 <= jobs <= max_job
   claim result
-    == (jobs * task.run_time + lemmas.steady_work(proposal.tasks(), task, jobs * task.period)
+    == (jobs * task.run_time + steady_work(proposal.tasks(), task, jobs * task.period)
       <= jobs * task.period)
 
   stretch = jobs * task.period
   var work = jobs * task.run_time
   for at in 0..proposal.size() {
     invariant 0 <= work <= 2 * max_window * (at + 1)
-    invariant work
-      == jobs * task.run_time + lemmas.steady_work(proposal.tasks()[..at], task, stretch)
+    invariant work == jobs * task.run_time + steady_work(proposal.tasks()[..at], task, stretch)
 
     other = proposal.task_at(at)
     if runs_ahead_of(other, proposal.priorities[at], task) {
@@ -141,8 +142,8 @@ pub inline fn worst_response(proposal: Proposal, task: Task, edit rounds_left: u
     <= max_blocker_reads + 2 * max_tasks * (old rounds_left - rounds_left)
 
   blocking = time_blocked_by(worst_blocker(proposal, task))
-  proof lemmas.interference_grows(tasks, task, 1, 1)
-  proof lemmas.one_job_refutes(tasks, task, 1, -1)
+  proof interference_grows(tasks, task, 1, 1)
+  proof one_job_refutes(tasks, task, 1, -1)
   proof a_round_is_left(tasks, task, 1)
   var job: i128 = 1, window: i128 = 1, worst: i128 = 0
   while rounds_left > 0 {
@@ -169,7 +170,7 @@ pub inline fn worst_response(proposal: Proposal, task: Task, edit rounds_left: u
     proof widening_pays_for_its_round(tasks, task, window)
     rounds_left -= 1
     needed = try_window(proposal, task, blocking, job, window)
-    proof lemmas.widening_skips_nothing(tasks, task, job, window)
+    proof widening_skips_nothing(tasks, task, job, window)
     response = needed - period_start(task, job)
     if response > task.deadline { return :late(job) }
 
@@ -180,11 +181,11 @@ pub inline fn worst_response(proposal: Proposal, task: Task, edit rounds_left: u
 
     // Once the jobs so far fit in their own periods, no later one can do worse than they did.
     worst = max(worst, response)
-    proof lemmas.one_job_refutes(tasks, task, job, response - 1)
+    proof one_job_refutes(tasks, task, job, response - 1)
     prove is_on_time(tasks, task, job, worst)
     if window <= job * task.period or keeps_pace(proposal, task, job) {
-      proof lemmas.interference_grows(tasks, task, window, window)
-      proof lemmas.first_jobs_are_worst(tasks, task, job, min(window, job * task.period), worst)
+      proof interference_grows(tasks, task, window, window)
+      proof first_jobs_are_worst(tasks, task, job, min(window, job * task.period), worst)
       return :responds_in(u64(worst))
     }
 

@@ -1,12 +1,12 @@
 // Decides whether a proposal is safe.
 
 import ./blocking { max_blocker_reads }
-import ./capacity { needs_at_most }
 import ./explanation { Explanation, explain }
 import ./load { first_overloaded, has_room }
-import ./progress { is_ample, rounds_for }
+import ./load_lemmas { needs_at_most }
 import ./proposal { Proposal }
 import ./response { max_job, no_round_passed_a_deadline, try_window, worst_response }
+import ./round_lemmas { is_ample, rounds_for }
 import ./rules { is_on_time, is_sound, is_worst_response, meets_all_deadlines, responds_within }
 import ./task { Flaw, Task, max_tasks }
 

@@ -6,9 +6,13 @@
 // there's a plan at all. Then it brings the tasks that are too low back toward their own
 // priorities.
 
-import ./ordering { Group, is_floor, is_rankable, is_stopped }
+import ./plan_rules { Leeway, is_late_at, moves_no_further, nothing_fits }
+import ./priority_lemmas {
+  Group, a_late_task_stops_it, is_floor, is_rankable, is_stopped, nobody_is_too_far,
+  nothing_helps_a_fixed_task, nothing_passes_the_top, stays_stopped, the_bottom_is_a_floor,
+  the_floor_rises,
+}
 import ./proposal { Proposal }
-import ./ranking { Leeway, is_late_at, moves_no_further, nothing_fits }
 import ./response { Outcome, try_window, worst_response }
 import ./task { max_tasks }
 
@@ -52,7 +56,7 @@ pub fn search(edit proposal: Proposal, leeway: Leeway, edit budget: Budget) -> B
     proposal.priorities[at] = if movers[at] { leeway.lowest } else { task.priority }
   }
 
-  proof ordering.the_bottom_is_a_floor(tasks, leeway, proposal.priorities)
+  proof the_bottom_is_a_floor(tasks, leeway, proposal.priorities)
   if not lift(edit proposal, movers, leeway, edit budget) { return false }
 
   // Nobody can go any lower, so nothing can help a task that's late now.
@@ -64,7 +68,7 @@ pub fn search(edit proposal: Proposal, leeway: Leeway, edit budget: Budget) -> B
 
     if not movers[at] and look_at(proposal, at, edit budget) is :late(_) {
       prove if not has_guessed { nothing_fits(tasks, leeway) } by {
-        ordering.nothing_helps_a_fixed_task(tasks, leeway, proposal.priorities, at)
+        nothing_helps_a_fixed_task(tasks, leeway, proposal.priorities, at)
       }
 
       return false
@@ -75,7 +79,7 @@ pub fn search(edit proposal: Proposal, leeway: Leeway, edit budget: Budget) -> B
   bring_back(edit proposal, edit budget)
   prove leeway.allows(tasks, proposal.priorities)
   prove if not budget.has_guessed { moves_no_further(tasks, proposal.priorities) } by {
-    ordering.nobody_is_too_far(tasks, leeway, floor, proposal.priorities)
+    nobody_is_too_far(tasks, leeway, floor, proposal.priorities)
   }
 
   true
@@ -139,7 +143,7 @@ fn lift(edit proposal: Proposal, movers: Group, leeway: Leeway, edit budget: Bud
     next = lowest_to_pass(proposal, rising, level, leeway.highest)
     if next == leeway.highest {
       prove if not budget.has_guessed { nothing_fits(tasks, leeway) } by {
-        ordering.nothing_passes_the_top(tasks, leeway, floor, rising, level)
+        nothing_passes_the_top(tasks, leeway, floor, rising, level)
       }
 
       return false
@@ -164,7 +168,7 @@ fn lift(edit proposal: Proposal, movers: Group, leeway: Leeway, edit budget: Bud
     }
 
     prove if not budget.has_guessed { is_floor(tasks, leeway, proposal.priorities) } by {
-      ordering.the_floor_rises(tasks, leeway, floor, rising, passed, next, proposal.priorities)
+      the_floor_rises(tasks, leeway, floor, rising, passed, next, proposal.priorities)
     }
   }
 
@@ -308,7 +312,7 @@ fn bring_back(edit proposal: Proposal, edit budget: Budget) {
         is_stopped(tasks, proposal.priorities, done)
       }
     } by {
-      ordering.stays_stopped(tasks, before, proposal.priorities, done, at)
+      stays_stopped(tasks, before, proposal.priorities, done, at)
     }
   }
 }
@@ -381,7 +385,7 @@ fn raise(edit proposal: Proposal, at: Int, edit budget: Budget) {
     spec tried = proposal.priorities
     proposal.priorities[at] = priority - 1
     prove if outcome is :late(_) { is_stopped(tasks, proposal.priorities, at) } by {
-      ordering.a_late_task_stops_it(tasks, tried, proposal.priorities, at, other)
+      a_late_task_stops_it(tasks, tried, proposal.priorities, at, other)
     }
   }
 }

@@ -1,4 +1,5 @@
-// Shows that slowing a task never makes anyone late, which is what lets a search halve its range.
+// Shows that slowing a task never makes anyone late, which is what lets period_search.stet halve
+// its range.
 
 import ./rules {
   Job, demand, interference, is_on_time, meets_all_deadlines, most_periods, responds_within,

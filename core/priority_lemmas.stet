@@ -1,10 +1,10 @@
 // Shows that having more tasks at or above its priority never helps a task, and what follows from
-// that for a search.
+// that for priority_search.stet.
 
-import ./capacity {
+import ./load_lemmas {
   Span, load, needs_at_most, safe_tasks_fit_on_the_processor, share, shares_ahead,
 }
-import ./ranking {
+import ./plan_rules {
   Leeway, Priorities, fits_at, is_late_at, is_step_nearer, moves_no_further, nothing_fits,
 }
 import ./rules {

@@ -6,14 +6,18 @@ import ./task { Task, max_tasks }
 import ./verdict { judge }
 
 // The question that the search asks again and again, with only the period changing.
-pub data Search { admitted: [Task], newcomer: read Task, moves_deadline: Bool, max_rounds: u32 }
-  where admitted.size <= max_tasks
+pub data PeriodSearch {
+  admitted: [Task],
+  newcomer: read Task,
+  moves_deadline: Bool,
+  max_rounds: u32,
+} where admitted.size <= max_tasks
 
 // The most ticks that can be added to the period.
-pub fn Search.max_extra(self) -> u64 { u64.max_value() - @newcomer.period }
+pub fn PeriodSearch.max_extra(self) -> u64 { u64.max_value() - @newcomer.period }
 
 // A deadline that can't grow any further stays at its longest, which only asks more of the task.
-pub fn Search.slowed_by(self, extra: u64) -> Task {
+pub fn PeriodSearch.slowed_by(self, extra: u64) -> Task {
   proved require extra <= @max_extra()
 
   task = @newcomer
@@ -21,7 +25,7 @@ pub fn Search.slowed_by(self, extra: u64) -> Task {
   Task { ..task, period: task.period + extra, deadline }
 }
 
-pub fn Search.fits_with(self, extra: u64) -> Bool {
+pub fn PeriodSearch.fits_with(self, extra: u64) -> Bool {
   proved require every task in @admitted { is_sound(task) }
   proved require extra <= @max_extra()
 
@@ -30,7 +34,7 @@ pub fn Search.fits_with(self, extra: u64) -> Bool {
 
 // Slowing a task never makes anyone later, so the range can be halved until one period is left. It
 // can take more rounds to decide, though, so an undecided period may hide a shorter one that fits.
-pub fn Search.fastest_fit(self) -> Task? {
+pub fn PeriodSearch.fastest_fit(self) -> Task? {
   proved require every task in @admitted { is_sound(task) }
   claim if result is some(slower) {
     extra = slower.period - @newcomer.period
