@@ -188,8 +188,7 @@ export fn TaskSet.readmit(edit self, id: u32, period: u64, run_time: u64) -> Ver
   changed = Task { ..original, period, run_time }
   if changed.flaw() is some(flaw) { return :invalid(flaw) }
 
-  // The times are tried in place, since a copy of the set wouldn't fit on a kernel's stack. An
-  // analysis treats every task alike, so the last can stand as the newcomer.
+  // The times are tried in place, since a copy of the set wouldn't fit on a kernel's stack.
   @slots[at] = changed
   verdict = analyze(Proposal(@slots[..@count - 1], @slots[@count - 1]), @max_rounds)
   if verdict is not :fits(_) { @slots[at] = original }

@@ -51,5 +51,5 @@ pub fn refusal_of_id(proposal: Proposal, bad_id: u32) -> Verdict {
 fn has_id(proposal: Proposal, id: u32) -> Bool {
   claim result == is_known(proposal.originals(), id)
 
-  proposal.newcomer.id == id or proposal.admitted.any(task => task.id == id)
+  proposal.last.id == id or proposal.earlier.any(task => task.id == id)
 }

@@ -155,14 +155,14 @@ pub fn make_plan(admitted: [Task], newcomer: Task, leeway: Leeway, max_rounds: u
 inline fn plan_in_stages(edit proposal: Proposal, leeway: Leeway, max_rounds: u32) -> Plan {
   spec proposed = old proposal
   spec tasks = proposed.originals()
-  spec as_proposed = judge(proposed.admitted, proposed.newcomer, max_rounds)
-  proved require proposal == Proposal(proposal.admitted, proposal.newcomer)
+  spec as_proposed = judge(proposed.earlier, proposed.last, max_rounds)
+  proved require proposal == Proposal(proposal.earlier, proposal.last)
   proved require is_rankable(proposal.originals()), first_overloaded(proposal) is none
   proved require leeway.first_mover == 0
   claim result.is_right_for(tasks, leeway, as_proposed)
   claim if as_proposed is :fits(_) { result is :found(ranking) and not ranking.is_cut_short }
   claim if result is :found(ranking) {
-    judge_moves(proposed.admitted, proposed.newcomer, ranking.moves[..tasks.size], max_rounds)
+    judge_moves(proposed.earlier, proposed.last, ranking.moves[..tasks.size], max_rounds)
       == :fits(ranking.margins)
   }
 
@@ -194,7 +194,7 @@ inline fn plan_in_stages(edit proposal: Proposal, leeway: Leeway, max_rounds: u3
       }
       :ruled_out if stage == :anyone_moves => {
         // This stage allows all that the others did, so it settles their doubts too.
-        return :impossible(judge(proposal.admitted, proposal.newcomer, max_rounds))
+        return :impossible(judge(proposal.earlier, proposal.last, max_rounds))
       }
       :ruled_out => {}
       :in_doubt => has_doubt = true
@@ -203,21 +203,21 @@ inline fn plan_in_stages(edit proposal: Proposal, leeway: Leeway, max_rounds: u3
     rounds_left = budget.rounds_left
   }
 
-  :cut_short(judge(proposal.admitted, proposal.newcomer, max_rounds))
+  :cut_short(judge(proposal.earlier, proposal.last, max_rounds))
 }
 
 // Searches within a stage's leeway, and takes a verdict on the priorities that it comes to.
 fn try_stage(edit proposal: Proposal, leeway: Leeway, edit budget: Budget) -> Finding {
-  spec proposed = Proposal((old proposal).admitted, (old proposal).newcomer)
+  spec proposed = Proposal((old proposal).earlier, (old proposal).last)
   spec tasks = proposed.originals()
   spec max_rounds = old budget.max_rounds
   proved require is_rankable(proposal.originals()), not budget.has_guessed
-  proved require proposal.has_tasks_of(Proposal(proposal.admitted, proposal.newcomer))
+  proved require proposal.has_tasks_of(Proposal(proposal.earlier, proposal.last))
   claim proposal.has_tasks_of(proposed)
   claim match result {
     :found(ranking) => ranking.is_right_for(tasks, leeway)
       and (ranking.is_cut_short or moves_no_further(tasks, ranking.priorities()))
-      and judge_moves(proposed.admitted, proposed.newcomer, ranking.moves[..tasks.size], max_rounds)
+      and judge_moves(proposed.earlier, proposed.last, ranking.moves[..tasks.size], max_rounds)
         == :fits(ranking.margins)
     :ruled_out => nothing_fits(tasks, leeway)
     :in_doubt => true
@@ -256,11 +256,11 @@ fn moves_in(proposal: Proposal) -> [Move; max_tasks] {
   }
 
   claim every unused in proposal.size()..max_tasks {
-    result[unused].priority == proposal.newcomer.priority
+    result[unused].priority == proposal.last.priority
   }
 
   // Filling these with zeros would need `memset`, which a kernel may not have.
-  var moves = [Move { task: proposal.newcomer.id, priority: proposal.newcomer.priority }; max_tasks]
+  var moves = [Move { task: proposal.last.id, priority: proposal.last.priority }; max_tasks]
   for at in 0..proposal.size() {
     moves[at] = Move { task: proposal.task_at(at).id, priority: proposal.priorities[at] }
   }
@@ -274,9 +274,9 @@ proof fn moves_give_the_proposal(proposal: Proposal, all: [Move; max_tasks]) {
   spec moves = all[..tasks.size]
 
   require has_unique_ids(tasks), all == moves_in(proposal)
-  require proposal.has_tasks_of(Proposal(proposal.admitted, proposal.newcomer))
+  require proposal.has_tasks_of(Proposal(proposal.earlier, proposal.last))
 
   claim is_good_list(tasks, ids_in(moves))
-  claim with_moves(Proposal(proposal.admitted, proposal.newcomer), moves) == proposal
+  claim with_moves(Proposal(proposal.earlier, proposal.last), moves) == proposal
   claim priorities_in(all) == proposal.priorities
 }
