@@ -64,8 +64,16 @@ typedef struct {
   int orders[KINDS][KINDS][KINDS];  // Of three requests in a row that were granted.
 } Tally;
 
-// Each step is named for what a request is waiting for.
-typedef enum { TURN, OLD_JOBS, IDLE_MOMENT, CALL, SWITCH, NEW_TIMES, DONE } Step;
+// What a request has to do next. The numbers are README.md's.
+typedef enum {
+  STEP_1_TAKE_WORK_AWAY,
+  STEP_1_WAIT_FOR_OLD_JOBS,
+  STEP_1_WAIT_UNTIL_IDLE,
+  STEP_2_MAKE_THE_CALL,
+  STEP_3_SWITCH_WHILE_IDLE,
+  STEP_4_ADD_WORK,
+  DONE,
+} Step;
 
 typedef struct {
   Kind kind;
@@ -142,7 +150,7 @@ static const headroom_Task *admitted_task(const Controller *c, uint32_t id) {
 static bool has_its_turn(const Controller *c, const Request *request) {
   const Request *first = &c->requests[0];
   if (request == first) return true;
-  if (request != first + 1 || first->step != SWITCH) return false;
+  if (request != first + 1 || first->step != STEP_3_SWITCH_WHILE_IDLE) return false;
 
   switch (c->mistake) {
   case STARTS_A_NEWCOMER_OUT_OF_TURN:
@@ -153,9 +161,9 @@ static bool has_its_turn(const Controller *c, const Request *request) {
 }
 
 // Stops a task that's leaving, or eases one if the times that it wants call for that.
-static Step wind_down(Controller *c, Request *request) {
+static Step take_work_away(Controller *c, Request *request) {
   request->began_at = c->kernel.now;
-  if (request->kind == ADMISSION || request->kind == MOVE) return CALL;
+  if (request->kind == ADMISSION || request->kind == MOVE) return STEP_2_MAKE_THE_CALL;
 
   const headroom_Task *wanted = &request->task, *task = admitted_task(c, wanted->id);
   if (!task) return DONE;
@@ -163,18 +171,18 @@ static Step wind_down(Controller *c, Request *request) {
   size_t at = place_in_kernel(c, task->id);
   if (request->kind == REMOVAL) {
     kernel_retime(&c->kernel, at, (Times){task->period, 0});
-    return c->mistake == REMOVES_BEFORE_THE_LAST_JOB ? CALL : OLD_JOBS;
+    return c->mistake == REMOVES_BEFORE_THE_LAST_JOB ? STEP_2_MAKE_THE_CALL : STEP_1_WAIT_FOR_OLD_JOBS;
   }
 
   bool is_slower = wanted->period > task->period, is_shorter = wanted->run_time < task->run_time;
   bool asks_for_more = wanted->period < task->period || wanted->run_time > task->run_time;
-  if (!is_slower && !is_shorter) return CALL;
-  if (c->mistake == (asks_for_more ? TRADES_TIMES_AT_ONCE : LIGHTENS_AT_ONCE)) return CALL;
+  if (!is_slower && !is_shorter) return STEP_2_MAKE_THE_CALL;
+  if (c->mistake == (asks_for_more ? TRADES_TIMES_AT_ONCE : LIGHTENS_AT_ONCE)) return STEP_2_MAKE_THE_CALL;
 
   Times eased = {is_slower ? wanted->period : task->period,
                  is_shorter ? wanted->run_time : task->run_time};
   if (c->mistake != WAITS_WITHOUT_EASING) kernel_retime(&c->kernel, at, eased);
-  return OLD_JOBS;
+  return STEP_1_WAIT_FOR_OLD_JOBS;
 }
 
 static bool are_old_jobs_done(const Controller *c, const Request *request) {
@@ -227,10 +235,7 @@ static Step call_admit(Controller *c, Request *request, Tally *tally) {
   tally->admissions++;
   tally->busy_admissions += c->was_busy;
   if (request->kind == MOVE && c->mistake == TAKES_CEILINGS_BEFORE_THE_SWITCH) take_ceilings(c);
-  if (!skips_the_switch) return SWITCH;
-
-  start_the_newcomer(c, request);
-  return DONE;
+  return skips_the_switch ? STEP_4_ADD_WORK : STEP_3_SWITCH_WHILE_IDLE;
 }
 
 static Step call_readmit(Controller *c, const Request *request, Tally *tally) {
@@ -243,17 +248,17 @@ static Step call_readmit(Controller *c, const Request *request, Tally *tally) {
   tally->readmissions += fits;
   tally->busy_readmissions += fits && !kernel_is_idle(&c->kernel);
   tally->refused_readmissions += !fits;
-  return NEW_TIMES;
+  return STEP_4_ADD_WORK;
 }
 
 static Step call_remove(Controller *c, const Request *request, Tally *tally) {
   CHECK(headroom_TaskSet_remove(&c->set, request->task.id));
   count_the_order(c, REMOVAL, tally);
   tally->removals++;
-  return SWITCH;
+  return STEP_3_SWITCH_WHILE_IDLE;
 }
 
-static Step call(Controller *c, Request *request, Tally *tally) {
+static Step make_the_call(Controller *c, Request *request, Tally *tally) {
   request->called_at = c->kernel.now;
   tally->calls_before_a_start += c->kernel.now < c->latest_start;
   switch (request->kind) {
@@ -271,7 +276,7 @@ static bool may_switch(const Controller *c, const Request *request) {
   return kernel_is_idle(&c->kernel);
 }
 
-// Sets every priority and ceiling at once, and starts any newcomer.
+// Sets every priority and ceiling at once.
 static Step make_the_switch(Controller *c, const Request *request, Tally *tally) {
   for (size_t at = 0; at < c->kernel.count; at++) {
     const headroom_Task *admitted = admitted_task(c, c->kernel.tasks[at].id);
@@ -279,45 +284,57 @@ static Step make_the_switch(Controller *c, const Request *request, Tally *tally)
   }
 
   bool is_a_move = request->kind == MOVE, was_put_off = c->kernel.now > request->called_at;
-  if (request->kind != REMOVAL) {
-    kernel_raise_ceilings(&c->kernel, admitted_task(c, request->task.id));
-    start_the_newcomer(c, request);
-  }
+  if (request->kind != REMOVAL) kernel_raise_ceilings(&c->kernel, admitted_task(c, request->task.id));
   if (c->mistake != (is_a_move ? SWITCHES_WITHOUT_CEILINGS : KEEPS_OLD_CEILINGS)) take_ceilings(c);
   if (is_a_move) c->promised = c->promised_at_switch;
   tally->switches += is_a_move;
   tally->put_off_switches += is_a_move && was_put_off;
   tally->put_off_starts += request->kind == ADMISSION && was_put_off;
-  return DONE;
+  return request->kind == REMOVAL ? DONE : STEP_4_ADD_WORK;
 }
 
-// After a refusal, these are the task's old times.
-static Step use_the_admitted_times(Controller *c, const Request *request) {
+static Step add_work(Controller *c, const Request *request) {
+  if (request->kind != CHANGE) {
+    start_the_newcomer(c, request);
+    return DONE;
+  }
+
+  // After a refusal, these are the task's old times.
   const headroom_Task *task = admitted_task(c, request->task.id);
   kernel_retime(&c->kernel, place_in_kernel(c, task->id), (Times){task->period, task->run_time});
   return DONE;
 }
 
-// Takes a request's next step if that's allowed, and returns what it's then waiting for.
-static Step advance(Controller *c, Request *request, Tally *tally) {
+// Takes a request's next step if that's allowed, and returns what it then has to do.
+static Step take_a_step(Controller *c, Request *request, Tally *tally) {
   switch (request->step) {
-  case TURN: return has_its_turn(c, request) ? wind_down(c, request) : TURN;
-  case OLD_JOBS:
-    if (!are_old_jobs_done(c, request)) return OLD_JOBS;
-    return request->kind == CHANGE && c->mistake != READMITS_BEFORE_IDLING ? IDLE_MOMENT : CALL;
-  case IDLE_MOMENT: return kernel_is_idle(&c->kernel) ? CALL : IDLE_MOMENT;
-  case CALL: return call(c, request, tally);
-  case SWITCH: return may_switch(c, request) ? make_the_switch(c, request, tally) : SWITCH;
-  case NEW_TIMES: return use_the_admitted_times(c, request);
+  case STEP_1_TAKE_WORK_AWAY:
+    return has_its_turn(c, request) ? take_work_away(c, request) : request->step;
+  case STEP_1_WAIT_FOR_OLD_JOBS:
+    if (!are_old_jobs_done(c, request)) return request->step;
+    if (c->mistake == READMITS_BEFORE_IDLING) return STEP_2_MAKE_THE_CALL;
+    return request->kind == CHANGE ? STEP_1_WAIT_UNTIL_IDLE : STEP_2_MAKE_THE_CALL;
+  case STEP_1_WAIT_UNTIL_IDLE:
+    return kernel_is_idle(&c->kernel) ? STEP_2_MAKE_THE_CALL : request->step;
+  case STEP_2_MAKE_THE_CALL: return make_the_call(c, request, tally);
+  case STEP_3_SWITCH_WHILE_IDLE:
+    return may_switch(c, request) ? make_the_switch(c, request, tally) : request->step;
+  case STEP_4_ADD_WORK: return add_work(c, request);
   default: return DONE;
   }
+}
+
+// Any step may be taken late. A newcomer's start is put off by its `earliest_start` instead.
+static bool dawdles(const Controller *c, const Request *request) {
+  if (request->step == STEP_4_ADD_WORK && request->kind != CHANGE) return false;
+  return random_below(c->slowness) != 0;
 }
 
 static void pursue_requests(Controller *c, Tally *tally) {
   for (size_t at = 0; at < c->request_count;) {
     Request *request = &c->requests[at];
     Step before = request->step;
-    if (random_below(c->slowness) == 0) request->step = advance(c, request, tally);
+    if (!dawdles(c, request)) request->step = take_a_step(c, request, tally);
     if (request->step == before) at++;
     if (request->step != DONE) continue;
 
@@ -336,7 +353,7 @@ static void drop_removed_tasks(Controller *c) {
 
 static bool owes_a_switch(const Controller *c, Kind kind) {
   for (size_t at = 0; at < c->request_count; at++) {
-    if (c->requests[at].kind == kind && c->requests[at].step == SWITCH) return true;
+    if (c->requests[at].kind == kind && c->requests[at].step == STEP_3_SWITCH_WHILE_IDLE) return true;
   }
   return false;
 }
@@ -461,7 +478,7 @@ static void boot(Controller *c, Mistake mistake, bool is_random) {
 static void tick(Controller *c, Tally *tally) {
   pursue_requests(c, tally);
   drop_removed_tasks(c);
-  if (c->mistake == NO_MISTAKE && (c->request_count == 0 || c->requests[0].step != SWITCH)) {
+  if (c->mistake == NO_MISTAKE && (c->request_count == 0 || c->requests[0].step != STEP_3_SWITCH_WHILE_IDLE)) {
     check_ceilings(c);
   }
   c->was_busy = kernel_tick(&c->kernel);
