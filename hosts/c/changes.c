@@ -83,24 +83,30 @@ typedef struct {
   size_t move_count;
   headroom_Move moves[headroom_max_tasks];
   int64_t began_at, called_at;
+  headroom_Verdict verdict;  // From step 2, unless this is a removal.
 } Request;
 
 // The part of a kernel that talks to the library.
 typedef struct {
   Mistake mistake;
-  uint64_t slowness;  // It takes a step that's allowed in one of this many ticks.
   Kernel kernel;
   headroom_TaskSet set;
-  headroom_Margins promised;
-  headroom_Margins promised_at_switch;
-  uint32_t next_id;
   size_t request_count;
   Request requests[MAX_REQUESTS];  // Those that aren't done, oldest first.
+} Controller;
+
+// A controller that's being watched.
+typedef struct {
+  Controller controller;
+  uint64_t slowness;  // It takes a step that's allowed in one of this many ticks.
+  Tally *tally;
+  headroom_Margins promised;
+  uint32_t next_id;
   bool was_busy;
   int64_t latest_start;
   Kind last_kinds[2];
   uint64_t longest_responses[4];  // Of the tasks with the first few ids.
-} Controller;
+} Run;
 
 static headroom_Task random_task(uint32_t id) {
   headroom_Task task = {.id = id, .priority = (int32_t)random_below(PRIORITIES)};
@@ -196,7 +202,6 @@ static void start_the_newcomer(Controller *c, const Request *request) {
     request->kind == MOVE ? STARTS_THE_PERIOD_BEFORE_THE_SWITCH : STARTS_THE_PERIOD_AT_ADMISSION;
   int64_t start = c->mistake == backdates ? request->called_at : c->kernel.now;
   if (request->earliest_start > start) start = request->earliest_start;
-  if (start > c->latest_start) c->latest_start = start;
   kernel_start(&c->kernel, admitted_task(c, request->task.id), start);
 }
 
@@ -209,13 +214,7 @@ static bool would_raise_a_ceiling(const Controller *c, const headroom_Task *task
   return false;
 }
 
-static void count_the_order(Controller *c, Kind kind, Tally *tally) {
-  tally->orders[c->last_kinds[0]][c->last_kinds[1]][kind]++;
-  c->last_kinds[0] = c->last_kinds[1];
-  c->last_kinds[1] = kind;
-}
-
-static Step call_admit(Controller *c, Request *request, Tally *tally) {
+static Step call_admit(Controller *c, Request *request) {
   for (size_t at = 0; at < request->move_count; at++) {
     const headroom_Task *moved = admitted_task(c, request->moves[at].task);
     if (moved && moved->priority != request->moves[at].priority) request->kind = MOVE;
@@ -226,45 +225,25 @@ static Step call_admit(Controller *c, Request *request, Tally *tally) {
     c->mistake == STARTS_A_NEWCOMER_OUT_OF_TURN && request->kind == ADMISSION &&
     !would_raise_a_ceiling(c, task);
   headroom_MoveSlice moves = {request->moves, request->move_count};
-  headroom_Verdict verdict = moves.size ? headroom_TaskSet_admit_with_moves(&c->set, task, moves)
-                                        : headroom_TaskSet_admit(&c->set, task);
-  if (verdict.kind != headroom_Verdict_fits) return DONE;
+  request->verdict = moves.size ? headroom_TaskSet_admit_with_moves(&c->set, task, moves)
+                                : headroom_TaskSet_admit(&c->set, task);
+  if (request->verdict.kind != headroom_Verdict_fits) return DONE;
 
-  *(request->kind == MOVE ? &c->promised_at_switch : &c->promised) = verdict.fits;
-  count_the_order(c, request->kind, tally);
-  tally->admissions++;
-  tally->busy_admissions += c->was_busy;
   if (request->kind == MOVE && c->mistake == TAKES_CEILINGS_BEFORE_THE_SWITCH) take_ceilings(c);
   return skips_the_switch ? STEP_4_ADD_WORK : STEP_3_SWITCH_WHILE_IDLE;
 }
 
-static Step call_readmit(Controller *c, const Request *request, Tally *tally) {
-  const headroom_Task *wanted = &request->task;
-  headroom_Verdict verdict =
-    headroom_TaskSet_readmit(&c->set, wanted->id, wanted->period, wanted->run_time);
-  bool fits = verdict.kind == headroom_Verdict_fits;
-  if (fits) c->promised = verdict.fits;
-  if (fits) count_the_order(c, CHANGE, tally);
-  tally->readmissions += fits;
-  tally->busy_readmissions += fits && !kernel_is_idle(&c->kernel);
-  tally->refused_readmissions += !fits;
-  return STEP_4_ADD_WORK;
-}
-
-static Step call_remove(Controller *c, const Request *request, Tally *tally) {
-  CHECK(headroom_TaskSet_remove(&c->set, request->task.id));
-  count_the_order(c, REMOVAL, tally);
-  tally->removals++;
-  return STEP_3_SWITCH_WHILE_IDLE;
-}
-
-static Step make_the_call(Controller *c, Request *request, Tally *tally) {
+static Step make_the_call(Controller *c, Request *request) {
   request->called_at = c->kernel.now;
-  tally->calls_before_a_start += c->kernel.now < c->latest_start;
+  const headroom_Task *task = &request->task;
   switch (request->kind) {
-  case CHANGE: return call_readmit(c, request, tally);
-  case REMOVAL: return call_remove(c, request, tally);
-  default: return call_admit(c, request, tally);
+  case CHANGE:
+    request->verdict = headroom_TaskSet_readmit(&c->set, task->id, task->period, task->run_time);
+    return STEP_4_ADD_WORK;
+  case REMOVAL:
+    CHECK(headroom_TaskSet_remove(&c->set, task->id));
+    return STEP_3_SWITCH_WHILE_IDLE;
+  default: return call_admit(c, request);
   }
 }
 
@@ -277,19 +256,15 @@ static bool may_switch(const Controller *c, const Request *request) {
 }
 
 // Sets every priority and ceiling at once.
-static Step make_the_switch(Controller *c, const Request *request, Tally *tally) {
+static Step make_the_switch(Controller *c, const Request *request) {
   for (size_t at = 0; at < c->kernel.count; at++) {
     const headroom_Task *admitted = admitted_task(c, c->kernel.tasks[at].id);
     if (admitted) c->kernel.tasks[at].priority = admitted->priority;
   }
 
-  bool is_a_move = request->kind == MOVE, was_put_off = c->kernel.now > request->called_at;
+  bool is_a_move = request->kind == MOVE;
   if (request->kind != REMOVAL) kernel_raise_ceilings(&c->kernel, admitted_task(c, request->task.id));
   if (c->mistake != (is_a_move ? SWITCHES_WITHOUT_CEILINGS : KEEPS_OLD_CEILINGS)) take_ceilings(c);
-  if (is_a_move) c->promised = c->promised_at_switch;
-  tally->switches += is_a_move;
-  tally->put_off_switches += is_a_move && was_put_off;
-  tally->put_off_starts += request->kind == ADMISSION && was_put_off;
   return request->kind == REMOVAL ? DONE : STEP_4_ADD_WORK;
 }
 
@@ -306,7 +281,7 @@ static Step add_work(Controller *c, const Request *request) {
 }
 
 // Takes a request's next step if that's allowed, and returns what it then has to do.
-static Step take_a_step(Controller *c, Request *request, Tally *tally) {
+static Step take_a_step(Controller *c, Request *request) {
   switch (request->step) {
   case STEP_1_TAKE_WORK_AWAY:
     return has_its_turn(c, request) ? take_work_away(c, request) : request->step;
@@ -316,31 +291,17 @@ static Step take_a_step(Controller *c, Request *request, Tally *tally) {
     return request->kind == CHANGE ? STEP_1_WAIT_UNTIL_IDLE : STEP_2_MAKE_THE_CALL;
   case STEP_1_WAIT_UNTIL_IDLE:
     return kernel_is_idle(&c->kernel) ? STEP_2_MAKE_THE_CALL : request->step;
-  case STEP_2_MAKE_THE_CALL: return make_the_call(c, request, tally);
+  case STEP_2_MAKE_THE_CALL: return make_the_call(c, request);
   case STEP_3_SWITCH_WHILE_IDLE:
-    return may_switch(c, request) ? make_the_switch(c, request, tally) : request->step;
+    return may_switch(c, request) ? make_the_switch(c, request) : request->step;
   case STEP_4_ADD_WORK: return add_work(c, request);
   default: return DONE;
   }
 }
 
-// Any step may be taken late. A newcomer's start is put off by its `earliest_start` instead.
-static bool dawdles(const Controller *c, const Request *request) {
-  if (request->step == STEP_4_ADD_WORK && request->kind != CHANGE) return false;
-  return random_below(c->slowness) != 0;
-}
-
-static void pursue_requests(Controller *c, Tally *tally) {
-  for (size_t at = 0; at < c->request_count;) {
-    Request *request = &c->requests[at];
-    Step before = request->step;
-    if (!dawdles(c, request)) request->step = take_a_step(c, request, tally);
-    if (request->step == before) at++;
-    if (request->step != DONE) continue;
-
-    c->request_count--;
-    memmove(request, request + 1, (c->request_count - at) * sizeof *request);
-  }
+static void drop_request(Controller *c, size_t at) {
+  c->request_count--;
+  memmove(&c->requests[at], &c->requests[at + 1], (c->request_count - at) * sizeof *c->requests);
 }
 
 // The kernel forgets a task once it's out of the set, and has no job left.
@@ -349,13 +310,6 @@ static void drop_removed_tasks(Controller *c) {
     bool has_stopped = c->kernel.tasks[at].run_time == 0;
     if (has_stopped && !admitted_task(c, c->kernel.tasks[at].id)) kernel_stop(&c->kernel, at);
   }
-}
-
-static bool owes_a_switch(const Controller *c, Kind kind) {
-  for (size_t at = 0; at < c->request_count; at++) {
-    if (c->requests[at].kind == kind && c->requests[at].step == STEP_3_SWITCH_WHILE_IDLE) return true;
-  }
-  return false;
 }
 
 static Request *ask(Controller *c, Kind kind, headroom_Task task) {
@@ -396,8 +350,9 @@ static void make_room(Controller *c, headroom_Task task, int64_t earliest_start)
   ask_to_move(c, task, earliest_start, (headroom_MoveSlice){moves, count});
 }
 
-static void propose_a_task(Controller *c) {
-  headroom_Task task = random_task(c->next_id++);
+static void propose_a_task(Run *run) {
+  Controller *c = &run->controller;
+  headroom_Task task = random_task(run->next_id++);
   int64_t earliest_start = random_below(4) ? 0 : c->kernel.now + random_below(200);
   headroom_Verdict verdict = headroom_TaskSet_check(&c->set, &task);
   if (verdict.kind != headroom_Verdict_fits) {
@@ -427,11 +382,12 @@ static void choose_a_change(Controller *c) {
   ask_to_change(c, task->id, wanted);
 }
 
-static void ask_at_random(Controller *c, bool changes_times) {
+static void ask_at_random(Run *run, bool changes_times) {
+  Controller *c = &run->controller;
   size_t admitted = headroom_TaskSet_tasks(&c->set).size;
   while (c->request_count < MAX_REQUESTS && random_below(3) == 0) {
     uint64_t choice = random_below(16);
-    if (choice < 10) propose_a_task(c);
+    if (choice < 10) propose_a_task(run);
     else if (choice == 10 && admitted >= 2) ask_to_remove(c, any_admitted_task(c)->id);
     else if (changes_times && admitted >= 1) choose_a_change(c);
   }
@@ -444,72 +400,150 @@ static const headroom_Margin *margin_of(const headroom_Margins *margins, uint32_
   return NULL;
 }
 
+static void note_a_call(Run *run, const Request *request) {
+  Tally *tally = run->tally;
+  const Kernel *kernel = &run->controller.kernel;
+  Kind kind = request->kind;
+  tally->calls_before_a_start += kernel->now < run->latest_start;
+  if (kind != REMOVAL && request->verdict.kind != headroom_Verdict_fits) {
+    tally->refused_readmissions += kind == CHANGE;
+    return;
+  }
+
+  tally->orders[run->last_kinds[0]][run->last_kinds[1]][kind]++;
+  run->last_kinds[0] = run->last_kinds[1];
+  run->last_kinds[1] = kind;
+  if (kind == REMOVAL) {
+    tally->removals++;
+  } else if (kind == CHANGE) {
+    tally->readmissions++;
+    tally->busy_readmissions += !kernel_is_idle(kernel);
+  } else {
+    tally->admissions++;
+    tally->busy_admissions += run->was_busy;
+  }
+  if (kind == ADMISSION || kind == CHANGE) run->promised = request->verdict.fits;
+}
+
+static void note_a_switch(Run *run, const Request *request) {
+  bool was_put_off = run->controller.kernel.now > request->called_at;
+  run->tally->put_off_starts += request->kind == ADMISSION && was_put_off;
+  if (request->kind != MOVE) return;
+
+  run->promised = request->verdict.fits;  // These figures only count from now.
+  run->tally->switches++;
+  run->tally->put_off_switches += was_put_off;
+}
+
+static void note_a_start(Run *run, const Request *request) {
+  if (request->earliest_start > run->latest_start) run->latest_start = request->earliest_start;
+}
+
+static bool is_about_to_start(const Request *request) {
+  return request->step == STEP_4_ADD_WORK && request->kind != CHANGE;
+}
+
+// Has a request take its next step, and returns false if it has to wait, or the kernel dawdles.
+static bool advance(Run *run, Request *request) {
+  // A newcomer's start is put off by its `earliest_start` instead.
+  if (!is_about_to_start(request) && random_below(run->slowness) != 0) return false;
+
+  Step next = take_a_step(&run->controller, request);
+  if (next == request->step) return false;
+
+  if (request->step == STEP_2_MAKE_THE_CALL) note_a_call(run, request);
+  if (request->step == STEP_3_SWITCH_WHILE_IDLE) note_a_switch(run, request);
+  if (is_about_to_start(request)) note_a_start(run, request);
+  request->step = next;
+  return true;
+}
+
+static void pursue_requests(Run *run) {
+  Controller *c = &run->controller;
+  for (size_t at = 0; at < c->request_count;) {
+    if (!advance(run, &c->requests[at])) at++;
+    else if (c->requests[at].step == DONE) drop_request(c, at);
+  }
+}
+
+static bool owes_a_switch(const Controller *c) {
+  return c->request_count > 0 && c->requests[0].step == STEP_3_SWITCH_WHILE_IDLE;
+}
+
 // Looks at the age of each job that was ready in the last tick.
-static void check_promises(Controller *c, Tally *tally) {
+static void check_promises(Run *run) {
+  Controller *c = &run->controller;
+  Tally *tally = run->tally;
   for (size_t at = 0; at < c->kernel.count; at++) {
     uint64_t age = c->kernel.responses[at];
     c->kernel.responses[at] = 0;
     const headroom_Task *task = &c->kernel.tasks[at];
-    const headroom_Margin *promise = margin_of(&c->promised, task->id);
+    const headroom_Margin *promise = margin_of(&run->promised, task->id);
     if (!promise) {
       CHECK(c->mistake == REMOVES_BEFORE_THE_LAST_JOB);
       continue;
     }
 
-    if (task->id < 4 && age > c->longest_responses[task->id]) c->longest_responses[task->id] = age;
+    if (task->id < 4 && age > run->longest_responses[task->id]) {
+      run->longest_responses[task->id] = age;
+    }
     tally->exact_responses += age == promise->response_time;
     tally->broken_promises += age > promise->response_time;
     tally->late_ticks += age > task->deadline;
-    if (owes_a_switch(c, MOVE) && c->mistake == NO_MISTAKE) {
-      const headroom_Margin *early = margin_of(&c->promised_at_switch, task->id);
+    if (c->mistake == NO_MISTAKE && owes_a_switch(c) && c->requests[0].kind == MOVE) {
+      const headroom_Margin *early = margin_of(&c->requests[0].verdict.fits, task->id);
       tally->early_figures_broken += age > early->response_time;
     }
   }
 }
 
-static void boot(Controller *c, Mistake mistake, bool is_random) {
-  *c = (Controller){.mistake = mistake, .slowness = 1, .kernel.is_random = is_random};
+// Begins a run with no tasks, and returns its controller.
+static Controller *boot(Run *run, Mistake mistake, bool is_random, Tally *tally) {
+  *run = (Run){.controller.mistake = mistake, .slowness = 1, .tally = tally};
+  Controller *c = &run->controller;
+  c->kernel.is_random = is_random;
   c->kernel.locks_as_jobs_begin = !is_random;
   c->kernel.can_holder_lose_ties = mistake == LETS_A_HOLDER_LOSE_A_TIE;
   kernel_reset_ceilings(&c->kernel);
   headroom_TaskSet_new(headroom_default_max_rounds, &c->set);
+  return c;
 }
 
-static void tick(Controller *c, Tally *tally) {
-  pursue_requests(c, tally);
+static void tick(Run *run) {
+  Controller *c = &run->controller;
+  pursue_requests(run);
   drop_removed_tasks(c);
-  if (c->mistake == NO_MISTAKE && (c->request_count == 0 || c->requests[0].step != STEP_3_SWITCH_WHILE_IDLE)) {
-    check_ceilings(c);
-  }
-  c->was_busy = kernel_tick(&c->kernel);
-  check_promises(c, tally);
-  tally->clashes += c->kernel.has_clashed;
+  if (c->mistake == NO_MISTAKE && !owes_a_switch(c)) check_ceilings(c);
+  run->was_busy = kernel_tick(&c->kernel);
+  check_promises(run);
+  run->tally->clashes += c->kernel.has_clashed;
 }
 
-static void run_until(Controller *c, int64_t end, Tally *tally) {
-  while (c->kernel.now < end) tick(c, tally);
+static void run_until(Run *run, int64_t end) {
+  while (run->controller.kernel.now < end) tick(run);
 }
 
 // Every wait has to end.
-static void finish_requests(Controller *c, Tally *tally) {
+static void finish_requests(Run *run) {
+  const Controller *c = &run->controller;
   int64_t limit = c->kernel.now + 100000;
-  while (c->request_count > 0 && c->kernel.now < limit) tick(c, tally);
+  while (c->request_count > 0 && c->kernel.now < limit) tick(run);
   CHECK(c->request_count == 0);
 }
 
 // In half of the runs every job takes all of its time, and in half the kernel dawdles.
 static void run_randomly(Mistake mistake, bool changes_times, Tally *tally) {
-  static Controller c;
-  boot(&c, mistake, random_below(2));
-  c.kernel.victim = random_below(3);
-  if (random_below(2)) c.slowness = 2 + random_below(10);
-  while (c.kernel.now < TICKS) {
-    ask_at_random(&c, changes_times);
-    tick(&c, tally);
+  static Run run;
+  Controller *c = boot(&run, mistake, random_below(2), tally);
+  c->kernel.victim = random_below(3);
+  if (random_below(2)) run.slowness = 2 + random_below(10);
+  while (c->kernel.now < TICKS) {
+    ask_at_random(&run, changes_times);
+    tick(&run);
   }
 
   // Jobs that found their locks held, which takes a mistake, may be deadlocked.
-  if (!c.kernel.has_clashed) finish_requests(&c, tally);
+  if (!c->kernel.has_clashed) finish_requests(&run);
 }
 
 static headroom_Task periodic(uint32_t id, int32_t priority, uint64_t period, uint64_t deadline,
@@ -526,109 +560,111 @@ static headroom_Task holding(headroom_Task task, int lock, uint64_t time) {
 // Random runs are too gentle to find this. A task that holds one lock is preempted by one that
 // takes another. The newcomer raises both ceilings, and has time to wait for only one of the holds.
 static void join_during_two_holds(Mistake mistake, Tally *tally) {
-  static Controller c;
-  boot(&c, mistake, false);
-  for (int n = 0; n < 2; n++) ask_to_admit(&c, holding(periodic(n, n, 100, 100, 11), n, 10), n);
-  run_until(&c, 2, tally);
+  static Run run;
+  Controller *c = boot(&run, mistake, false, tally);
+  for (int n = 0; n < 2; n++) ask_to_admit(c, holding(periodic(n, n, 100, 100, 11), n, 10), n);
+  run_until(&run, 2);
 
-  ask_to_admit(&c, holding(holding(periodic(2, 2, 100, 11, 1), 0, 1), 1, 1), 0);
-  run_until(&c, TICKS, tally);
-  CHECK(c.kernel.count == 3);
+  ask_to_admit(c, holding(holding(periodic(2, 2, 100, 11, 1), 0, 1), 1, 1), 0);
+  run_until(&run, TICKS);
+  CHECK(c->kernel.count == 3);
 }
 
 // A fast task has built up a backlog behind a long job, and moves above it and the newcomer. The
 // newcomer has time to wait for only one of its jobs.
 static void switch_during_a_backlog(Mistake mistake, Tally *tally) {
-  static Controller c;
-  boot(&c, mistake, false);
-  ask_to_admit(&c, periodic(0, 2, 100, 100, 30), 0);
-  ask_to_admit(&c, periodic(1, 1, 10, 40, 3), 0);
-  run_until(&c, 29, tally);
+  static Run run;
+  Controller *c = boot(&run, mistake, false, tally);
+  ask_to_admit(c, periodic(0, 2, 100, 100, 30), 0);
+  ask_to_admit(c, periodic(1, 1, 10, 40, 3), 0);
+  run_until(&run, 29);
 
   static const headroom_Move moves[] = {
     {.task = 0, .priority = 1}, {.task = 1, .priority = 3}, {.task = 2, .priority = 2},
   };
   int late_before = tally->late_ticks;
-  ask_to_move(&c, periodic(2, 2, 100, 4, 1), 0, (headroom_MoveSlice){moves, 3});
-  run_until(&c, TICKS, tally);
-  CHECK(c.kernel.count == 3);
+  ask_to_move(c, periodic(2, 2, 100, 4, 1), 0, (headroom_MoveSlice){moves, 3});
+  run_until(&run, TICKS);
+  CHECK(c->kernel.count == 3);
   CHECK(mistake != SWITCHES_WHILE_BUSY || tally->late_ticks > late_before);
 }
 
 // This is README.md's example. The second task fits beside the first one's old times, and beside its
 // new ones, but has no room for nine jobs of the old and one of the new.
 static void trade_times_during_a_job(Mistake mistake, Tally *tally) {
-  static Controller c;
-  boot(&c, mistake, false);
-  ask_to_admit(&c, periodic(0, 2, 10, 100, 5), 0);
-  ask_to_admit(&c, periodic(1, 1, 100, 100, 50), 0);
-  run_until(&c, 90, tally);
+  static Run run;
+  Controller *c = boot(&run, mistake, false, tally);
+  ask_to_admit(c, periodic(0, 2, 10, 100, 5), 0);
+  ask_to_admit(c, periodic(1, 1, 100, 100, 50), 0);
+  run_until(&run, 90);
 
   int late_before = tally->late_ticks;
-  ask_to_change(&c, 0, (Times){100, 50});
-  run_until(&c, TICKS, tally);
-  CHECK(c.kernel.tasks[0].period == 100 && c.kernel.tasks[0].run_time == 50);
+  ask_to_change(c, 0, (Times){100, 50});
+  run_until(&run, TICKS);
+  CHECK(c->kernel.tasks[0].period == 100 && c->kernel.tasks[0].run_time == 50);
   bool is_too_soon = mistake == TRADES_TIMES_AT_ONCE || mistake == READMITS_BEFORE_IDLING;
   CHECK(!is_too_soon || tally->late_ticks > late_before);
 }
 
-static void check_promised(const Controller *c, int count, const uint64_t responses[]) {
-  CHECK(c->promised.count == count);
-  for (int at = 0; at < count; at++) CHECK(c->promised.items.data[at].response_time == responses[at]);
+static void check_promised(const Run *run, int count, const uint64_t responses[]) {
+  CHECK(run->promised.count == count);
+  for (int at = 0; at < count; at++) {
+    CHECK(run->promised.items.data[at].response_time == responses[at]);
+  }
 }
 
 // Task 1 only has room for more work once task 2 has gone, and taken the lock's high ceiling with it.
 static void remove_while_a_newcomer_waits(Mistake mistake, Tally *tally) {
-  static Controller c;
-  boot(&c, mistake, false);
-  ask_to_admit(&c, holding(periodic(0, 1, 100, 100, 40), 0, 40), 0);
-  ask_to_admit(&c, periodic(1, 2, 100, 50, 5), 1);
-  ask_to_admit(&c, holding(periodic(2, 3, 100, 100, 1), 0, 1), 0);
-  run_until(&c, 50, tally);
+  static Run run;
+  Controller *c = boot(&run, mistake, false, tally);
+  ask_to_admit(c, holding(periodic(0, 1, 100, 100, 40), 0, 40), 0);
+  ask_to_admit(c, periodic(1, 2, 100, 50, 5), 1);
+  ask_to_admit(c, holding(periodic(2, 3, 100, 100, 1), 0, 1), 0);
+  run_until(&run, 50);
 
-  ask_to_admit(&c, periodic(3, 0, 1000, 1000, 1), 200);
-  ask_to_remove(&c, 2);
-  run_until(&c, 60, tally);
+  ask_to_admit(c, periodic(3, 0, 1000, 1000, 1), 200);
+  ask_to_remove(c, 2);
+  run_until(&run, 60);
 
-  ask_to_change(&c, 1, (Times){100, 30});
-  c.longest_responses[1] = 0;
-  run_until(&c, 2000, tally);
-  check_promised(&c, 3, (uint64_t[]){70, 30, 71});
-  CHECK(mistake != NO_MISTAKE || c.longest_responses[1] == 30);
-  CHECK(mistake != KEEPS_OLD_CEILINGS || c.longest_responses[1] == 69);
+  ask_to_change(c, 1, (Times){100, 30});
+  run.longest_responses[1] = 0;
+  run_until(&run, 2000);
+  check_promised(&run, 3, (uint64_t[]){70, 30, 71});
+  CHECK(mistake != NO_MISTAKE || run.longest_responses[1] == 30);
+  CHECK(mistake != KEEPS_OLD_CEILINGS || run.longest_responses[1] == 69);
 }
 
 // A preempted task holds the lock. The first newcomer raises its ceiling, so the second doesn't.
 static void admit_two_newcomers(Mistake mistake, Tally *tally) {
-  static Controller c;
-  boot(&c, mistake, false);
-  ask_to_admit(&c, holding(periodic(0, 1, 1000, 1000, 10), 0, 10), 0);
-  ask_to_admit(&c, periodic(1, 2, 1000, 1000, 100), 1);
-  run_until(&c, 2, tally);
+  static Run run;
+  Controller *c = boot(&run, mistake, false, tally);
+  ask_to_admit(c, holding(periodic(0, 1, 1000, 1000, 10), 0, 10), 0);
+  ask_to_admit(c, periodic(1, 2, 1000, 1000, 100), 1);
+  run_until(&run, 2);
 
-  ask_to_admit(&c, holding(periodic(2, 5, 1000, 1000, 1), 0, 1), 0);
-  ask_to_admit(&c, holding(periodic(3, 4, 1000, 12, 1), 0, 1), 0);
-  run_until(&c, 3000, tally);
-  check_promised(&c, 4, (uint64_t[]){112, 112, 11, 12});
-  CHECK(mistake != NO_MISTAKE || (0 < c.longest_responses[3] && c.longest_responses[3] <= 12));
-  CHECK(mistake != STARTS_A_NEWCOMER_OUT_OF_TURN || c.longest_responses[3] == 109);
+  ask_to_admit(c, holding(periodic(2, 5, 1000, 1000, 1), 0, 1), 0);
+  ask_to_admit(c, holding(periodic(3, 4, 1000, 12, 1), 0, 1), 0);
+  run_until(&run, 3000);
+  check_promised(&run, 4, (uint64_t[]){112, 112, 11, 12});
+  CHECK(mistake != NO_MISTAKE || (0 < run.longest_responses[3] && run.longest_responses[3] <= 12));
+  CHECK(mistake != STARTS_A_NEWCOMER_OUT_OF_TURN || run.longest_responses[3] == 109);
 }
 
 // The last task has no room for both the job of the one that left and the other's new run time.
 static void ask_for_more_after_a_removal(Mistake mistake, Tally *tally) {
-  static Controller c;
-  boot(&c, mistake, false);
-  ask_to_admit(&c, periodic(0, 3, 100, 100, 40), 0);
-  ask_to_admit(&c, periodic(1, 2, 50, 50, 5), 0);
-  ask_to_admit(&c, periodic(2, 1, 100, 100, 50), 0);
-  run_until(&c, 40, tally);
+  static Run run;
+  Controller *c = boot(&run, mistake, false, tally);
+  ask_to_admit(c, periodic(0, 3, 100, 100, 40), 0);
+  ask_to_admit(c, periodic(1, 2, 50, 50, 5), 0);
+  ask_to_admit(c, periodic(2, 1, 100, 100, 50), 0);
+  run_until(&run, 40);
 
-  ask_to_remove(&c, 0);
-  ask_to_change(&c, 1, (Times){50, 25});
-  run_until(&c, TICKS, tally);
-  check_promised(&c, 2, (uint64_t[]){25, 100});
-  CHECK(mistake != NO_MISTAKE || c.longest_responses[2] == 100);
-  CHECK(mistake != READMITS_OUT_OF_TURN || c.longest_responses[2] == 145);
+  ask_to_remove(c, 0);
+  ask_to_change(c, 1, (Times){50, 25});
+  run_until(&run, TICKS);
+  check_promised(&run, 2, (uint64_t[]){25, 100});
+  CHECK(mistake != NO_MISTAKE || run.longest_responses[2] == 100);
+  CHECK(mistake != READMITS_OUT_OF_TURN || run.longest_responses[2] == 145);
 }
 
 enum { WAYS_TO_ASK = 10 };
@@ -649,28 +685,29 @@ static void ask_in_one_way(Controller *c, int way) {
 // Two tasks need the whole processor, and jitter leaves them a backlog that never clears. So a wait
 // for an idle moment only ends if the request has made room. This tries any three requests in a row.
 static void ask_of_a_processor_that_is_never_idle(Tally *tally) {
-  static Controller full, c;
-  boot(&full, NO_MISTAKE, false);
+  static Run run, full;
+  Controller *c = boot(&run, NO_MISTAKE, false, tally);
   for (int n = 0; n < 2; n++) {
     headroom_Task task = periodic(n, 2 - n, 10, 100, 5);
     task.jitter = 8;
-    ask_to_admit(&full, task, 0);
+    ask_to_admit(c, task, 0);
   }
-  pursue_requests(&full, tally);
-  CHECK(full.kernel.count == 2);
-  for (int n = 0; n < 2; n++) full.kernel.jobs[n].ready_at = 8;
-  while (full.kernel.now < TICKS) {
-    tick(&full, tally);
-    CHECK(full.kernel.now <= 8 || !kernel_is_idle(&full.kernel));
+  pursue_requests(&run);
+  CHECK(c->kernel.count == 2);
+  for (int n = 0; n < 2; n++) c->kernel.jobs[n].ready_at = 8;
+  while (c->kernel.now < TICKS) {
+    tick(&run);
+    CHECK(c->kernel.now <= 8 || !kernel_is_idle(&c->kernel));
   }
 
+  full = run;
   for (int ways = 0; ways < WAYS_TO_ASK * WAYS_TO_ASK * WAYS_TO_ASK; ways++) {
-    c = full;
+    run = full;
     for (int n = 0, rest = ways; n < 3; n++, rest /= WAYS_TO_ASK) {
-      ask_in_one_way(&c, rest % WAYS_TO_ASK);
+      ask_in_one_way(c, rest % WAYS_TO_ASK);
     }
-    finish_requests(&c, tally);
-    run_until(&c, c.kernel.now + TICKS, tally);
+    finish_requests(&run);
+    run_until(&run, c->kernel.now + TICKS);
   }
 }
 
