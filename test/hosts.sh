@@ -20,7 +20,7 @@ diff hosts/c/motor.txt dist/motor.txt
 build predictions hosts/c/kernel.c hosts/c/random.c
 dist/predictions
 
-build changes hosts/c/kernel.c hosts/c/random.c
+build changes hosts/c/changes/*.c hosts/c/kernel.c hosts/c/random.c
 dist/changes
 
 build limits hosts/c/random.c

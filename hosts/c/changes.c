@@ -3,57 +3,11 @@
 // Then it leaves out each piece of that advice in turn, to show that it's needed, and that these
 // runs can tell.
 #include <string.h>
+#include "changes/mistakes.h"
 #include "check.h"
-#include "kernel.h"
 #include "random.h"
 
-enum { RUNS = 6000, TICKS = 600, LOCKS = 3, PRIORITIES = 6, MAX_REQUESTS = 4 };
-
-typedef enum {
-  NO_MISTAKE,
-  LETS_A_HOLDER_LOSE_A_TIE,
-  RAISES_A_CEILING_DURING_A_HOLD,
-  STARTS_THE_PERIOD_AT_ADMISSION,
-  REMOVES_BEFORE_THE_LAST_JOB,
-  KEEPS_OLD_CEILINGS,
-  ADMITS_BEFORE_IDLING,
-  STARTS_A_NEWCOMER_OUT_OF_TURN,
-  SWITCHES_WHILE_BUSY,
-  STARTS_THE_PERIOD_BEFORE_THE_SWITCH,
-  TAKES_CEILINGS_BEFORE_THE_SWITCH,
-  SWITCHES_WITHOUT_CEILINGS,
-  TRADES_TIMES_AT_ONCE,
-  LIGHTENS_AT_ONCE,
-  WAITS_WITHOUT_EASING,
-  OVERLOOKS_A_HELD_BACK_JOB,
-  READMITS_BEFORE_IDLING,
-  READMITS_OUT_OF_TURN,
-  MISTAKES,
-} Mistake;
-
-static const char *const mistake_names[MISTAKES] = {
-  "Following the advice",
-  "Letting a job that holds a lock lose a tie",
-  "Raising a ceiling while a lock is held",
-  "Starting a period before its ceilings are raised",
-  "Removing a task before its last job is done",
-  "Leaving ceilings up after a removal",
-  "Admitting after a removal without idling",
-  "Starting a second newcomer while the first waits",
-  "Switching priorities while busy, with no lock held",
-  "Starting a period before the switch",
-  "Taking the new ceilings before the switch",
-  "Switching priorities but not ceilings",
-  "Raising or lowering both times with no wait",
-  "Readmitting a lighter task with no wait",
-  "Waiting to readmit without easing the task",
-  "Readmitting while jitter holds back an old job",
-  "Readmitting after the old jobs without idling",
-  "Asking for more while a removal waits to switch",
-};
-
-// An admission becomes a MOVE when it's found to move an admitted task.
-typedef enum { ADMISSION, MOVE, CHANGE, REMOVAL, KINDS } Kind;
+enum { RUNS = 6000, TICKS = 600, LOCKS = 3, PRIORITIES = 6 };
 
 typedef struct {
   int admissions, busy_admissions, put_off_starts, removals, exact_responses;
@@ -64,40 +18,10 @@ typedef struct {
   int orders[KINDS][KINDS][KINDS];  // Of three requests in a row that were granted.
 } Tally;
 
-// What a request has to do next. The numbers are README.md's.
-typedef enum {
-  STEP_1_TAKE_WORK_AWAY,
-  STEP_1_WAIT_FOR_OLD_JOBS,
-  STEP_1_WAIT_UNTIL_IDLE,
-  STEP_2_MAKE_THE_CALL,
-  STEP_3_SWITCH_WHILE_IDLE,
-  STEP_4_ADD_WORK,
-  DONE,
-} Step;
-
-typedef struct {
-  Kind kind;
-  Step step;
-  headroom_Task task;  // A removal only needs the id, and a change the id and the two times.
-  int64_t earliest_start;
-  size_t move_count;
-  headroom_Move moves[headroom_max_tasks];
-  int64_t began_at, called_at;
-  headroom_Verdict verdict;  // From step 2, unless this is a removal.
-} Request;
-
-// The part of a kernel that talks to the library.
-typedef struct {
-  Mistake mistake;
-  Kernel kernel;
-  headroom_TaskSet set;
-  size_t request_count;
-  Request requests[MAX_REQUESTS];  // Those that aren't done, oldest first.
-} Controller;
-
 // A controller that's being watched.
 typedef struct {
   Controller controller;
+  Mistake mistake;
   uint64_t slowness;  // It takes a step that's allowed in one of this many ticks.
   Tally *tally;
   headroom_Margins promised;
@@ -121,13 +45,6 @@ static headroom_Task random_task(uint32_t id) {
   return task;
 }
 
-static void take_ceilings(Controller *c) {
-  for (int lock = 0; lock < headroom_max_locks; lock++) {
-    headroom_I32OrNone ceiling = headroom_TaskSet_ceiling(&c->set, lock);
-    c->kernel.ceilings[lock] = ceiling.is_some ? ceiling.value : INT32_MIN;
-  }
-}
-
 // The kernel can work the ceilings out for itself, and has to get the same ones.
 static void check_ceilings(Controller *c) {
   int32_t taken[headroom_max_locks];
@@ -135,207 +52,6 @@ static void check_ceilings(Controller *c) {
   kernel_reset_ceilings(&c->kernel);
   CHECK(memcmp(taken, c->kernel.ceilings, sizeof taken) == 0);
 }
-
-// Returns the number of tasks if the id is nobody's.
-static size_t place_of(headroom_TaskSlice tasks, uint32_t id) {
-  size_t at = 0;
-  while (at < tasks.size && tasks.data[at].id != id) at++;
-  return at;
-}
-
-static size_t place_in_kernel(const Controller *c, uint32_t id) {
-  return place_of((headroom_TaskSlice){c->kernel.tasks, c->kernel.count}, id);
-}
-
-static const headroom_Task *admitted_task(const Controller *c, uint32_t id) {
-  headroom_TaskSlice tasks = headroom_TaskSet_tasks(&c->set);
-  size_t at = place_of(tasks, id);
-  return at < tasks.size ? &tasks.data[at] : NULL;
-}
-
-static bool has_its_turn(const Controller *c, const Request *request) {
-  const Request *first = &c->requests[0];
-  if (request == first) return true;
-  if (request != first + 1 || first->step != STEP_3_SWITCH_WHILE_IDLE) return false;
-
-  switch (c->mistake) {
-  case STARTS_A_NEWCOMER_OUT_OF_TURN:
-    return first->kind == ADMISSION && request->kind == ADMISSION && request->move_count == 0;
-  case READMITS_OUT_OF_TURN: return first->kind == REMOVAL && request->kind == CHANGE;
-  default: return false;
-  }
-}
-
-// Stops a task that's leaving, or eases one if the times that it wants call for that.
-static Step take_work_away(Controller *c, Request *request) {
-  request->began_at = c->kernel.now;
-  if (request->kind == ADMISSION || request->kind == MOVE) return STEP_2_MAKE_THE_CALL;
-
-  const headroom_Task *wanted = &request->task, *task = admitted_task(c, wanted->id);
-  if (!task) return DONE;
-
-  size_t at = place_in_kernel(c, task->id);
-  if (request->kind == REMOVAL) {
-    kernel_retime(&c->kernel, at, (Times){task->period, 0});
-    return c->mistake == REMOVES_BEFORE_THE_LAST_JOB ? STEP_2_MAKE_THE_CALL : STEP_1_WAIT_FOR_OLD_JOBS;
-  }
-
-  bool is_slower = wanted->period > task->period, is_shorter = wanted->run_time < task->run_time;
-  bool asks_for_more = wanted->period < task->period || wanted->run_time > task->run_time;
-  if (!is_slower && !is_shorter) return STEP_2_MAKE_THE_CALL;
-  if (c->mistake == (asks_for_more ? TRADES_TIMES_AT_ONCE : LIGHTENS_AT_ONCE)) return STEP_2_MAKE_THE_CALL;
-
-  Times eased = {is_slower ? wanted->period : task->period,
-                 is_shorter ? wanted->run_time : task->run_time};
-  if (c->mistake != WAITS_WITHOUT_EASING) kernel_retime(&c->kernel, at, eased);
-  return STEP_1_WAIT_FOR_OLD_JOBS;
-}
-
-static bool are_old_jobs_done(const Controller *c, const Request *request) {
-  if (c->mistake == OVERLOOKS_A_HELD_BACK_JOB && request->kind == CHANGE) return true;
-
-  return c->kernel.jobs[place_in_kernel(c, request->task.id)].period_start >= request->began_at;
-}
-
-static void start_the_newcomer(Controller *c, const Request *request) {
-  Mistake backdates =
-    request->kind == MOVE ? STARTS_THE_PERIOD_BEFORE_THE_SWITCH : STARTS_THE_PERIOD_AT_ADMISSION;
-  int64_t start = c->mistake == backdates ? request->called_at : c->kernel.now;
-  if (request->earliest_start > start) start = request->earliest_start;
-  kernel_start(&c->kernel, admitted_task(c, request->task.id), start);
-}
-
-static bool would_raise_a_ceiling(const Controller *c, const headroom_Task *task) {
-  for (int lock = 0; lock < headroom_max_locks; lock++) {
-    if (!task->lock_times.data[lock]) continue;
-    headroom_I32OrNone ceiling = headroom_TaskSet_ceiling(&c->set, lock);
-    if (!ceiling.is_some || ceiling.value < task->priority) return true;
-  }
-  return false;
-}
-
-static Step call_admit(Controller *c, Request *request) {
-  for (size_t at = 0; at < request->move_count; at++) {
-    const headroom_Task *moved = admitted_task(c, request->moves[at].task);
-    if (moved && moved->priority != request->moves[at].priority) request->kind = MOVE;
-  }
-
-  const headroom_Task *task = &request->task;
-  bool skips_the_switch =
-    c->mistake == STARTS_A_NEWCOMER_OUT_OF_TURN && request->kind == ADMISSION &&
-    !would_raise_a_ceiling(c, task);
-  headroom_MoveSlice moves = {request->moves, request->move_count};
-  request->verdict = moves.size ? headroom_TaskSet_admit_with_moves(&c->set, task, moves)
-                                : headroom_TaskSet_admit(&c->set, task);
-  if (request->verdict.kind != headroom_Verdict_fits) return DONE;
-
-  if (request->kind == MOVE && c->mistake == TAKES_CEILINGS_BEFORE_THE_SWITCH) take_ceilings(c);
-  return skips_the_switch ? STEP_4_ADD_WORK : STEP_3_SWITCH_WHILE_IDLE;
-}
-
-static Step make_the_call(Controller *c, Request *request) {
-  request->called_at = c->kernel.now;
-  const headroom_Task *task = &request->task;
-  switch (request->kind) {
-  case CHANGE:
-    request->verdict = headroom_TaskSet_readmit(&c->set, task->id, task->period, task->run_time);
-    return STEP_4_ADD_WORK;
-  case REMOVAL:
-    CHECK(headroom_TaskSet_remove(&c->set, task->id));
-    return STEP_3_SWITCH_WHILE_IDLE;
-  default: return call_admit(c, request);
-  }
-}
-
-static bool may_switch(const Controller *c, const Request *request) {
-  if (c->mistake == RAISES_A_CEILING_DURING_A_HOLD && request->kind == ADMISSION) return true;
-  if (c->mistake == (request->kind == MOVE ? SWITCHES_WHILE_BUSY : ADMITS_BEFORE_IDLING)) {
-    return !kernel_has_a_lock_held(&c->kernel);
-  }
-  return kernel_is_idle(&c->kernel);
-}
-
-// Sets every priority and ceiling at once.
-static Step make_the_switch(Controller *c, const Request *request) {
-  for (size_t at = 0; at < c->kernel.count; at++) {
-    const headroom_Task *admitted = admitted_task(c, c->kernel.tasks[at].id);
-    if (admitted) c->kernel.tasks[at].priority = admitted->priority;
-  }
-
-  bool is_a_move = request->kind == MOVE;
-  if (request->kind != REMOVAL) kernel_raise_ceilings(&c->kernel, admitted_task(c, request->task.id));
-  if (c->mistake != (is_a_move ? SWITCHES_WITHOUT_CEILINGS : KEEPS_OLD_CEILINGS)) take_ceilings(c);
-  return request->kind == REMOVAL ? DONE : STEP_4_ADD_WORK;
-}
-
-static Step add_work(Controller *c, const Request *request) {
-  if (request->kind != CHANGE) {
-    start_the_newcomer(c, request);
-    return DONE;
-  }
-
-  // After a refusal, these are the task's old times.
-  const headroom_Task *task = admitted_task(c, request->task.id);
-  kernel_retime(&c->kernel, place_in_kernel(c, task->id), (Times){task->period, task->run_time});
-  return DONE;
-}
-
-// Takes a request's next step if that's allowed, and returns what it then has to do.
-static Step take_a_step(Controller *c, Request *request) {
-  switch (request->step) {
-  case STEP_1_TAKE_WORK_AWAY:
-    return has_its_turn(c, request) ? take_work_away(c, request) : request->step;
-  case STEP_1_WAIT_FOR_OLD_JOBS:
-    if (!are_old_jobs_done(c, request)) return request->step;
-    if (c->mistake == READMITS_BEFORE_IDLING) return STEP_2_MAKE_THE_CALL;
-    return request->kind == CHANGE ? STEP_1_WAIT_UNTIL_IDLE : STEP_2_MAKE_THE_CALL;
-  case STEP_1_WAIT_UNTIL_IDLE:
-    return kernel_is_idle(&c->kernel) ? STEP_2_MAKE_THE_CALL : request->step;
-  case STEP_2_MAKE_THE_CALL: return make_the_call(c, request);
-  case STEP_3_SWITCH_WHILE_IDLE:
-    return may_switch(c, request) ? make_the_switch(c, request) : request->step;
-  case STEP_4_ADD_WORK: return add_work(c, request);
-  default: return DONE;
-  }
-}
-
-static void drop_request(Controller *c, size_t at) {
-  c->request_count--;
-  memmove(&c->requests[at], &c->requests[at + 1], (c->request_count - at) * sizeof *c->requests);
-}
-
-// The kernel forgets a task once it's out of the set, and has no job left.
-static void drop_removed_tasks(Controller *c) {
-  for (size_t at = c->kernel.count; at-- > 0;) {
-    bool has_stopped = c->kernel.tasks[at].run_time == 0;
-    if (has_stopped && !admitted_task(c, c->kernel.tasks[at].id)) kernel_stop(&c->kernel, at);
-  }
-}
-
-static Request *ask(Controller *c, Kind kind, headroom_Task task) {
-  CHECK(c->request_count < MAX_REQUESTS);
-  Request *request = &c->requests[c->request_count++];
-  *request = (Request){.kind = kind, .task = task};
-  return request;
-}
-
-static void ask_to_admit(Controller *c, headroom_Task task, int64_t earliest_start) {
-  ask(c, ADMISSION, task)->earliest_start = earliest_start;
-}
-
-static void ask_to_move(Controller *c, headroom_Task task, int64_t earliest_start,
-                        headroom_MoveSlice moves) {
-  Request *request = ask(c, ADMISSION, task);
-  request->earliest_start = earliest_start;
-  request->move_count = moves.size;
-  memcpy(request->moves, moves.data, moves.size * sizeof *moves.data);
-}
-
-static void ask_to_change(Controller *c, uint32_t id, Times wanted) {
-  ask(c, CHANGE, (headroom_Task){.id = id, .period = wanted.period, .run_time = wanted.run_time});
-}
-
-static void ask_to_remove(Controller *c, uint32_t id) { ask(c, REMOVAL, (headroom_Task){.id = id}); }
 
 // Follows a plan, or now and then changes one priority in it, as an engineer might.
 static void make_room(Controller *c, headroom_Task task, int64_t earliest_start) {
@@ -357,8 +73,7 @@ static void propose_a_task(Run *run) {
   headroom_Verdict verdict = headroom_TaskSet_check(&c->set, &task);
   if (verdict.kind != headroom_Verdict_fits) {
     // Plans are slow, so the mistakes that have nothing to do with them go without.
-    bool is_about_plans = SWITCHES_WHILE_BUSY <= c->mistake && c->mistake < TRADES_TIMES_AT_ONCE;
-    if (c->mistake == NO_MISTAKE || is_about_plans) make_room(c, task, earliest_start);
+    if (conduct_of[run->mistake].need == PLANS) make_room(c, task, earliest_start);
     return;
   }
 
@@ -448,7 +163,7 @@ static bool advance(Run *run, Request *request) {
   // A newcomer's start is put off by its `earliest_start` instead.
   if (!is_about_to_start(request) && random_below(run->slowness) != 0) return false;
 
-  Step next = take_a_step(&run->controller, request);
+  Step next = conduct_of[run->mistake].take_a_step(&run->controller, request);
   if (next == request->step) return false;
 
   if (request->step == STEP_2_MAKE_THE_CALL) note_a_call(run, request);
@@ -480,7 +195,7 @@ static void check_promises(Run *run) {
     const headroom_Task *task = &c->kernel.tasks[at];
     const headroom_Margin *promise = margin_of(&run->promised, task->id);
     if (!promise) {
-      CHECK(c->mistake == REMOVES_BEFORE_THE_LAST_JOB);
+      CHECK(run->mistake == REMOVES_BEFORE_THE_LAST_JOB);
       continue;
     }
 
@@ -490,7 +205,7 @@ static void check_promises(Run *run) {
     tally->exact_responses += age == promise->response_time;
     tally->broken_promises += age > promise->response_time;
     tally->late_ticks += age > task->deadline;
-    if (c->mistake == NO_MISTAKE && owes_a_switch(c) && c->requests[0].kind == MOVE) {
+    if (run->mistake == NO_MISTAKE && owes_a_switch(c) && c->requests[0].kind == MOVE) {
       const headroom_Margin *early = margin_of(&c->requests[0].verdict.fits, task->id);
       tally->early_figures_broken += age > early->response_time;
     }
@@ -499,7 +214,7 @@ static void check_promises(Run *run) {
 
 // Begins a run with no tasks, and returns its controller.
 static Controller *boot(Run *run, Mistake mistake, bool is_random, Tally *tally) {
-  *run = (Run){.controller.mistake = mistake, .slowness = 1, .tally = tally};
+  *run = (Run){.mistake = mistake, .slowness = 1, .tally = tally};
   Controller *c = &run->controller;
   c->kernel.is_random = is_random;
   c->kernel.locks_as_jobs_begin = !is_random;
@@ -513,7 +228,7 @@ static void tick(Run *run) {
   Controller *c = &run->controller;
   pursue_requests(run);
   drop_removed_tasks(c);
-  if (c->mistake == NO_MISTAKE && !owes_a_switch(c)) check_ceilings(c);
+  if (run->mistake == NO_MISTAKE && !owes_a_switch(c)) check_ceilings(c);
   run->was_busy = kernel_tick(&c->kernel);
   check_promises(run);
   run->tally->clashes += c->kernel.has_clashed;
@@ -586,7 +301,7 @@ static void switch_during_a_backlog(Mistake mistake, Tally *tally) {
   ask_to_move(c, periodic(2, 2, 100, 4, 1), 0, (headroom_MoveSlice){moves, 3});
   run_until(&run, TICKS);
   CHECK(c->kernel.count == 3);
-  CHECK(mistake != SWITCHES_WHILE_BUSY || tally->late_ticks > late_before);
+  CHECK(mistake != SWITCHES_PRIORITIES_WHILE_BUSY || tally->late_ticks > late_before);
 }
 
 // This is README.md's example. The second task fits beside the first one's old times, and beside its
@@ -602,7 +317,7 @@ static void trade_times_during_a_job(Mistake mistake, Tally *tally) {
   ask_to_change(c, 0, (Times){100, 50});
   run_until(&run, TICKS);
   CHECK(c->kernel.tasks[0].period == 100 && c->kernel.tasks[0].run_time == 50);
-  bool is_too_soon = mistake == TRADES_TIMES_AT_ONCE || mistake == READMITS_BEFORE_IDLING;
+  bool is_too_soon = mistake == TRADES_TIMES_AT_ONCE || mistake == READMITS_WHILE_BUSY;
   CHECK(!is_too_soon || tally->late_ticks > late_before);
 }
 
@@ -727,7 +442,7 @@ static Tally follow_the_advice(bool changes_times) {
   run_the_examples(NO_MISTAKE, changes_times, &tally);
   if (changes_times) ask_of_a_processor_that_is_never_idle(&tally);
   for (int run = 0; run < RUNS; run++) run_randomly(NO_MISTAKE, changes_times, &tally);
-  printf("%-50s %5d ticks past a deadline\n", mistake_names[NO_MISTAKE], tally.late_ticks);
+  printf("%-50s %5d ticks past a deadline\n", conduct_of[NO_MISTAKE].description, tally.late_ticks);
   return tally;
 }
 
@@ -741,8 +456,17 @@ static void check_that_it_hurts(Mistake mistake, bool changes_times) {
     bool is_noticed = drawn.broken_promises > 0 || drawn.clashes > 0 ||
                       mistake == RAISES_A_CEILING_DURING_A_HOLD;  // See join_during_two_holds.
     if (is_noticed && examples.late_ticks + drawn.late_ticks > 0) {
-      printf("%-50s misses a deadline (%d runs)\n", mistake_names[mistake], runs);
+      printf("%-50s misses a deadline (%d runs)\n", conduct_of[mistake].description, runs);
       return;
+    }
+  }
+}
+
+static void check_each_mistake(bool changes_times) {
+  for (Mistake mistake = 0; mistake < MISTAKES; mistake++) {
+    bool is_about_times = conduct_of[mistake].need == CHANGES_OF_TIMES;
+    if (mistake != NO_MISTAKE && is_about_times == changes_times) {
+      check_that_it_hurts(mistake, changes_times);
     }
   }
 }
@@ -761,9 +485,7 @@ static void check_advice_at_fixed_times(void) {
   // The new figures don't hold until the switch.
   CHECK(good.early_figures_broken > 0);
 
-  for (Mistake mistake = NO_MISTAKE + 1; mistake < TRADES_TIMES_AT_ONCE; mistake++) {
-    check_that_it_hurts(mistake, false);
-  }
+  check_each_mistake(false);
 }
 
 static void check_advice_on_changing_times(void) {
@@ -777,9 +499,7 @@ static void check_advice_on_changing_times(void) {
     CHECK(good.orders[n / KINDS / KINDS][n / KINDS % KINDS][n % KINDS] >= 100);
   }
 
-  for (Mistake mistake = TRADES_TIMES_AT_ONCE; mistake < MISTAKES; mistake++) {
-    check_that_it_hurts(mistake, true);
-  }
+  check_each_mistake(true);
 }
 
 int main(void) {
