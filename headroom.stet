@@ -140,8 +140,13 @@ export fn TaskSet.admit_with_moves(edit self, task: Task, moves: [Move]) -> Verd
   // The moves are all or none.
   claim if result is :fits(_) { @tasks() == moved } else { identical(self, old self) }
 
-  claim try_window.calls.size <= old @max_rounds
+  // It only gives up when it has to.
   claim if result.is_out_of_rounds() { try_window.calls.size == old @max_rounds }
+  claim if is_ample(old @max_rounds, moved) { not result.is_out_of_rounds() }
+  claim result is :late(_) or no_round_passed_a_deadline()
+
+  // It takes bounded time.
+  claim try_window.calls.size <= old @max_rounds
   claim terminates
   claim never allocates
 

@@ -2,7 +2,8 @@
 
 import ./lists { first_bad_id, is_good_list, names_first_bad_id, refusal_of_id }
 import ./proposal { Proposal }
-import ./response { try_window }
+import ./response { no_round_passed_a_deadline, try_window }
+import ./round_lemmas { is_ample }
 import ./rules { is_sound }
 import ./task { Task, max_tasks }
 import ./verdict { Verdict, analyze, judge, may_join, refusal_to_join }
@@ -46,6 +47,8 @@ pub fn judge_moves(admitted: [Task], newcomer: Task, moves: [Move], max_rounds: 
 
   claim try_window.calls.size <= max_rounds
   claim if result.is_out_of_rounds() { try_window.calls.size == max_rounds }
+  claim if is_ample(max_rounds, moved) { not result.is_out_of_rounds() }
+  claim result is :late(_) or no_round_passed_a_deadline()
 
   if refusal_to_join(admitted, newcomer) is some(refusal) { return refusal }
 
