@@ -21,16 +21,16 @@ None.
     priorities would do, none would.
 
 ## Other rules
-- A larger priority is more urgent. Tasks of one priority are each assumed to wait for the others.
-- A deadline and a response time run from the start of the period, so jitter counts against both.
-- A jitter may be longer than the period.
+- Tasks of one priority are each assumed to wait for the others.
+- A deadline or a jitter may be longer than the period.
 - A lock time of 0 means that the task never takes that lock. Nobody takes a lock whose number isn't
   from 0 to 31, so it has no ceiling.
 - A task is invalid if its period or run time is 0, its run time is over its period, its jitter and
   run time together are over its deadline, or it holds a lock for longer than it runs. If it has
   several of those flaws, the first is named.
-- An answer lists the tasks in order of admission, with the newcomer last.
-- The rounds are shared by all the tasks in one verdict. With 0 rounds, nothing is admitted.
+- An answer lists the tasks in order of admission, with the newcomer last. A task whose times change
+  keeps its place.
+- With 0 rounds, nothing is admitted.
 - A removal can leave a set that takes more rounds than it did, and so can a lighter change of times.
   So even a task's own times, or lighter ones, may be undecided.
 - A set in which a task can have a backlog of thousands of jobs isn't what README.md calls ordinary.

@@ -15,7 +15,8 @@ pub type Verdict =
   | fits(Margins)
   // A job could miss its deadline. If several tasks could, this is the first in order of admission.
   | late(Explanation)
-  // The rounds ran out, but `load_ppm` shows that this job or a later one could be late.
+  // The rounds ran out, but `load_ppm` shows that this job or a later one could be late. Go by that
+  // figure, since this job may have time to spare.
   | overloaded(Explanation)
   // The rounds ran out before this job was found to be safe or late. More rounds may settle it.
   | undecided(Explanation)

@@ -17,6 +17,10 @@ build motor
 dist/motor > dist/motor.txt
 diff hosts/c/motor.txt dist/motor.txt
 
+# README.md shows how that output begins.
+sed -n '/^The output begins/,/^#/s/^    //p' README.md > dist/readme_motor.txt
+head -n 4 dist/motor.txt | diff dist/readme_motor.txt -
+
 build predictions hosts/c/kernel.c hosts/c/random.c
 dist/predictions
 
