@@ -55,7 +55,10 @@ pub fn PeriodSearch.fastest_fit(self) -> Task? {
 
   for halvings in 0..64 {
     invariant refused < accepted <= @max_extra() and accepted - refused <= 1 << (64 - halvings)
+
+    // So when the two are a tick apart, the longer is the answer.
     invariant @fits_with(accepted) and not @fits_with(refused)
+
     invariant judge.calls.size == 2 + halvings
     invariant try_window.calls.size <= (2 + halvings) * @max_rounds
 

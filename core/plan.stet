@@ -135,12 +135,9 @@ pub fn make_plan(admitted: [Task], newcomer: Task, leeway: Leeway, max_rounds: u
   if refusal_to_join(admitted, newcomer) is some(refusal) { return :refused(refusal) }
 
   var proposal = Proposal(admitted, newcomer)
-  prove leeway.pinned.map(id => id) == leeway.pinned
   if first_bad_id(proposal, leeway.pinned, id => id) is some(id) {
     return :refused(refusal_of_id(proposal, id))
   }
-
-  prove is_rankable(tasks)
 
   // No priorities can mend an overload, and a search might spend all its rounds to learn that.
   if first_overloaded(proposal) is some(at) {

@@ -43,6 +43,7 @@ pub proof fn removal_is_safe(tasks: [Task], at: Int) {
 
   claim meets_all_deadlines(rest) and keeps_response_times(tasks, rest)
 
+  // Each task that's left still meets its deadline.
   prove every task in rest { responds_within(rest, task, task.deadline) } by {
     removal_delays_nobody(tasks, at, task, task.deadline)
   }
